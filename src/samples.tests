@@ -1,5 +1,7 @@
 // What the tests share.
-import ./plan { Plan }
+import ./events { Action, Event, Leaving, Posting, Swap }
+import ./fleet { Fleet }
+import ./plan { Name, Plan }
 
 // Skua and Tern are sister ships. Only the fire drill credits sisters.
 pub const plan_json = `
@@ -19,4 +21,29 @@ pub const plan_json = `
 
 pub fn sample_plan() -> Plan {
   Plan.parse(plan_json) catch e { panic("the sample is valid: {e}") }
+}
+
+pub fn day(number: Int) -> Moment { Moment.epoch() + 24h * number }
+
+pub fn join(person: Name, duties: [Name] = []) -> Action {
+  :join(Posting { person, duties: Set.of(duties) })
+}
+
+pub fn assign(person: Name, duties: [Name]) -> Action {
+  :assign(Posting { person, duties: Set.of(duties) })
+}
+
+pub fn leave(person: Name) -> Action { :leave(Leaving { person }) }
+pub fn swap_duties(person: Name, other: Name) -> Action { :swap(Swap { person, other }) }
+
+pub fn record(edit fleet: Fleet, at: Moment, vessel: Name, actions: [Action]) {
+  for action in actions { fleet.record(Event { at, vessel, action }) }
+}
+
+// On day 0, Ann joins Skua as its coxswain, Bo on the hose, and Cy and Di with no duty.
+pub fn crewed_fleet() -> Fleet {
+  var fleet = Fleet.new(sample_plan())
+  joins = [join("Ann", ["coxswain"]), join("Bo", ["hose"]), join("Cy"), join("Di")]
+  record(edit fleet, day(0), "Skua", joins)
+  fleet
 }
