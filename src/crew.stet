@@ -3,11 +3,30 @@
 import ./events { Refusal }
 import ./plan { Name }
 
+// What a person drills as. Everyone aboard is a hand, whatever duties they hold as well.
+pub type Role = hand | duty(Name)
+
 pub type Crew { pub readonly duties: Map<Name, Set<Name>> = Map() }
 
 pub fn Crew.new() -> Crew { Crew {} }
 
 pub fn Crew.has(self, person: Name) -> Bool { @duties.has(person) }
+
+pub spec fn Crew.fills(self, person: Name, role: Role) -> Bool {
+  held = @duties.get(person) else return false
+  match role {
+    :hand => true
+    :duty(duty) => held.has(duty)
+  }
+}
+
+// Someone who isn't aboard has no roles.
+pub fn Crew.roles_of(self, person: Name) -> List<Role> {
+  claim every role: Role { result.has(role) == @fills(person, role) }
+
+  held = @duties.get(person) else return []
+  [Role.hand] + held.keys().map(duty => Role.duty(duty))
+}
 
 // Gives a person these duties and no others, and puts them aboard if they weren't.
 pub fn Crew.post(edit self, person: Name, take duties: Set<Name>) { @duties[person] = duties }

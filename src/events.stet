@@ -11,10 +11,12 @@ pub type Action =
   | leave(Leaving)
   | assign(Posting)  // The duties replace those that the person had.
   | swap(Swap)
+  | drill(Attendance)
 
 pub data Posting { person: Name, duties: Set<Name> = Set() }
 pub data Leaving { person: Name }
 pub data Swap { person: Name, other: Name }
+pub data Attendance { drill: Name, attendees: Set<Name> }
 
 // In JSON, an action's fields stand beside `at` and `vessel`.
 data Line is Json { at: Moment, vessel: Name, action: format.Flat<Action> }
@@ -23,6 +25,7 @@ Action is Json { tag = :member("event") }
 Posting is Json
 Leaving is Json
 Swap is Json
+Attendance is Json
 
 // Reads an event from JSON, as in
 // {"at": "2027-01-04T08:00:00Z", "vessel": "Skua", "event": "leave", "person": "Ann"}.
@@ -35,8 +38,10 @@ pub type Refusal =
   | too_early(latest: Moment)
   | unknown_vessel(Name)
   | unknown_duty(Name)
+  | unknown_drill(Name)
   | already_aboard(person: Name, vessel: Name)
   | not_aboard(Name)
+  | nobody_attended
 
 pub Refusal is Shown {
   fn text(self) -> Text {
@@ -44,8 +49,10 @@ pub Refusal is Shown {
       :too_early(latest) => "this is before an event at {time.Timestamp.of(latest)}"
       :unknown_vessel(vessel) => "the plan has no vessel named {vessel}"
       :unknown_duty(duty) => "this vessel has no duty named {duty}"
+      :unknown_drill(drill) => "the plan has no drill named {drill}"
       :already_aboard(person, vessel) => "{person} is still aboard {vessel}"
       :not_aboard(person) => "{person} isn't aboard this vessel"
+      :nobody_attended => "nobody who was aboard attended this drill"
     }
   }
 }

@@ -1,4 +1,4 @@
-import ./samples { assign, day, join, leave, swap_duties }
+import ./samples { assign, day, drill, join, leave, swap_duties }
 
 fn action_of(fields: Str) -> Action {
   Event.parse(`{"at": "1970-01-02T00:00:00Z", "vessel": "Skua", ` + fields + `}`).action
@@ -10,6 +10,8 @@ test "each kind of event is read" {
   expect action_of(`"event": "assign", "person": "Bo", "duties": ["hose"]`)
     == assign("Bo", ["hose"])
   expect action_of(`"event": "swap", "person": "Ann", "other": "Bo"`) == swap_duties("Ann", "Bo")
+  expect action_of(`"event": "drill", "drill": "fire", "attendees": ["Bo"]`)
+    == drill("fire", ["Bo"])
 }
 
 test "a time may be in any zone" {

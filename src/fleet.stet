@@ -1,12 +1,14 @@
 // The library's entry point. A Fleet folds events, in order of time, into the state of each vessel.
 import ./crew { Crew }
-import ./events { Event, Posting, Refusal }
+import ./events { Attendance, Event, Posting, Refusal }
 import ./plan { Name, Plan }
+import ./training { Credit, Training, is_earned }
 
 pub type Fleet {
   pub readonly plan: Plan,
   pub readonly crews: Map<Name, Crew>,  // There's one for each vessel in the plan.
-  latest: Moment? = none,               // The time of the last event.
+  pub readonly training: Training = Training.new(),
+  latest: Moment? = none,  // The time of the last event.
 }
 
 pub fn Fleet.new(take plan: Plan) -> Fleet {
@@ -16,10 +18,26 @@ pub fn Fleet.new(take plan: Plan) -> Fleet {
 }
 
 // Events at the same time take effect in the order that they're recorded.
-pub fn Fleet.record(edit self, event: Event) {
+//
+// Returns the names on a drill's attendance that got no credit because they weren't aboard.
+pub fn Fleet.record(edit self, event: Event) -> List<Name> {
   // An event that is refused changes nothing.
   claim if fails { identical(self, old self) }
 
+  // Only a drill changes anyone's training, so a swap of duties never transfers it.
+  claim if event.action is not :drill(_) { identical(@training, old @training) }
+
+  // A drill counts for those who attended it while aboard, in the roles that they had, and for
+  // nobody else.
+  claim if succeeds and event.action is :drill(held) {
+    every credit: Credit {
+      spec is_new = is_earned(credit, held, event.vessel, (old @crews)[event.vessel])
+      @training.latest.get(credit)
+        == if is_new { event.at } else { (old @training).latest.get(credit) }
+    }
+  }
+
+  var uncredited = List<Name>()
   @check_vessel_and_time(event.vessel, event.at)
   match event.action {
     :join(posting) => {
@@ -35,9 +53,11 @@ pub fn Fleet.record(edit self, event: Event) {
       @post(event.vessel, posting)
     }
     :swap(pair) => @crews[event.vessel].swap_duties(pair.person, pair.other)
+    :drill(attendance) => uncredited = @hold_drill(event.vessel, event.at, attendance)
   }
 
   @latest = event.at
+  uncredited
 }
 
 // The vessel that a person is aboard, or none if they're ashore.
@@ -60,4 +80,13 @@ fn Fleet.post(edit self, vessel: Name, posting: Posting) {
   }
 
   @crews[vessel].post(posting.person, posting.duties)
+}
+
+fn Fleet.hold_drill(edit self, vessel: Name, at: Moment, attendance: Attendance) -> List<Name> {
+  if not @plan.drills.has(attendance.drill) { fail Refusal.unknown_drill(attendance.drill) }
+  crew = @crews[vessel]
+  if not attendance.attendees.any(person => crew.has(person)) { fail Refusal.nobody_attended }
+
+  @training.add_drill(attendance, vessel, crew, at)
+  attendance.attendees.keys().filter(person => not crew.has(person))
 }

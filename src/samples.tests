@@ -1,5 +1,5 @@
 // What the tests share.
-import ./events { Action, Event, Leaving, Posting, Swap }
+import ./events { Action, Attendance, Event, Leaving, Posting, Swap }
 import ./fleet { Fleet }
 import ./plan { Name, Plan }
 
@@ -36,8 +36,12 @@ pub fn assign(person: Name, duties: [Name]) -> Action {
 pub fn leave(person: Name) -> Action { :leave(Leaving { person }) }
 pub fn swap_duties(person: Name, other: Name) -> Action { :swap(Swap { person, other }) }
 
+pub fn drill(name: Name, attendees: [Name]) -> Action {
+  :drill(Attendance { drill: name, attendees: Set.of(attendees) })
+}
+
 pub fn record(edit fleet: Fleet, at: Moment, vessel: Name, actions: [Action]) {
-  for action in actions { fleet.record(Event { at, vessel, action }) }
+  for action in actions { _ = fleet.record(Event { at, vessel, action }) }
 }
 
 // On day 0, Ann joins Skua as its coxswain, Bo on the hose, and Cy and Di with no duty.
