@@ -28,6 +28,8 @@ pub fn Crew.roles_of(self, person: Name) -> List<Role> {
   [Role.hand] + held.keys().map(duty => Role.duty(duty))
 }
 
+pub fn Crew.count_holders(self, duty: Name) -> Int { @duties.count((_, held) => held.has(duty)) }
+
 // Gives a person these duties and no others, and puts them aboard if they weren't.
 pub fn Crew.post(edit self, person: Name, take duties: Set<Name>) { @duties[person] = duties }
 

@@ -2,7 +2,8 @@
 import ./crew { Crew }
 import ./events { Attendance, Event, Posting, Refusal }
 import ./plan { Name, Plan }
-import ./training { Credit, Training, is_earned }
+import ./readiness { Call, Due, Readiness, Vacancy }
+import ./training { Credit, Training, credits_needed, is_earned, is_needed }
 
 pub type Fleet {
   pub readonly plan: Plan,
@@ -58,6 +59,68 @@ pub fn Fleet.record(edit self, event: Event) -> List<Name> {
 
   @latest = event.at
   uncredited
+}
+
+// Judges a departure by the events so far, none of which may be later than it.
+pub fn Fleet.readiness(self, vessel: Name, departure: Moment) -> Readiness {
+  claim fails == (not @plan.vessels.has(vessel) or (@latest is some(latest) and departure < latest))
+  claim if succeeds {
+    result.may_sail()
+      == (@is_manned(vessel)
+        and every name, _ in @plan.drills { @is_drilled(vessel, name, departure) })
+  }
+
+  @check_vessel_and_time(vessel, departure)
+  due = @plan.drills.keys().map(name => Due { drill: name, calls: @calls(vessel, name, departure) })
+  Readiness {
+    vessel,
+    departure,
+    crew_size: @crews[vessel].duties.size,
+    vacancies: @vacancies(vessel),
+    due: due.filter(each => not each.calls.is_empty()),
+  }
+}
+
+// The vessel has a crew, and enough of them hold each emergency duty.
+spec fn Fleet.is_manned(self, vessel: Name) -> Bool {
+  crew = @crews[vessel]
+  crew.duties.size > 0
+    and every duty, needed in @plan.vessels[vessel].duties { crew.count_holders(duty) >= needed }
+}
+
+// Everyone aboard is in date for a drill, in each role that it asks of them.
+spec fn Fleet.is_drilled(self, vessel: Name, name: Name, at: Moment) -> Bool {
+  drill = @plan.drills[name]
+  every wanted: Credit {
+    if is_needed(wanted, name, drill, vessel, @crews[vessel]) {
+      @training.is_in_date(@plan, drill, wanted, at)
+    }
+  }
+}
+
+fn Fleet.vacancies(self, vessel: Name) -> List<Vacancy> {
+  @plan.vessels[vessel].duties.filter_map((duty, needed) => {
+    holders = @crews[vessel].count_holders(duty)
+    if holders < needed { Vacancy { duty, needed, holders } } else { none }
+  })
+}
+
+fn Fleet.calls(self, vessel: Name, name: Name, departure: Moment) -> List<Call> {
+  claim result.all(call => call.deadline > departure) == @is_drilled(vessel, name, departure)
+
+  needed = credits_needed(name, @plan.drills[name], vessel, @crews[vessel])
+  needed.filter_map(wanted => @training_call(wanted, departure))
+}
+
+fn Fleet.training_call(self, wanted: Credit, departure: Moment) -> Call? {
+  claim @training.is_in_date(@plan, @plan.drills[wanted.drill], wanted, departure)
+    == not (result is some(call) and call.deadline <= departure)
+
+  lapses_at = @training.lapses_at(@plan, @plan.drills[wanted.drill], wanted)
+    else return Call { person: wanted.person, reason: :untrained(wanted.role), deadline: departure }
+
+  if lapses_at > departure + @plan.lookahead() { return none }
+  Call { person: wanted.person, reason: :lapse(wanted.role), deadline: lapses_at }
 }
 
 // The vessel that a person is aboard, or none if they're ashore.

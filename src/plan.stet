@@ -63,6 +63,9 @@ pub fn Plan.find_flaw(self) -> Flaw? {
   none
 }
 
+pub fn Plan.lookahead(self) -> Duration { 1h * @lookahead_hours }
+pub fn Drill.interval(self) -> Duration { 24h * @interval_days }
+
 // Whether a drill that was held on one vessel counts for someone who now serves on another.
 pub fn Plan.credits(self, drill: Drill, held_on: Name, serving_on: Name) -> Bool {
   claim result

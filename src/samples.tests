@@ -51,3 +51,11 @@ pub fn crewed_fleet() -> Fleet {
   record(edit fleet, day(0), "Skua", joins)
   fleet
 }
+
+// The same crew, after they've all attended both drills on day 0.
+pub fn drilled_fleet() -> Fleet {
+  var fleet = crewed_fleet()
+  everyone: List<Name> = ["Ann", "Bo", "Cy", "Di"]
+  record(edit fleet, day(0), "Skua", [drill("fire", everyone), drill("boat", everyone)])
+  fleet
+}

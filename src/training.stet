@@ -1,7 +1,7 @@
 // When each person last attended each drill, on which vessel and in which role.
 import ./crew { Crew, Role }
 import ./events { Attendance }
-import ./plan { Name, Plan }
+import ./plan { Drill, Name, Plan }
 
 pub data Credit { person: Name, drill: Name, role: Role, vessel: Name }
 
@@ -42,15 +42,69 @@ fn Training.add(edit self, credits: [Credit], at: Moment) {
   for credit in credits { @latest[credit] = at }
 }
 
-// When a person last drilled in a role, on the vessel that `wanted` names or on one that's credited
-// for it.
-pub fn Training.last_drilled(self, plan: Plan, wanted: Credit) -> Moment? {
-  require plan.drills.has(wanted.drill)
+// A drill asks for training in each role that it exercises, of everyone aboard who fills that role.
+pub spec fn is_needed(credit: Credit, name: Name, drill: Drill, vessel: Name, crew: Crew) -> Bool {
+  credit.drill == name
+    and credit.vessel == vessel
+    and crew.fills(credit.person, credit.role)
+    and if credit.role is :duty(duty) { drill.duties.has(duty) } else { drill.all_hands }
+}
 
-  plan.vessels
-    .filter_map((held_on, _) => {
-      if not plan.credits(plan.drills[wanted.drill], held_on, wanted.vessel) { return none }
-      @latest.get(Credit { ..wanted, vessel: held_on })
-    })
-    .max()
+pub fn credits_needed(name: Name, drill: Drill, vessel: Name, crew: Crew) -> List<Credit> {
+  claim every credit: Credit {
+    result.has(credit) == is_needed(credit, name, drill, vessel, crew)
+  }
+
+  var needed = List<Credit>()
+  for person, _ in crew.duties {
+    invariant every credit: Credit {
+      needed.has(credit)
+        == (is_needed(credit, name, drill, vessel, crew) and not _rest.has(credit.person))
+    }
+
+    roles = crew.roles_of(person).filter(role => exercises(drill, role))
+    needed.append(roles.map(role => Credit { person, drill: name, role, vessel }))
+  }
+
+  needed
+}
+
+pub fn exercises(drill: Drill, role: Role) -> Bool {
+  match role {
+    :hand => drill.all_hands
+    :duty(duty) => drill.duties.has(duty)
+  }
+}
+
+// Whether, at some time, a person's last drill in a role is less than an interval old, on the
+// vessel that `wanted` names or on one that's credited for it.
+pub spec fn Training.is_in_date(
+  self,
+  plan: Plan,
+  drill: Drill,
+  wanted: Credit,
+  at: Moment,
+) -> Bool {
+  any held_on, _ in plan.vessels {
+    plan.credits(drill, held_on, wanted.vessel)
+      and @latest.get(Credit { ..wanted, vessel: held_on }) is some(held_at)
+      and at < held_at + 24h * drill.interval_days
+  }
+}
+
+// When a person's training in a role lapses on the vessel that `wanted` names, or none if they've
+// had none that counts there.
+pub fn Training.lapses_at(self, plan: Plan, drill: Drill, wanted: Credit) -> Moment? {
+  claim every at: Moment {
+    @is_in_date(plan, drill, wanted, at) == (result is some(end) and at < end)
+  }
+
+  var last: Moment? = none
+  for held_on, _ in plan.vessels {
+    if not plan.credits(drill, held_on, wanted.vessel) { continue }
+    held_at = @latest.get(Credit { ..wanted, vessel: held_on }) else continue
+    last = max(held_at, last else held_at)
+  }
+
+  (try last) + drill.interval()
 }

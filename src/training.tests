@@ -2,8 +2,9 @@ import ./events { Event }
 import ./fleet { Fleet }
 import ./samples { crewed_fleet, day, drill, join, leave, record, swap_duties }
 
-fn on_skua(fleet: Fleet, person: Name, name: Name, role: Role = :hand) -> Moment? {
-  fleet.training.last_drilled(fleet.plan, Credit { person, drill: name, role, vessel: "Skua" })
+fn lapse_on_skua(fleet: Fleet, person: Name, name: Name, role: Role = :hand) -> Moment? {
+  wanted = Credit { person, drill: name, role, vessel: "Skua" }
+  fleet.training.lapses_at(fleet.plan, fleet.plan.drills[name], wanted)
 }
 
 test "a drill counts only for those who attended it while aboard" {
@@ -13,9 +14,9 @@ test "a drill counts only for those who attended it while aboard" {
   held = Event { at: day(2), vessel: "Skua", action: drill("fire", ["Ann", "Di", "Ed"]) }
   expect fleet.record(held) == ["Di", "Ed"]
 
-  expect on_skua(fleet, "Ann", "fire") == day(2)
-  expect on_skua(fleet, "Ann", "boat") is none
-  expect on_skua(fleet, each("Cy", "Di", "Ed"), "fire") is none
+  expect lapse_on_skua(fleet, "Ann", "fire") == day(2 + 30)
+  expect lapse_on_skua(fleet, "Ann", "boat") is none
+  expect lapse_on_skua(fleet, each("Cy", "Di", "Ed"), "fire") is none
 }
 
 test "a drill has to be in the plan, and attended by someone aboard" {
@@ -28,8 +29,8 @@ test "a drill has to be in the plan, and attended by someone aboard" {
 test "training stays with the person when duties are swapped" {
   var fleet = crewed_fleet()
   record(edit fleet, day(1), "Skua", [drill("fire", ["Ann", "Bo"]), swap_duties("Ann", "Bo")])
-  expect on_skua(fleet, "Bo", "fire", :duty("hose")) == day(1)
-  expect on_skua(fleet, "Ann", "fire", :duty("hose")) is none
+  expect lapse_on_skua(fleet, "Bo", "fire", :duty("hose")) == day(1 + 30)
+  expect lapse_on_skua(fleet, "Ann", "fire", :duty("hose")) is none
 }
 
 test "the latest drill is found among the vessels that are credited" {
@@ -38,6 +39,6 @@ test "the latest drill is found among the vessels that are credited" {
   visit = [join("Cy"), drill("fire", ["Cy"]), drill("boat", ["Cy"]), leave("Cy")]
   record(edit fleet, day(2), "Tern", visit)
   record(edit fleet, day(3), "Otter", visit)
-  expect on_skua(fleet, "Cy", "fire") == day(2)
-  expect on_skua(fleet, "Cy", "boat") == day(1)
+  expect lapse_on_skua(fleet, "Cy", "fire") == day(2 + 30)
+  expect lapse_on_skua(fleet, "Cy", "boat") == day(1 + 90)
 }

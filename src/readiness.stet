@@ -1,0 +1,43 @@
+// The answer for one departure: whether the ferry may sail, which drills are due, and for whom.
+import ./crew { Role }
+import ./plan { Name }
+
+pub data Readiness {
+  vessel: Name,
+  departure: Moment,
+  crew_size: Int,
+  vacancies: List<Vacancy>,
+  due: List<Due>,  // These are in the plan's order.
+}
+
+// An emergency duty that too few people hold.
+pub data Vacancy { duty: Name, needed: Int, holders: Int }
+
+// A drill that somebody has to attend.
+pub data Due { drill: Name, calls: List<Call> }
+
+// One reason that a person has to attend a drill. They may have several.
+pub data Call { person: Name, reason: Reason, deadline: Moment }
+
+pub type Reason =
+  | untrained(Role)  // The deadline is the departure.
+  | lapse(Role)      // The deadline is when the training lapses, or when it did.
+
+pub fn Readiness.may_sail(self) -> Bool {
+  @crew_size > 0 and @vacancies.is_empty() and not @due.any(due => due.is_due_by(@departure))
+}
+
+pub fn Readiness.due_before_departure(self) -> List<Due> {
+  @due.filter(due => due.is_due_by(@departure))
+}
+
+pub fn Readiness.due_soon_after(self) -> List<Due> {
+  @due.filter(due => not due.is_due_by(@departure))
+}
+
+pub fn Due.is_due_by(self, at: Moment) -> Bool { @calls.any(call => call.deadline <= at) }
+
+// Everyone who has to attend, once each and in order of name.
+pub fn Due.attendees(self) -> List<Name> {
+  Set.of(@calls.map(call => call.person)).into_list().sorted()
+}
