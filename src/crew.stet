@@ -1,7 +1,7 @@
 // Who is aboard one vessel, and which emergency duties they hold. Training is kept elsewhere, under
 // each person's name, so nothing here can move it.
 import ./events { Refusal }
-import ./plan { Name }
+import ./plan { Drill, Name }
 
 // What a person drills as. Everyone aboard is a hand, whatever duties they hold as well.
 pub type Role = hand | duty(Name)
@@ -26,6 +26,16 @@ pub fn Crew.roles_of(self, person: Name) -> List<Role> {
 
   held = @duties.get(person) else return []
   [Role.hand] + held.keys().map(duty => Role.duty(duty))
+}
+
+// Whether a person is aboard and the drill is for them, as a hand or by one of their duties.
+pub fn Crew.takes_part(self, drill: Drill, person: Name) -> Bool {
+  claim result
+    == (@has(person)
+      and (drill.all_hands or any duty in drill.duties { @fills(person, :duty(duty)) }))
+
+  held = @duties.get(person) else return false
+  drill.all_hands or held.has_any(drill.duties)
 }
 
 pub fn Crew.count_holders(self, duty: Name) -> Int { @duties.count((_, held) => held.has(duty)) }

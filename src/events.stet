@@ -12,6 +12,7 @@ pub type Action =
   | assign(Posting)  // The duties replace those that the person had.
   | swap(Swap)
   | drill(Attendance)
+  | sail  // This is a record of what happened, so it's accepted even if the ferry wasn't ready.
 
 pub data Posting { person: Name, duties: Set<Name> = Set() }
 pub data Leaving { person: Name }

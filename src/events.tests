@@ -6,6 +6,7 @@ fn action_of(fields: Str) -> Action {
 
 test "each kind of event is read" {
   expect action_of(`"event": "join", "person": "Ann"`) == join("Ann")
+  expect action_of(`"event": "sail"`) == :sail
   expect action_of(`"event": "leave", "person": "Ann"`) == leave("Ann")
   expect action_of(`"event": "assign", "person": "Bo", "duties": ["hose"]`)
     == assign("Bo", ["hose"])

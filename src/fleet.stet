@@ -2,20 +2,26 @@
 import ./crew { Crew }
 import ./events { Attendance, Event, Posting, Refusal }
 import ./plan { Name, Plan }
-import ./readiness { Call, Due, Readiness, Vacancy }
+import ./readiness { Call, Due, Readiness, Tally, Vacancy }
 import ./training { Credit, Training, credits_needed, is_earned, is_needed }
+import ./turnover { Turnover }
 
 pub type Fleet {
   pub readonly plan: Plan,
   pub readonly crews: Map<Name, Crew>,  // There's one for each vessel in the plan.
   pub readonly training: Training = Training.new(),
-  latest: Moment? = none,  // The time of the last event.
+  turnover: Map<(Name, Name), Turnover>,  // There's one for each vessel and drill.
+  latest: Moment? = none,                 // The time of the last event.
 }
+  claim every vessel, _ in @plan.vessels {
+    @crews.has(vessel) and every drill, _ in @plan.drills { @turnover.has((vessel, drill)) }
+  }
 
 pub fn Fleet.new(take plan: Plan) -> Fleet {
   if plan.find_flaw() is some(flaw) { fail flaw }
   crews = Map.of(plan.vessels.keys(), vessel => (vessel, Crew.new()))
-  Fleet { plan, crews }
+  pairs = plan.vessels.keys().flat_map(vessel => plan.drills.keys().map(drill => (vessel, drill)))
+  Fleet { plan, crews, turnover: Map.of(pairs, pair => (pair, Turnover.new())) }
 }
 
 // Events at the same time take effect in the order that they're recorded.
@@ -38,6 +44,9 @@ pub fn Fleet.record(edit self, event: Event) -> List<Name> {
     }
   }
 
+  // Crew changes leave the crew at the last drill alone, so someone who returns isn't new.
+  claim if event.action is not :drill(_) | :sail { identical(@turnover, old @turnover) }
+
   var uncredited = List<Name>()
   @check_vessel_and_time(event.vessel, event.at)
   match event.action {
@@ -55,6 +64,7 @@ pub fn Fleet.record(edit self, event: Event) -> List<Name> {
     }
     :swap(pair) => @crews[event.vessel].swap_duties(pair.person, pair.other)
     :drill(attendance) => uncredited = @hold_drill(event.vessel, event.at, attendance)
+    :sail => @sail(event.vessel, event.at)
   }
 
   @latest = event.at
@@ -66,12 +76,14 @@ pub fn Fleet.readiness(self, vessel: Name, departure: Moment) -> Readiness {
   claim fails == (not @plan.vessels.has(vessel) or (@latest is some(latest) and departure < latest))
   claim if succeeds {
     result.may_sail()
-      == (@is_manned(vessel)
-        and every name, _ in @plan.drills { @is_drilled(vessel, name, departure) })
+      == (@is_manned(vessel) and every name, _ in @plan.drills {
+        @is_drilled(vessel, name, departure)
+          and not @is_overdue_by_turnover(vessel, name, departure)
+      })
   }
 
   @check_vessel_and_time(vessel, departure)
-  due = @plan.drills.keys().map(name => Due { drill: name, calls: @calls(vessel, name, departure) })
+  due = @plan.drills.keys().map(name => @due(vessel, name, departure))
   Readiness {
     vessel,
     departure,
@@ -105,7 +117,23 @@ fn Fleet.vacancies(self, vessel: Name) -> List<Vacancy> {
   })
 }
 
-fn Fleet.calls(self, vessel: Name, name: Name, departure: Moment) -> List<Call> {
+spec fn Fleet.is_overdue_by_turnover(self, vessel: Name, name: Name, at: Moment) -> Bool {
+  @turnover[(vessel, name)].is_overdue(@plan.drills[name], @crews[vessel], at)
+}
+
+fn Fleet.due(self, vessel: Name, name: Name, departure: Moment) -> Due {
+  claim result.is_due_by(departure)
+    == (not @is_drilled(vessel, name, departure)
+      or @is_overdue_by_turnover(vessel, name, departure))
+
+  turnover = @turnover[(vessel, name)]
+  drill = @plan.drills[name]
+  crew = @crews[vessel]
+  calls = @training_calls(vessel, name, departure) + turnover.calls(drill, crew, departure)
+  Due { drill: name, calls, turnover: turnover.tally(drill, crew) }
+}
+
+fn Fleet.training_calls(self, vessel: Name, name: Name, departure: Moment) -> List<Call> {
   claim result.all(call => call.deadline > departure) == @is_drilled(vessel, name, departure)
 
   needed = credits_needed(name, @plan.drills[name], vessel, @crews[vessel])
@@ -121,6 +149,13 @@ fn Fleet.training_call(self, wanted: Credit, departure: Moment) -> Call? {
 
   if lapses_at > departure + @plan.lookahead() { return none }
   Call { person: wanted.person, reason: :lapse(wanted.role), deadline: lapses_at }
+}
+
+// Who is new to a vessel since it last held a drill, whether or not that makes the drill due.
+pub fn Fleet.tally(self, vessel: Name, drill: Name) -> Tally {
+  if not @plan.vessels.has(vessel) { fail Refusal.unknown_vessel(vessel) }
+  if not @plan.drills.has(drill) { fail Refusal.unknown_drill(drill) }
+  @turnover[(vessel, drill)].tally(@plan.drills[drill], @crews[vessel])
 }
 
 // The vessel that a person is aboard, or none if they're ashore.
@@ -151,5 +186,12 @@ fn Fleet.hold_drill(edit self, vessel: Name, at: Moment, attendance: Attendance)
   if not attendance.attendees.any(person => crew.has(person)) { fail Refusal.nobody_attended }
 
   @training.add_drill(attendance, vessel, crew, at)
+  @turnover[(vessel, attendance.drill)].note_drill(crew)
   attendance.attendees.keys().filter(person => not crew.has(person))
+}
+
+fn Fleet.sail(edit self, vessel: Name, at: Moment) {
+  for name, drill in @plan.drills {
+    @turnover[(vessel, name)].note_sailing(drill, @crews[vessel], at)
+  }
 }

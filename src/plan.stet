@@ -29,11 +29,21 @@ pub data Drill {
   all_hands: Bool = true,     // Everyone aboard needs it, whatever their duties.
   duties: Set<Name> = Set(),  // Whoever holds one of these needs to have drilled in that duty.
   credits_sisters: Bool = false,
+  turnover: TurnoverRule? = none,
 }
+
+// When turnover is above the threshold, the drill is due this long after the ferry first sails.
+// With no grace, it's due before departure.
+pub data TurnoverRule { above: Threshold, grace_hours: Count = 0 }
+
+pub type Threshold = percent(Percent) | people(Count)
+pub type Percent = Int where 0 <= it <= 99  // Turnover could never be above 100.
 
 pub Plan is Json
 Vessel is Json
 Drill is Json
+TurnoverRule is Json
+Threshold is Json
 
 // A mistake in a plan that would leave a drill asking less than the operator meant.
 pub type Flaw = for_nobody(drill: Name) | unknown_duty(drill: Name, duty: Name)
@@ -65,6 +75,7 @@ pub fn Plan.find_flaw(self) -> Flaw? {
 
 pub fn Plan.lookahead(self) -> Duration { 1h * @lookahead_hours }
 pub fn Drill.interval(self) -> Duration { 24h * @interval_days }
+pub fn TurnoverRule.grace(self) -> Duration { 1h * @grace_hours }
 
 // Whether a drill that was held on one vessel counts for someone who now serves on another.
 pub fn Plan.credits(self, drill: Drill, held_on: Name, serving_on: Name) -> Bool {

@@ -13,6 +13,7 @@ test "a misspelled field, a repeated name or a number out of range is refused" {
   expect edited("credits_sisters", "credit_sisters") fails json.Error { .. }
   expect edited(`"Tern"`, `"Skua"`) fails json.Error { .. }
   expect edited("30", "0") fails json.Error { path: "drills.fire.interval_days", .. }
+  expect edited("25", "100") fails json.Error { .. }
   expect edited("48", "-1") fails json.Error { path: "lookahead_hours", .. }
 }
 

@@ -14,7 +14,10 @@ pub data Readiness {
 pub data Vacancy { duty: Name, needed: Int, holders: Int }
 
 // A drill that somebody has to attend.
-pub data Due { drill: Name, calls: List<Call> }
+pub data Due { drill: Name, calls: List<Call>, turnover: Tally }
+
+// Of the people aboard whom a drill is for, those who weren't aboard when it was last held.
+pub data Tally { newcomers: List<Name>, out_of: Int }
 
 // One reason that a person has to attend a drill. They may have several.
 pub data Call { person: Name, reason: Reason, deadline: Moment }
@@ -22,6 +25,7 @@ pub data Call { person: Name, reason: Reason, deadline: Moment }
 pub type Reason =
   | untrained(Role)  // The deadline is the departure.
   | lapse(Role)      // The deadline is when the training lapses, or when it did.
+  | newcomer         // Turnover is above its threshold, and this person is part of it.
 
 pub fn Readiness.may_sail(self) -> Bool {
   @crew_size > 0 and @vacancies.is_empty() and not @due.any(due => due.is_due_by(@departure))

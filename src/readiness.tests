@@ -56,7 +56,10 @@ test "a sister ship credits only the drills that permit it" {
   record(edit fleet, day(1), "Skua", [leave("Ann"), leave("Bo"), leave("Cy")])
   record(edit fleet, day(1), "Tern", [join("Ann", ["coxswain"]), join("Bo", ["hose"])])
   record(edit fleet, day(1), "Otter", [join("Cy")])
-  expect names(fleet.readiness("Tern", day(1)).due_before_departure()) == ["boat: Ann"]
+  tern = fleet.readiness("Tern", day(1))
+  expect names(tern.due_before_departure()) == ["boat: Ann"]
+  expect tern.due_before_departure()[0].calls.any(call => call.reason is :untrained(_))
+  expect names(tern.due_soon_after()) == ["fire: Ann Bo"]  // They're in date, but new to Tern.
   expect names(fleet.readiness("Otter", day(1)).due_before_departure()) == ["fire: Cy"]
 }
 

@@ -13,8 +13,14 @@ pub const plan_json = `
       "Otter": {"duties": {"hose": 0}}
     },
     "drills": {
-      "fire": {"interval_days": 30, "duties": ["hose"], "credits_sisters": true},
-      "boat": {"interval_days": 90, "all_hands": false, "duties": ["coxswain"]}
+      "fire": {
+        "interval_days": 30, "duties": ["hose"], "credits_sisters": true,
+        "turnover": {"above": {"percent": 25}, "grace_hours": 24}
+      },
+      "boat": {
+        "interval_days": 90, "all_hands": false, "duties": ["coxswain"],
+        "turnover": {"above": {"people": 0}}
+      }
     }
   }
   `

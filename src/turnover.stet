@@ -1,0 +1,78 @@
+// How far one vessel's crew has changed since it last held one kind of drill.
+import ./crew { Crew }
+import ./plan { Drill, Name, Threshold }
+import ./readiness { Call, Tally }
+
+pub type Turnover {
+  // Everyone who was aboard at the last drill. Before the first one, everybody is new.
+  pub readonly crew_at_drill: Set<Name> = Set(),
+  // The first sailing since then with turnover above its threshold. The grace period runs from it.
+  pub readonly first_sailing: Moment? = none,
+}
+
+pub fn Turnover.new() -> Turnover { Turnover {} }
+
+pub fn Turnover.tally(self, drill: Drill, crew: Crew) -> Tally {
+  // A newcomer is someone aboard now, whom the drill is for, who wasn't aboard at the last one.
+  claim every person: Name {
+    result.newcomers.has(person)
+      == (crew.takes_part(drill, person) and not @crew_at_drill.has(person))
+  }
+
+  claim result.out_of == crew.duties.keys().count(person => crew.takes_part(drill, person))
+  claim result.newcomers.size == crew.duties.keys()
+    .count(person => crew.takes_part(drill, person) and not @crew_at_drill.has(person))
+
+  people = crew.duties.keys().filter(person => crew.takes_part(drill, person))
+  Tally { newcomers: people.filter(person => not @crew_at_drill.has(person)), out_of: people.size }
+}
+
+// Whole numbers are compared, so nothing is rounded, and exactly the threshold isn't above it.
+fn is_above(tally: Tally, threshold: Threshold) -> Bool {
+  match threshold {
+    :percent(percent) => tally.newcomers.size * 100 > percent * tally.out_of
+    :people(people) => tally.newcomers.size > people
+  }
+}
+
+// Turnover is above its threshold, and a departure at this time would have no grace left.
+pub spec fn Turnover.is_overdue(self, drill: Drill, crew: Crew, departure: Moment) -> Bool {
+  rule = drill.turnover else return false
+  aboard = crew.duties.keys()
+  all = aboard.count(person => crew.takes_part(drill, person))
+  new = aboard.count(person => crew.takes_part(drill, person) and not @crew_at_drill.has(person))
+  is_too_many = match rule.above {
+    :percent(percent) => new * 100 > percent * all
+    :people(people) => new > people
+  }
+
+  is_too_many and departure >= (@first_sailing else departure) + 1h * rule.grace_hours
+}
+
+// The newcomers, if there are too many of them, with their deadline for a departure at this time.
+pub fn Turnover.calls(self, drill: Drill, crew: Crew, departure: Moment) -> List<Call> {
+  claim result.any(call => call.deadline <= departure) == @is_overdue(drill, crew, departure)
+
+  rule = drill.turnover else return []
+  tally = @tally(drill, crew)
+  if not is_above(tally, rule.above) { return [] }
+
+  deadline = (@first_sailing else departure) + rule.grace()
+  tally.newcomers.map(person => Call { person, reason: :newcomer, deadline })
+}
+
+pub fn Turnover.note_sailing(edit self, drill: Drill, crew: Crew, at: Moment) {
+  // Calling at another port never restarts the grace period.
+  claim if old @first_sailing is not none { identical(self, old self) }
+  claim identical(@crew_at_drill, old @crew_at_drill)
+
+  rule = drill.turnover else return
+  if @first_sailing is none and is_above(@tally(drill, crew), rule.above) { @first_sailing = at }
+}
+
+pub fn Turnover.note_drill(edit self, crew: Crew) {
+  claim every person: Name { @crew_at_drill.has(person) == crew.has(person) }
+
+  @crew_at_drill = Set.of(crew.duties.keys())
+  @first_sailing = none
+}

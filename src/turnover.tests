@@ -1,0 +1,98 @@
+import ./events { Action }
+import ./fleet { Fleet }
+import ./samples { day, drill, drilled_fleet, join, leave, record }
+
+// Ed, Flo and Gus are in date for fire drills from the sister ship, so only turnover can call them.
+fn fleet_with_reliefs() -> Fleet {
+  var fleet = drilled_fleet()
+  for person in ["Ed", "Flo", "Gus"] {
+    record(edit fleet, day(0), "Tern", [join(person), drill("fire", [person]), leave(person)])
+  }
+
+  fleet
+}
+
+// Half of Skua's crew is new from day 1.
+fn relieved_fleet() -> Fleet {
+  var fleet = fleet_with_reliefs()
+  record(edit fleet, day(1), "Skua", [leave("Cy"), leave("Di"), join("Ed"), join("Flo")])
+  fleet
+}
+
+fn calls_on(fleet: Fleet, departure: Moment) -> List<Call> {
+  fleet.readiness("Skua", departure).due.flat_map(due => due.calls)
+}
+
+fn newcomer(person: Name, deadline: Moment) -> Call { Call { person, reason: :newcomer, deadline } }
+
+test "exactly the threshold calls no drill, and one more calls the newcomers" {
+  var fleet = fleet_with_reliefs()
+  record(edit fleet, day(1), "Skua", [leave("Cy"), join("Ed")])
+  expect calls_on(fleet, day(1)).is_empty()
+
+  record(edit fleet, day(1), "Skua", [join("Flo")])
+  expect calls_on(fleet, day(1)) == [newcomer("Ed", day(2)), newcomer("Flo", day(2))]
+  expect fleet.readiness("Skua", day(1)).may_sail()
+}
+
+test "a share isn't rounded" {
+  tally = Tally { newcomers: ["Ed"], out_of: 3 }
+  expect is_above(tally, :percent(33)) and not is_above(tally, :percent(34))
+  expect is_above(tally, :people(0)) and not is_above(tally, :people(1))
+  expect not is_above(Tally { newcomers: [], out_of: 0 }, :percent(0))
+}
+
+test "someone who leaves and returns isn't new, and nor is a visitor who has gone" {
+  var fleet = relieved_fleet()
+  record(edit fleet, day(2), "Skua", [leave("Ed"), leave("Flo"), join("Cy"), join("Di")])
+  expect fleet.tally("Skua", "fire") == Tally { newcomers: [], out_of: 4 }
+}
+
+test "a berth that changes hands twice counts once" {
+  var fleet = fleet_with_reliefs()
+  record(edit fleet, day(1), "Skua", [leave("Cy"), join("Ed"), leave("Ed"), join("Flo")])
+  expect fleet.tally("Skua", "fire") == Tally { newcomers: ["Flo"], out_of: 4 }
+}
+
+test "someone who was ashore for the last drill is new" {
+  var fleet = drilled_fleet()
+  record(edit fleet, day(1), "Skua", [leave("Cy"), drill("fire", ["Ann"]), join("Cy")])
+  expect fleet.tally("Skua", "fire").newcomers == ["Cy"]
+}
+
+test "a drill for some duties counts only their holders, and with no grace it stops the ferry" {
+  var fleet = drilled_fleet()
+  record(edit fleet, day(1), "Skua", [leave("Ann"), join("Ed", ["coxswain"]), join("Flo")])
+  expect fleet.tally("Skua", "boat") == Tally { newcomers: ["Ed"], out_of: 1 }
+
+  record(edit fleet, day(1), "Skua", [drill("boat", ["Ed"]), leave("Ed"), leave("Flo")])
+  record(edit fleet, day(1), "Skua", [join("Ann", ["coxswain"])])
+  expect calls_on(fleet, day(1)) == [newcomer("Ann", day(1))]
+  expect not fleet.readiness("Skua", day(1)).may_sail()
+}
+
+test "the grace period runs from the first sailing, whatever ports come after" {
+  var fleet = relieved_fleet()
+  expect calls_on(fleet, day(5))[0].deadline == day(6)
+
+  record(edit fleet, day(5), "Skua", [Action.sail])
+  record(edit fleet, day(5) + 12h, "Skua", [leave("Flo"), Action.sail, join("Gus"), Action.sail])
+  expect calls_on(fleet, day(5) + 13h) == [newcomer("Ed", day(6)), newcomer("Gus", day(6))]
+  expect fleet.readiness("Skua", day(6) - 1s).may_sail()
+  expect not fleet.readiness("Skua", day(6)).may_sail()
+}
+
+test "a sailing within the threshold starts no grace period" {
+  var fleet = fleet_with_reliefs()
+  record(edit fleet, day(1), "Skua", [join("Ed"), Action.sail, join("Flo")])
+  expect calls_on(fleet, day(3))[0].deadline == day(4)
+}
+
+test "a drill starts the count and the grace period again" {
+  var fleet = relieved_fleet()
+  record(edit fleet, day(1), "Skua", [Action.sail, drill("fire", ["Ed", "Flo"])])
+  expect calls_on(fleet, day(3)).is_empty()
+
+  record(edit fleet, day(3), "Skua", [join("Cy"), join("Di")])
+  expect calls_on(fleet, day(3)) == [newcomer("Cy", day(4)), newcomer("Di", day(4))]
+}
