@@ -186,7 +186,12 @@ fn Fleet.hold_drill(edit self, vessel: Name, at: Moment, attendance: Attendance)
   if not attendance.attendees.any(person => crew.has(person)) { fail Refusal.nobody_attended }
 
   @training.add_drill(attendance, vessel, crew, at)
-  @turnover[(vessel, attendance.drill)].note_drill(crew)
+  @turnover[(vessel, attendance.drill)].note_drill(
+    @plan.drills[attendance.drill],
+    crew,
+    attendance.attendees,
+    at,
+  )
   attendance.attendees.keys().filter(person => not crew.has(person))
 }
 

@@ -26,6 +26,7 @@ pub type Reason =
   | untrained(Role)  // The deadline is the departure.
   | lapse(Role)      // The deadline is when the training lapses, or when it did.
   | newcomer         // Turnover is above its threshold, and this person is part of it.
+  | absentee         // Turnover called this person to a drill, which was held without them.
 
 pub fn Readiness.may_sail(self) -> Bool {
   @crew_size > 0 and @vacancies.is_empty() and not @due.any(due => due.is_due_by(@departure))

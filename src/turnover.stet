@@ -8,6 +8,9 @@ pub type Turnover {
   pub readonly crew_at_drill: Set<Name> = Set(),
   // The first sailing since then with turnover above its threshold. The grace period runs from it.
   pub readonly first_sailing: Moment? = none,
+  // Newcomers who missed a drill that turnover called for, and the deadline that they had. They no
+  // longer count as new, so without this a drill for one person would let all the others off.
+  pub readonly absentees: Map<Name, Moment> = Map(),
 }
 
 pub fn Turnover.new() -> Turnover { Turnover {} }
@@ -35,8 +38,14 @@ fn is_above(tally: Tally, threshold: Threshold) -> Bool {
   }
 }
 
-// Turnover is above its threshold, and a departure at this time would have no grace left.
+// At a departure at this time, newcomers or absentees would have no grace left.
 pub spec fn Turnover.is_overdue(self, drill: Drill, crew: Crew, departure: Moment) -> Bool {
+  @has_overdue_newcomers(drill, crew, departure) or any person, deadline in @absentees {
+    crew.takes_part(drill, person) and deadline <= departure
+  }
+}
+
+spec fn Turnover.has_overdue_newcomers(self, drill: Drill, crew: Crew, departure: Moment) -> Bool {
   rule = drill.turnover else return false
   aboard = crew.duties.keys()
   all = aboard.count(person => crew.takes_part(drill, person))
@@ -49,9 +58,29 @@ pub spec fn Turnover.is_overdue(self, drill: Drill, crew: Crew, departure: Momen
   is_too_many and departure >= (@first_sailing else departure) + 1h * rule.grace_hours
 }
 
-// The newcomers, if there are too many of them, with their deadline for a departure at this time.
+// Everyone whom turnover calls to the drill, with their deadline for a departure at this time.
 pub fn Turnover.calls(self, drill: Drill, crew: Crew, departure: Moment) -> List<Call> {
   claim result.any(call => call.deadline <= departure) == @is_overdue(drill, crew, departure)
+
+  @newcomer_calls(drill, crew, departure) + @absentee_calls(drill, crew)
+}
+
+fn Turnover.absentee_calls(self, drill: Drill, crew: Crew) -> List<Call> {
+  claim every call: Call {
+    result.has(call)
+      == (call.reason == :absentee
+        and crew.takes_part(drill, call.person)
+        and @absentees.get(call.person) == call.deadline)
+  }
+
+  @absentees.filter_map((person, deadline) => {
+    if crew.takes_part(drill, person) { Call { person, reason: :absentee, deadline } } else { none }
+  })
+}
+
+fn Turnover.newcomer_calls(self, drill: Drill, crew: Crew, departure: Moment) -> List<Call> {
+  claim result.any(call => call.deadline <= departure)
+    == @has_overdue_newcomers(drill, crew, departure)
 
   rule = drill.turnover else return []
   tally = @tally(drill, crew)
@@ -70,9 +99,32 @@ pub fn Turnover.note_sailing(edit self, drill: Drill, crew: Crew, at: Moment) {
   if @first_sailing is none and is_above(@tally(drill, crew), rule.above) { @first_sailing = at }
 }
 
-pub fn Turnover.note_drill(edit self, crew: Crew) {
+pub fn Turnover.note_drill(edit self, drill: Drill, crew: Crew, attendees: Set<Name>, at: Moment) {
   claim every person: Name { @crew_at_drill.has(person) == crew.has(person) }
 
+  // A drill never lets off someone who missed it, or gives them longer.
+  claim every call in (old self).calls(drill, crew, at) {
+    attendees.has(call.person)
+      or (@absentees.get(call.person) is some(deadline) and deadline <= call.deadline)
+  }
+
+  @keep_deadlines(@calls(drill, crew, at))
+  @absentees.retain((person, _) => not (attendees.has(person) and crew.has(person)))
   @crew_at_drill = Set.of(crew.duties.keys())
   @first_sailing = none
+}
+
+// Keeps the earliest deadline of each person who is called.
+fn Turnover.keep_deadlines(edit self, calls: [Call]) {
+  claim every call in calls {
+    @absentees.get(call.person) is some(kept) and kept <= call.deadline
+  }
+
+  for index, call in calls {
+    invariant every done in calls[..index] {
+      @absentees.get(done.person) is some(kept) and kept <= done.deadline
+    }
+
+    @absentees[call.person] = min(call.deadline, @absentees.get(call.person) else call.deadline)
+  }
 }

@@ -25,6 +25,8 @@ fn calls_on(fleet: Fleet, departure: Moment) -> List<Call> {
 
 fn newcomer(person: Name, deadline: Moment) -> Call { Call { person, reason: :newcomer, deadline } }
 
+fn absentee(person: Name, deadline: Moment) -> Call { Call { person, reason: :absentee, deadline } }
+
 test "exactly the threshold calls no drill, and one more calls the newcomers" {
   var fleet = fleet_with_reliefs()
   record(edit fleet, day(1), "Skua", [leave("Cy"), join("Ed")])
@@ -95,4 +97,26 @@ test "a drill starts the count and the grace period again" {
 
   record(edit fleet, day(3), "Skua", [join("Cy"), join("Di")])
   expect calls_on(fleet, day(3)) == [newcomer("Cy", day(4)), newcomer("Di", day(4))]
+}
+
+test "a newcomer who misses the drill keeps their deadline until they attend one" {
+  var fleet = relieved_fleet()
+  record(edit fleet, day(1), "Skua", [Action.sail])
+  record(edit fleet, day(1) + 6h, "Skua", [drill("fire", ["Ann", "Ed"])])
+  record(edit fleet, day(1) + 7h, "Skua", [drill("fire", ["Ann"])])
+  expect fleet.tally("Skua", "fire").newcomers.is_empty()
+  expect calls_on(fleet, day(2)) == [absentee("Flo", day(2))]
+  expect not fleet.readiness("Skua", day(2)).may_sail()
+
+  record(edit fleet, day(2), "Skua", [drill("fire", ["Flo"])])
+  expect calls_on(fleet, day(2)).is_empty()
+}
+
+test "an absentee holds the ferry only while aboard, and can't be signed for while ashore" {
+  var fleet = relieved_fleet()
+  record(edit fleet, day(1), "Skua", [drill("fire", ["Ed"]), leave("Flo")])
+  expect calls_on(fleet, day(3)).is_empty()
+
+  record(edit fleet, day(3), "Skua", [drill("fire", ["Ed", "Flo"]), join("Flo")])
+  expect calls_on(fleet, day(3)) == [absentee("Flo", day(2))]
 }
