@@ -1,0 +1,55 @@
+// The library's answers as text for people.
+import time
+import unicode
+import ./crew { Role }
+import ./readiness { Call, Due, Readiness }
+
+pub fn of_readiness(readiness: Readiness) -> Text {
+  verdict = if readiness.may_sail() { "may sail" } else { "may not sail" }
+  var text = "{readiness.vessel} {verdict} at {time_text(readiness.departure)}.\n"
+  if readiness.crew_size == 0 { text.add("Nobody is aboard.\n") }
+  for vacancy in readiness.vacancies {
+    text.add("Too few hold the duty {vacancy.duty}: {vacancy.holders} of {vacancy.needed}.\n")
+  }
+
+  for due in readiness.due_before_departure() {
+    text.add(due_text("Due before departure", due, readiness.departure))
+  }
+
+  for due in readiness.due_soon_after() {
+    text.add(due_text("Due soon after", due, readiness.departure))
+  }
+
+  text
+}
+
+fn due_text(heading: Str, due: Due, departure: Moment) -> Text {
+  calls = due.calls.sorted_by(call => (max(call.deadline, departure), call.person[..]))
+  rows: List<List<Text>> = calls.map(call => [
+    "  {call.person}",
+    if call.deadline <= departure { "now" } else { "before {time_text(call.deadline)}" },
+    reason_text(call, due, departure),
+  ])
+
+  "\n{heading}: {due.drill}\n{unicode.format_table(rows, [])}"
+}
+
+fn reason_text(call: Call, due: Due, departure: Moment) -> Text {
+  match call.reason {
+    :untrained(role) => "no training{role_text(role)} that counts here"
+    :lapse(role) if call.deadline <= departure =>
+      "training{role_text(role)} lapsed at {time_text(call.deadline)}"
+    :lapse(role) => "training{role_text(role)} lapses then"
+    :newcomer => "turnover: {due.turnover.newcomers.size} new out of {due.turnover.out_of}"
+    :absentee => "turnover: missed the drill that it called for"
+  }
+}
+
+fn role_text(role: Role) -> Text {
+  match role {
+    :hand => ""
+    :duty(duty) => " as {duty}"
+  }
+}
+
+fn time_text(at: Moment) -> Text { "{time.Timestamp.of(at)}" }
