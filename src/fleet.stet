@@ -2,7 +2,7 @@
 import ./crew { Crew }
 import ./events { Attendance, Event, Posting, Refusal }
 import ./plan { Name, Plan }
-import ./readiness { Call, Due, Readiness, Tally, Vacancy }
+import ./readiness { Call, Due, Readiness, Standing, Tally, Vacancy }
 import ./training { Credit, Training, credits_needed, is_earned, is_needed }
 import ./turnover { Turnover }
 
@@ -149,6 +149,21 @@ fn Fleet.training_call(self, wanted: Credit, departure: Moment) -> Call? {
 
   if lapses_at > departure + @plan.lookahead() { return none }
   Call { person: wanted.person, reason: :lapse(wanted.role), deadline: lapses_at }
+}
+
+// All the training that a vessel's crew needs, in order of name, whether or not any is due.
+pub fn Fleet.standings(self, vessel: Name) -> List<Standing> {
+  if not @plan.vessels.has(vessel) { fail Refusal.unknown_vessel(vessel) }
+
+  var standings = List<Standing>()
+  for name, drill in @plan.drills {
+    for wanted in credits_needed(name, drill, vessel, @crews[vessel]) {
+      lapses_at = @training.lapses_at(@plan, drill, wanted)
+      standings.push(Standing { person: wanted.person, drill: name, role: wanted.role, lapses_at })
+    }
+  }
+
+  standings.sorted_by(standing => standing.person[..])
 }
 
 // Who is new to a vessel since it last held a drill, whether or not that makes the drill due.

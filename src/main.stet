@@ -15,6 +15,7 @@ data Options {
   log: cli.FileOrDash,  // the events, as one JSON object on each line
   vessel: Name,         // the vessel's name in the plan
   at: time.Timestamp?,  // when it departs, as in 2027-01-08T09:00:00Z (now, if left out)
+  crew: Bool,           // also list the training of everyone aboard
 }
 
 Options is cli.Cli {
@@ -60,7 +61,12 @@ fn run(options: Options) -> u8 {
   departure = options.at?.moment() else Clock.now()
   fleet = replay(new_fleet(options.plan), options.log, departure)
   readiness = fleet.readiness(options.vessel, departure)
-  io.write_stdout(report.of_readiness(readiness))
+  var text = report.of_readiness(readiness)
+  if options.crew {
+    text.add(report.of_standings(fleet.standings(options.vessel), departure))
+  }
+
+  io.write_stdout(text)
   if readiness.may_sail() { 0 } else { 1 }
 }
 

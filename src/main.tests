@@ -53,6 +53,23 @@ test "each person's reasons are listed, the most urgent first" with scenarios {
   })
 }
 
+test "--crew lists each person's training, by drill and duty" with scenarios {
+  expected = """
+    Training
+      Ann  fire                     lapsed at 2027-02-01T08:00:00Z
+      Cy   fire                     lapsed at 2027-02-01T08:00:00Z
+      Cy   rescue boat as coxswain  untrained
+      Di   fire                     lapsed at 2027-02-01T08:00:00Z
+      Ed   fire                     in date until 2027-02-03T08:00:00Z
+      Ed   fire as hose             in date until 2027-02-03T08:00:00Z
+      Flo  fire                     in date until 2027-02-03T08:00:00Z
+
+    """
+  with_tool(() => {
+    expect run_command("plan log Skua --crew --at 2027-02-01T08:00:00Z").stdout.ends_with(expected)
+  })
+}
+
 test "an empty log clears no vessel" with scenarios {
   expected = """
     Tern may not sail at 2027-01-08T00:00:00Z.

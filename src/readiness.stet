@@ -28,6 +28,10 @@ pub type Reason =
   | newcomer         // Turnover is above its threshold, and this person is part of it.
   | absentee         // Turnover called this person to a drill, which was held without them.
 
+// Where a person stands for one drill in one role. `lapses_at` is none if they've had no training
+// that counts on this vessel.
+pub data Standing { person: Name, drill: Name, role: Role, lapses_at: Moment? }
+
 pub fn Readiness.may_sail(self) -> Bool {
   @crew_size > 0 and @vacancies.is_empty() and not @due.any(due => due.is_due_by(@departure))
 }

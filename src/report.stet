@@ -2,7 +2,7 @@
 import time
 import unicode
 import ./crew { Role }
-import ./readiness { Call, Due, Readiness }
+import ./readiness { Call, Due, Readiness, Standing }
 
 pub fn of_readiness(readiness: Readiness) -> Text {
   verdict = if readiness.may_sail() { "may sail" } else { "may not sail" }
@@ -21,6 +21,20 @@ pub fn of_readiness(readiness: Readiness) -> Text {
   }
 
   text
+}
+
+pub fn of_standings(standings: [Standing], departure: Moment) -> Text {
+  rows: List<List<Text>> = standings.map(standing => [
+    "  {standing.person}",
+    "{standing.drill}{role_text(standing.role)}",
+    match standing.lapses_at {
+      none => "untrained"
+      some(end) if end <= departure => "lapsed at {time_text(end)}"
+      some(end) => "in date until {time_text(end)}"
+    },
+  ])
+
+  "\nTraining\n{unicode.format_table(rows, [])}"
 }
 
 fn due_text(heading: Str, due: Due, departure: Moment) -> Text {
