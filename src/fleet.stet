@@ -44,8 +44,24 @@ pub fn Fleet.record(edit self, event: Event) -> List<Name> {
     }
   }
 
-  // Crew changes leave the crew at the last drill alone, so someone who returns isn't new.
-  claim if event.action is not :drill(_) | :sail { identical(@turnover, old @turnover) }
+  // Only a vessel's own drill changes whom its turnover is counted against, and it makes that
+  // everyone aboard. So someone who leaves and returns isn't new, and no port of call restarts a
+  // grace period.
+  claim every vessel, _ in @plan.vessels {
+    every name, _ in @plan.drills {
+      spec after = @turnover[(vessel, name)]
+      if succeeds
+          and event.vessel == vessel
+          and event.action is :drill(held)
+          and held.drill == name {
+        every person: Name {
+          after.crew_at_drill.has(person) == @crews[vessel].has(person)
+        }
+      } else {
+        after.continues((old @turnover)[(vessel, name)])
+      }
+    }
+  }
 
   var uncredited = List<Name>()
   @check_vessel_and_time(event.vessel, event.at)
@@ -211,7 +227,15 @@ fn Fleet.hold_drill(edit self, vessel: Name, at: Moment, attendance: Attendance)
 }
 
 fn Fleet.sail(edit self, vessel: Name, at: Moment) {
+  claim every key, before in old @turnover {
+    @turnover.get(key) is some(after) and after.continues(before)
+  }
+
   for name, drill in @plan.drills {
+    invariant every key, before in old @turnover {
+      @turnover.get(key) is some(after) and after.continues(before)
+    }
+
     @turnover[(vessel, name)].note_sailing(drill, @crews[vessel], at)
   }
 }

@@ -90,10 +90,15 @@ fn Turnover.newcomer_calls(self, drill: Drill, crew: Crew, departure: Moment) ->
   tally.newcomers.map(person => Call { person, reason: :newcomer, deadline })
 }
 
+// The count is against the same crew as before, and every deadline that was running still stands.
+pub spec fn Turnover.continues(self, before: Turnover) -> Bool {
+  identical(@crew_at_drill, before.crew_at_drill)
+    and identical(@absentees, before.absentees)
+    and (before.first_sailing is none or @first_sailing == before.first_sailing)
+}
+
 pub fn Turnover.note_sailing(edit self, drill: Drill, crew: Crew, at: Moment) {
-  // Calling at another port never restarts the grace period.
-  claim if old @first_sailing is not none { identical(self, old self) }
-  claim identical(@crew_at_drill, old @crew_at_drill)
+  claim @continues(old self)
 
   rule = drill.turnover else return
   if @first_sailing is none and is_above(@tally(drill, crew), rule.above) { @first_sailing = at }
