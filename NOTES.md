@@ -24,3 +24,28 @@
 5. A drill on another vessel counts only if that is a sister ship and the plan permits it.
 6. Calling at another port never puts a drill's deadline off.
 7. An event that is refused changes nothing.
+
+## Other rules that a user would notice
+- A deadline is exclusive. At exactly one interval after a drill, or at the end of a grace period,
+  the ferry may not sail. A day is 24 hours, and there are no calendar months.
+- Until a vessel first holds a drill, everyone aboard is new to it.
+- Turnover calls the newcomers, and not the whole crew. Its drill is listed as due soon whatever
+  the lookahead.
+- If turnover falls back within its threshold, the drill is no longer due. But a grace period that
+  has begun keeps running until a drill is held, and applies if turnover rises again.
+- A newcomer who misses the drill keeps their deadline. If the ferry hadn't sailed yet, it runs from
+  the drill. It holds the ferry only while they're aboard and the drill is for them, and only
+  attending on that vessel clears it.
+- A change of duties never makes someone new. They may need training in the new duty.
+- Every drill applies to every vessel. One person may hold several duties, and fills each of them.
+- An attendee who wasn't aboard gets no credit, and the command warns of it. A drill that nobody
+  aboard attended is refused.
+- A person has to leave one vessel before joining another.
+- A sailing is recorded even if the ferry wasn't ready.
+- Events are in order of time across the whole fleet, and those at the same time take effect in the
+  order given. The command judges by the events up to and including the departure's time, but a bad
+  line anywhere in the log means no answer.
+- Names are compared exactly, and a name is one person across the fleet. A name that appears twice
+  in one list is refused, as is an unknown field.
+- A plan is refused if a drill is for nobody, or names a duty that no vessel has.
+- A time after the year 9999 is printed as the end of that year.

@@ -69,7 +69,7 @@ pub fn credits_needed(name: Name, drill: Drill, vessel: Name, crew: Crew) -> Lis
   needed
 }
 
-pub fn exercises(drill: Drill, role: Role) -> Bool {
+fn exercises(drill: Drill, role: Role) -> Bool {
   match role {
     :hand => drill.all_hands
     :duty(duty) => drill.duties.has(duty)
