@@ -63,6 +63,18 @@ pub fn Fleet.record(edit self, event: Event) -> List<Name> {
     }
   }
 
+  // A drill never lets off someone whom turnover called and who missed it, or gives them longer.
+  claim if succeeds and event.action is :drill(held) {
+    spec key = (event.vessel, held.drill)
+    every call in (old @turnover)[key].calls(
+      @plan.drills[held.drill],
+      @crews[event.vessel],
+      event.at,
+    ) {
+      held.attendees.has(call.person) or @turnover[key].holds_to(call)
+    }
+  }
+
   var uncredited = List<Name>()
   @check_vessel_and_time(event.vessel, event.at)
   match event.action {
@@ -184,6 +196,10 @@ pub fn Fleet.standings(self, vessel: Name) -> List<Standing> {
 
 // Who is new to a vessel since it last held a drill, whether or not that makes the drill due.
 pub fn Fleet.tally(self, vessel: Name, drill: Name) -> Tally {
+  claim if succeeds {
+    result == @turnover[(vessel, drill)].tally(@plan.drills[drill], @crews[vessel])
+  }
+
   if not @plan.vessels.has(vessel) { fail Refusal.unknown_vessel(vessel) }
   if not @plan.drills.has(drill) { fail Refusal.unknown_drill(drill) }
   @turnover[(vessel, drill)].tally(@plan.drills[drill], @crews[vessel])

@@ -104,13 +104,17 @@ pub fn Turnover.note_sailing(edit self, drill: Drill, crew: Crew, at: Moment) {
   if @first_sailing is none and is_above(@tally(drill, crew), rule.above) { @first_sailing = at }
 }
 
+// The person who was called is an absentee, whose deadline is no later than the call's.
+pub spec fn Turnover.holds_to(self, call: Call) -> Bool {
+  @absentees.get(call.person) is some(deadline) and deadline <= call.deadline
+}
+
 pub fn Turnover.note_drill(edit self, drill: Drill, crew: Crew, attendees: Set<Name>, at: Moment) {
   claim every person: Name { @crew_at_drill.has(person) == crew.has(person) }
 
   // A drill never lets off someone who missed it, or gives them longer.
   claim every call in (old self).calls(drill, crew, at) {
-    attendees.has(call.person)
-      or (@absentees.get(call.person) is some(deadline) and deadline <= call.deadline)
+    attendees.has(call.person) or @holds_to(call)
   }
 
   @keep_deadlines(@calls(drill, crew, at))
@@ -121,14 +125,10 @@ pub fn Turnover.note_drill(edit self, drill: Drill, crew: Crew, attendees: Set<N
 
 // Keeps the earliest deadline of each person who is called.
 fn Turnover.keep_deadlines(edit self, calls: [Call]) {
-  claim every call in calls {
-    @absentees.get(call.person) is some(kept) and kept <= call.deadline
-  }
+  claim every call in calls { @holds_to(call) }
 
   for index, call in calls {
-    invariant every done in calls[..index] {
-      @absentees.get(done.person) is some(kept) and kept <= done.deadline
-    }
+    invariant every done in calls[..index] { @holds_to(done) }
 
     @absentees[call.person] = min(call.deadline, @absentees.get(call.person) else call.deadline)
   }
