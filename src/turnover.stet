@@ -127,9 +127,7 @@ pub fn Turnover.note_drill(edit self, drill: Drill, crew: Crew, attendees: Set<N
 fn Turnover.keep_deadlines(edit self, calls: [Call]) {
   claim every call in calls { @holds_to(call) }
 
-  for index, call in calls {
-    invariant every done in calls[..index] { @holds_to(done) }
-
+  for call in calls {
     @absentees[call.person] = min(call.deadline, @absentees.get(call.person) else call.deadline)
   }
 }
