@@ -1,6 +1,6 @@
 // The library's entry point. A Fleet folds events, in order of time, into the state of each vessel.
 import ./crew { Crew }
-import ./events { Attendance, Event, Posting, Refusal }
+import ./events { Action, Attendance, Event, Posting, Refusal }
 import ./plan { Name, Plan }
 import ./readiness { Call, Due, Readiness, Standing, Tally, Vacancy }
 import ./training { Credit, Training, credits_needed, is_earned, is_needed }
@@ -17,7 +17,26 @@ pub type Fleet {
     @crews.has(vessel) and every drill, _ in @plan.drills { @turnover.has((vessel, drill)) }
   }
 
+  claim every vessel, _ in @crews { @plan.vessels.has(vessel) }
+
+  // A person is aboard one vessel at most.
+  claim every vessel, crew in @crews {
+    every other, others_crew in @crews {
+      every person: Name {
+        if crew.has(person) and others_crew.has(person) { vessel == other }
+      }
+    }
+  }
+
 pub fn Fleet.new(take plan: Plan) -> Fleet {
+  // A fleet starts with nobody aboard and nobody trained.
+  claim if succeeds {
+    identical(result.plan, plan)
+      and result.latest is none
+      and result.training.latest.size == 0
+      and every _, crew in result.crews { crew.duties.size == 0 }
+  }
+
   if plan.find_flaw() is some(flaw) { fail flaw }
   crews = Map.of(plan.vessels.keys(), vessel => (vessel, Crew.new()))
   pairs = plan.vessels.keys().flat_map(vessel => plan.drills.keys().map(drill => (vessel, drill)))
@@ -30,6 +49,26 @@ pub fn Fleet.new(take plan: Plan) -> Fleet {
 pub fn Fleet.record(edit self, event: Event) -> List<Name> {
   // An event that is refused changes nothing.
   claim if fails { identical(self, old self) }
+
+  claim identical(@plan, old @plan)
+
+  // A join, a leave, an assignment or a swap changes just the people that it names, on its own
+  // vessel. Nothing else changes who is aboard, or with which duties.
+  claim if succeeds {
+    every vessel, _ in @plan.vessels {
+      spec before = (old @crews)[vessel]
+      every person: Name {
+        identical(
+          @crews[vessel].duties.get(person),
+          if vessel == event.vessel {
+            duties_after(event.action, before, person)
+          } else {
+            before.duties.get(person)
+          },
+        )
+      }
+    }
+  }
 
   // Only a drill changes anyone's training, so a swap of duties never transfers it.
   claim if event.action is not :drill(_) { identical(@training, old @training) }
@@ -97,6 +136,17 @@ pub fn Fleet.record(edit self, event: Event) -> List<Name> {
 
   @latest = event.at
   uncredited
+}
+
+// The duties that a person holds after an action on this crew's vessel, or none if not aboard it.
+spec fn duties_after(action: Action, before: Crew, person: Name) -> Set<Name>? {
+  match action {
+    :join(posting) | :assign(posting) if posting.person == person => posting.duties
+    :leave(leaving) if leaving.person == person => none
+    :swap(pair) if pair.person == person => before.duties.get(pair.other)
+    :swap(pair) if pair.other == person => before.duties.get(pair.person)
+    else => before.duties.get(person)
+  }
 }
 
 // Judges a departure by the events so far, none of which may be later than it.
@@ -207,6 +257,10 @@ pub fn Fleet.tally(self, vessel: Name, drill: Name) -> Tally {
 
 // The vessel that a person is aboard, or none if they're ashore.
 pub fn Fleet.vessel_of(self, person: Name) -> Name? {
+  claim every vessel: Name {
+    (result == vessel) == (@crews.get(vessel) is some(crew) and crew.has(person))
+  }
+
   for vessel, crew in @crews {
     if crew.has(person) { return vessel }
   }
@@ -220,6 +274,8 @@ fn Fleet.check_vessel_and_time(self, vessel: Name, at: Moment) {
 }
 
 fn Fleet.post(edit self, vessel: Name, posting: Posting) {
+  proved require every other, crew in @crews { other == vessel or not crew.has(posting.person) }
+
   for duty in posting.duties {
     if not @plan.vessels[vessel].duties.has(duty) { fail Refusal.unknown_duty(duty) }
   }
