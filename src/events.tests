@@ -25,3 +25,13 @@ test "a misspelled or missing field is refused" {
   expect action_of(`"event": "swap", "person": "Ann"`) fails json.Error { .. }
   expect action_of(`"event": "board", "person": "Ann"`) fails json.Error { .. }
 }
+
+test "a name can't appear twice in one list" {
+  expect action_of(`"event": "join", "person": "Bo", "duties": ["hose", "hose"]`) fails json.Error {
+    ..,
+  }
+
+  expect action_of(
+    `"event": "drill", "drill": "fire", "attendees": ["Bo", "Bo"]`
+  ) fails json.Error { .. }
+}

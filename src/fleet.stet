@@ -47,6 +47,10 @@ pub fn Fleet.new(take plan: Plan) -> Fleet {
 //
 // Returns the names on a drill's attendance that got no credit because they weren't aboard.
 pub fn Fleet.record(edit self, event: Event) -> List<Name> {
+  // An event is refused exactly when it doesn't fit the plan, the crews or the order of time.
+  claim succeeds == (old self).accepts(event)
+  claim if succeeds { @latest == event.at }
+
   // An event that is refused changes nothing.
   claim if fails { identical(self, old self) }
 
@@ -80,6 +84,16 @@ pub fn Fleet.record(edit self, event: Event) -> List<Name> {
       spec is_new = is_earned(credit, held, event.vessel, (old @crews)[event.vessel])
       @training.latest.get(credit)
         == if is_new { event.at } else { (old @training).latest.get(credit) }
+    }
+  }
+
+  // Every attendee who got no credit is pointed out, and nobody else.
+  claim if succeeds {
+    every person: Name {
+      result.has(person)
+        == (event.action is :drill(held)
+          and held.attendees.has(person)
+          and not @crews[event.vessel].has(person))
     }
   }
 
@@ -136,6 +150,24 @@ pub fn Fleet.record(edit self, event: Event) -> List<Name> {
 
   @latest = event.at
   uncredited
+}
+
+spec fn Fleet.accepts(self, event: Event) -> Bool {
+  vessel = @plan.vessels.get(event.vessel) else return false
+  if @latest is some(latest) and event.at < latest { return false }
+
+  aboard = @crews[event.vessel].duties
+  match event.action {
+    :join(posting) => (every duty in posting.duties { vessel.duties.has(duty) })
+      and every _, crew in @crews { not crew.duties.has(posting.person) }
+    :assign(posting) =>
+      (every duty in posting.duties { vessel.duties.has(duty) }) and aboard.has(posting.person)
+    :leave(leaving) => aboard.has(leaving.person)
+    :swap(pair) => aboard.has(pair.person) and aboard.has(pair.other)
+    :drill(held) => @plan.drills.has(held.drill)
+      and any person in held.attendees { aboard.has(person) }
+    :sail => true
+  }
 }
 
 // The duties that a person holds after an action on this crew's vessel, or none if not aboard it.

@@ -104,6 +104,21 @@ test "a bad line gives no answer, even if it comes after the departure's events"
   })
 }
 
+test "each refusal says what was wrong" with scenarios {
+  (fields, message) = each(
+    (`"join", "person": "Gus", "duties": ["cook"]`, "this vessel has no duty named cook"),
+    (`"assign", "person": "Di", "duties": ["cook"]`, "this vessel has no duty named cook"),
+    (`"join", "person": "Ann"`, "Ann is still aboard Skua"),
+    (`"leave", "person": "Bo"`, "Bo isn't aboard this vessel"),
+    (`"drill", "drill": "flood", "attendees": ["Ann"]`, "the plan has no drill named flood"),
+    (`"drill", "drill": "fire", "attendees": ["Bo"]`, "nobody who was aboard attended this drill"),
+  )
+  line = `{"at": "2027-01-08T12:00:00Z", "vessel": "Skua", "event": ` + fields + `}`
+  with_tool(() => {
+    expect run_with_line(line) == refusal("log line 17: {message}")
+  })
+}
+
 test "a bad plan, file, vessel or time gives no answer" with scenarios {
   with_tool(() => {
     scenarios.write_file("typo", example_plan.replace(`["hose"]`, `["hoes"]`))
