@@ -29,12 +29,20 @@ pub type Fleet {
   }
 
 pub fn Fleet.new(take plan: Plan) -> Fleet {
-  // A fleet starts with nobody aboard and nobody trained.
+  // A fleet starts with nobody aboard, nobody trained, no drill held and no deadline running.
   claim if succeeds {
     identical(result.plan, plan)
       and result.latest is none
       and result.training.latest.size == 0
       and every _, crew in result.crews { crew.duties.size == 0 }
+  }
+
+  claim if succeeds {
+    every _, turnover in result.turnover {
+      turnover.crew_at_drill.size == 0
+        and turnover.first_sailing is none
+        and turnover.absentees.size == 0
+    }
   }
 
   if plan.find_flaw() is some(flaw) { fail flaw }
@@ -112,6 +120,37 @@ pub fn Fleet.record(edit self, event: Event) -> List<Name> {
         }
       } else {
         after.continues((old @turnover)[(vessel, name)])
+      }
+    }
+  }
+
+  // A grace period begins at the vessel's first sailing above the threshold, at that sailing's
+  // time, and lasts until it holds the drill.
+  claim if succeeds {
+    every vessel, _ in @plan.vessels {
+      every name, drill in @plan.drills {
+        spec before = (old @turnover)[(vessel, name)]
+        @turnover[(vessel, name)].first_sailing == match event.action {
+          :sail if event.vessel == vessel =>
+            before.start_after_sailing(drill, @crews[vessel], event.at)
+          :drill(held) if event.vessel == vessel and held.drill == name => none
+          else => before.first_sailing
+        }
+      }
+    }
+  }
+
+  // Sailing puts no deadline off. Whoever turnover called for this departure is still called, by
+  // the same time, however late the next one is.
+  claim if succeeds and event.action is :sail {
+    spec crew = @crews[event.vessel]
+    every name, drill in @plan.drills {
+      spec key = (event.vessel, name)
+      every next: Moment {
+        every call: Call {
+          @turnover[key].makes(call, drill, crew, next)
+            == (old @turnover)[key].makes(call, drill, crew, event.at)
+        }
       }
     }
   }
@@ -335,7 +374,31 @@ fn Fleet.sail(edit self, vessel: Name, at: Moment) {
     @turnover.get(key) is some(after) and after.continues(before)
   }
 
+  claim every other, _ in @plan.vessels {
+    every name, drill in @plan.drills {
+      spec before = (old @turnover)[(other, name)]
+      @turnover[(other, name)].first_sailing
+        == if other == vessel {
+          before.start_after_sailing(drill, @crews[vessel], at)
+        } else {
+          before.first_sailing
+        }
+    }
+  }
+
   for name, drill in @plan.drills {
+    invariant every other, _ in @plan.vessels {
+      every each_name, each_drill in @plan.drills {
+        spec before = (old @turnover)[(other, each_name)]
+        @turnover[(other, each_name)].first_sailing
+          == if other == vessel and not _rest.has(each_name) {
+            before.start_after_sailing(each_drill, @crews[vessel], at)
+          } else {
+            before.first_sailing
+          }
+      }
+    }
+
     invariant every key, before in old @turnover {
       @turnover.get(key) is some(after) and after.continues(before)
     }

@@ -47,20 +47,37 @@ pub spec fn Turnover.is_overdue(self, drill: Drill, crew: Crew, departure: Momen
 
 spec fn Turnover.has_overdue_newcomers(self, drill: Drill, crew: Crew, departure: Moment) -> Bool {
   rule = drill.turnover else return false
+  @is_above_threshold(drill, crew)
+    and departure >= (@first_sailing else departure) + 1h * rule.grace_hours
+}
+
+spec fn Turnover.is_above_threshold(self, drill: Drill, crew: Crew) -> Bool {
+  rule = drill.turnover else return false
   aboard = crew.duties.keys()
   all = aboard.count(person => crew.takes_part(drill, person))
   new = aboard.count(person => crew.takes_part(drill, person) and not @crew_at_drill.has(person))
-  is_too_many = match rule.above {
+  match rule.above {
     :percent(percent) => new * 100 > percent * all
     :people(people) => new > people
   }
+}
 
-  is_too_many and departure >= (@first_sailing else departure) + 1h * rule.grace_hours
+// Whether turnover makes this call for a departure at this time.
+pub spec fn Turnover.makes(self, call: Call, drill: Drill, crew: Crew, departure: Moment) -> Bool {
+  crew.takes_part(drill, call.person) and match call.reason {
+    :newcomer => not @crew_at_drill.has(call.person)
+      and @is_above_threshold(drill, crew)
+      and drill.turnover is some(rule)
+      and call.deadline == (@first_sailing else departure) + 1h * rule.grace_hours
+    :absentee => @absentees.get(call.person) == call.deadline
+    :untrained(_) | :lapse(_) => false
+  }
 }
 
 // Everyone whom turnover calls to the drill, with their deadline for a departure at this time.
 pub fn Turnover.calls(self, drill: Drill, crew: Crew, departure: Moment) -> List<Call> {
   claim result.any(call => call.deadline <= departure) == @is_overdue(drill, crew, departure)
+  claim every call: Call { result.has(call) == @makes(call, drill, crew, departure) }
 
   @newcomer_calls(drill, crew, departure) + @absentee_calls(drill, crew)
 }
@@ -81,6 +98,9 @@ fn Turnover.absentee_calls(self, drill: Drill, crew: Crew) -> List<Call> {
 fn Turnover.newcomer_calls(self, drill: Drill, crew: Crew, departure: Moment) -> List<Call> {
   claim result.any(call => call.deadline <= departure)
     == @has_overdue_newcomers(drill, crew, departure)
+  claim every call: Call {
+    result.has(call) == (call.reason == :newcomer and @makes(call, drill, crew, departure))
+  }
 
   rule = drill.turnover else return []
   tally = @tally(drill, crew)
@@ -97,8 +117,14 @@ pub spec fn Turnover.continues(self, before: Turnover) -> Bool {
     and (before.first_sailing is none or @first_sailing == before.first_sailing)
 }
 
+// When the grace period runs from, once the ferry has sailed with this crew at this time.
+pub spec fn Turnover.start_after_sailing(self, drill: Drill, crew: Crew, at: Moment) -> Moment? {
+  if @first_sailing is none and @is_above_threshold(drill, crew) { at } else { @first_sailing }
+}
+
 pub fn Turnover.note_sailing(edit self, drill: Drill, crew: Crew, at: Moment) {
   claim @continues(old self)
+  claim @first_sailing == (old self).start_after_sailing(drill, crew, at)
 
   rule = drill.turnover else return
   if @first_sailing is none and is_above(@tally(drill, crew), rule.above) { @first_sailing = at }
@@ -111,6 +137,7 @@ pub spec fn Turnover.holds_to(self, call: Call) -> Bool {
 
 pub fn Turnover.note_drill(edit self, drill: Drill, crew: Crew, attendees: Set<Name>, at: Moment) {
   claim every person: Name { @crew_at_drill.has(person) == crew.has(person) }
+  claim @first_sailing is none
 
   // A drill never lets off someone who missed it, or gives them longer.
   claim every call in (old self).calls(drill, crew, at) {

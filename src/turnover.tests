@@ -90,6 +90,21 @@ test "a sailing within the threshold starts no grace period" {
   expect calls_on(fleet, day(3))[0].deadline == day(4)
 }
 
+test "a grace period keeps running while turnover is back within its threshold" {
+  var fleet = relieved_fleet()
+  record(edit fleet, day(1), "Skua", [Action.sail, leave("Flo"), join("Cy"), Action.sail])
+  expect fleet.readiness("Skua", day(3)).may_sail()
+
+  record(edit fleet, day(3), "Skua", [join("Flo")])
+  expect calls_on(fleet, day(3)) == [newcomer("Ed", day(2)), newcomer("Flo", day(2))]
+}
+
+test "another vessel's sailing starts no grace period" {
+  var fleet = relieved_fleet()
+  record(edit fleet, day(1), "Tern", [join("Gus"), Action.sail])
+  expect calls_on(fleet, day(3)) == [newcomer("Ed", day(4)), newcomer("Flo", day(4))]
+}
+
 test "a drill starts the count and the grace period again" {
   var fleet = relieved_fleet()
   record(edit fleet, day(1), "Skua", [Action.sail, drill("fire", ["Ed", "Flo"])])
