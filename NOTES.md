@@ -11,6 +11,9 @@
    for. So people who leave and aren't replaced don't count as turnover.
 4. **Does a drill on a sister ship make someone less new?** We say no. It only keeps their own
    training in date.
+5. **Is an absentee cleared by attending while the drill isn't for them?** We say no, since by rule 1
+   a drill counts only in the duties held then. Otherwise a coxswain who missed the boat drill could
+   drop the duty, attend as a hand and take the duty back.
 
 ## Rules that must always hold
 1. A drill counts only for people who attended it while aboard, and only in the duties that they
@@ -35,7 +38,7 @@
   has begun keeps running until a drill is held, and applies if turnover rises again.
 - A newcomer who misses the drill keeps their deadline. If the ferry hadn't sailed yet, it runs from
   the drill. It holds the ferry only while they're aboard and the drill is for them, and only
-  attending on that vessel clears it.
+  attending on that vessel, while the drill is for them, clears it.
 - A change of duties never makes someone new. They may need training in the new duty.
 - Every drill applies to every vessel. One person may hold several duties, and fills each of them.
 - An attendee who wasn't aboard gets no credit, and the command warns of it. A drill that nobody

@@ -121,7 +121,8 @@ fn missed_deadline(log: [Event], vessel: Name, name: Name, person: Name) -> Mome
   var deadline: Moment? = none
   for index, event in reverse log {
     if not is_drill(event, vessel, name) { continue }
-    if attended(log, index, name, person) { break }
+    was_for_them = not roles(log[..index], vessel, name, person).is_empty()
+    if was_for_them and attended(log, index, name, person) { break }
     if excess(log[..index], vessel, name).has(person) {
       deadline = newcomers_deadline(log[..index], vessel, name, event.at)
     }

@@ -145,7 +145,7 @@ pub fn Turnover.note_drill(edit self, drill: Drill, crew: Crew, attendees: Set<N
   }
 
   @keep_deadlines(@calls(drill, crew, at))
-  @absentees.retain((person, _) => not (attendees.has(person) and crew.has(person)))
+  @absentees.retain((person, _) => not (attendees.has(person) and crew.takes_part(drill, person)))
   @crew_at_drill = Set.of(crew.duties.keys())
   @first_sailing = none
 }

@@ -1,6 +1,6 @@
 import ./events { Action }
 import ./fleet { Fleet }
-import ./samples { day, drill, drilled_fleet, join, leave, record }
+import ./samples { assign, day, drill, drilled_fleet, join, leave, record }
 
 // Ed, Flo and Gus are in date for fire drills from the sister ship, so only turnover can call them.
 fn fleet_with_reliefs() -> Fleet {
@@ -134,4 +134,34 @@ test "an absentee holds the ferry only while aboard, and can't be signed for whi
 
   record(edit fleet, day(3), "Skua", [drill("fire", ["Ed", "Flo"]), join("Flo")])
   expect calls_on(fleet, day(3)) == [absentee("Flo", day(2))]
+}
+
+// Ed relieves Ann as coxswain on day 1, and misses the boat drill that this calls for. He drilled
+// as Skua's coxswain on day 0, so only turnover calls him.
+fn fleet_with_absent_coxswain() -> Fleet {
+  var fleet = drilled_fleet()
+  visit = [join("Ed", ["coxswain"]), drill("fire", ["Ed"]), drill("boat", ["Ed"]), leave("Ed")]
+  record(edit fleet, day(0), "Skua", visit + [drill("boat", ["Ann"])])
+  relief = [leave("Ann"), join("Ed", ["coxswain"]), drill("boat", ["Bo"])]
+  record(edit fleet, day(1), "Skua", relief)
+  fleet
+}
+
+test "a drill that is held while an absentee is away or out of the duty doesn't let them off" {
+  var fleet = fleet_with_absent_coxswain()
+  (away, back) =
+    each((leave("Ed"), join("Ed", ["coxswain"])), (assign("Ed", []), assign("Ed", ["coxswain"])))
+  record(edit fleet, day(2), "Skua", [away, drill("boat", ["Bo"]), back])
+  expect calls_on(fleet, day(2)).has(absentee("Ed", day(1)))
+}
+
+test "an absentee isn't let off by attending without the duty that the drill is for" {
+  var fleet = fleet_with_absent_coxswain()
+  detour = [assign("Ed", []), drill("boat", ["Ed"]), assign("Ed", ["coxswain"])]
+  record(edit fleet, day(2), "Skua", detour)
+  expect calls_on(fleet, day(2)) == [absentee("Ed", day(1))]
+  expect not fleet.readiness("Skua", day(2)).may_sail()
+
+  record(edit fleet, day(2), "Skua", [drill("boat", ["Ed"])])
+  expect fleet.readiness("Skua", day(2)).may_sail()
 }
