@@ -167,6 +167,36 @@ pub fn Fleet.record(edit self, event: Event) -> List<Name> {
     }
   }
 
+  // Nor does it let off an absentee who is ashore or out of the duty, whatever the attendance says.
+  // No event does, but their attending that vessel's drill while it's for them.
+  claim every key, before in old @turnover {
+    every person, had in before.absentees {
+      (@turnover.get(key) is some(after)
+          and after.absentees.get(person) is some(deadline)
+          and deadline <= had)
+        or (succeeds
+          and event.action is :drill(held)
+          and key == (event.vessel, held.drill)
+          and held.attendees.has(person)
+          and @crews[event.vessel].takes_part(@plan.drills[held.drill], person))
+    }
+  }
+
+  // Attending does clear them, and the only new absentees are the newcomers who were called and
+  // missed it.
+  claim if succeeds and event.action is :drill(held) {
+    spec key = (event.vessel, held.drill)
+    every person: Name {
+      @turnover[key].absentees.get(person) == (old @turnover)[key].deadline_after_drill(
+        person,
+        @plan.drills[held.drill],
+        @crews[event.vessel],
+        held.attendees,
+        event.at,
+      )
+    }
+  }
+
   var uncredited = List<Name>()
   @check_vessel_and_time(event.vessel, event.at)
   match event.action {

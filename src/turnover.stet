@@ -135,16 +135,65 @@ pub spec fn Turnover.holds_to(self, call: Call) -> Bool {
   @absentees.get(call.person) is some(deadline) and deadline <= call.deadline
 }
 
+// The deadline that a person still has after a drill, or none if they're no absentee.
+pub spec fn Turnover.deadline_after_drill(
+  self,
+  person: Name,
+  drill: Drill,
+  crew: Crew,
+  attendees: Set<Name>,
+  at: Moment,
+) -> Moment? {
+  if attendees.has(person) and crew.takes_part(drill, person) { return none }
+  @earliest_deadline(person, drill, crew, at)
+}
+
+// The earlier of a person's deadlines as an absentee and as a newcomer who is called at this time.
+spec fn Turnover.earliest_deadline(
+  self,
+  person: Name,
+  drill: Drill,
+  crew: Crew,
+  at: Moment,
+) -> Moment? {
+  had = @absentees.get(person)
+  is_new = crew.takes_part(drill, person) and not @crew_at_drill.has(person)
+  if not is_new or not @is_above_threshold(drill, crew) { return had }
+
+  rule = drill.turnover else return had
+  deadline = (@first_sailing else at) + 1h * rule.grace_hours
+  min(deadline, had else deadline)
+}
+
 pub fn Turnover.note_drill(edit self, drill: Drill, crew: Crew, attendees: Set<Name>, at: Moment) {
   claim every person: Name { @crew_at_drill.has(person) == crew.has(person) }
   claim @first_sailing is none
+  claim every person: Name {
+    @absentees.get(person) == (old self).deadline_after_drill(person, drill, crew, attendees, at)
+  }
 
   // A drill never lets off someone who missed it, or gives them longer.
   claim every call in (old self).calls(drill, crew, at) {
     attendees.has(call.person) or @holds_to(call)
   }
 
-  @keep_deadlines(@calls(drill, crew, at))
+  spec before = self
+  calls = @calls(drill, crew, at)
+  @keep_deadlines(calls)
+  prove every person: Name {
+    @absentees.get(person) == before.earliest_deadline(person, drill, crew, at)
+  } by {
+    if drill.turnover is some(rule) {
+      call = Call {
+        person,
+        reason: :newcomer,
+        deadline: (before.first_sailing else at) + 1h * rule.grace_hours,
+      }
+
+      prove if before.makes(call, drill, crew, at) { calls.has(call) and @holds_to(call) }
+    }
+  }
+
   @absentees.retain((person, _) => not (attendees.has(person) and crew.takes_part(drill, person)))
   @crew_at_drill = Set.of(crew.duties.keys())
   @first_sailing = none
@@ -153,6 +202,14 @@ pub fn Turnover.note_drill(edit self, drill: Drill, crew: Crew, attendees: Set<N
 // Keeps the earliest deadline of each person who is called.
 fn Turnover.keep_deadlines(edit self, calls: [Call]) {
   claim every call in calls { @holds_to(call) }
+  claim every person, had in old @absentees {
+    @absentees.get(person) is some(deadline) and deadline <= had
+  }
+
+  claim every person, deadline in @absentees {
+    (old @absentees).get(person) == deadline
+      or any call in calls { call.person == person and call.deadline == deadline }
+  }
 
   for call in calls {
     @absentees[call.person] = min(call.deadline, @absentees.get(call.person) else call.deadline)

@@ -136,6 +136,14 @@ test "an absentee holds the ferry only while aboard, and can't be signed for whi
   expect calls_on(fleet, day(3)) == [absentee("Flo", day(2))]
 }
 
+test "a newcomer whom turnover isn't calling when a drill is held is no absentee" {
+  var fleet = relieved_fleet()
+  record(edit fleet, day(1), "Skua", [Action.sail, leave("Flo"), join("Cy")])
+  record(edit fleet, day(3), "Skua", [drill("fire", ["Ann"]), join("Flo")])
+  expect fleet.tally("Skua", "fire").newcomers == ["Flo"]
+  expect calls_on(fleet, day(3)).is_empty()
+}
+
 // Ed relieves Ann as coxswain on day 1, and misses the boat drill that this calls for. He drilled
 // as Skua's coxswain on day 0, so only turnover calls him.
 fn fleet_with_absent_coxswain() -> Fleet {
