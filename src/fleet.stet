@@ -261,6 +261,40 @@ pub fn Fleet.readiness(self, vessel: Name, departure: Moment) -> Readiness {
       })
   }
 
+  // The answer is for this departure. It lists every call that the rules make, and no other, under
+  // its own drill. A drill that calls nobody isn't listed.
+  claim if succeeds { result.vessel == vessel and result.departure == departure }
+  claim if succeeds {
+    every due in result.due {
+      @plan.drills.has(due.drill) and due.calls.size > 0 and every call: Call {
+        due.calls.has(call) == @makes(call, vessel, due.drill, departure)
+      }
+    }
+  }
+
+  claim if succeeds {
+    every name, _ in @plan.drills {
+      every call: Call {
+        if @makes(call, vessel, name, departure) {
+          any due in result.due { due.drill == name and due.calls.has(call) }
+        }
+      }
+    }
+  }
+
+  // No drill comes as a surprise. With this crew, one that isn't listed won't stop the ferry at any
+  // time within the lookahead.
+  claim if succeeds {
+    every name, _ in @plan.drills {
+      every later: Moment {
+        if departure <= later <= departure + 1h * @plan.lookahead_hours
+            and every due in result.due { due.drill != name } {
+          @is_drilled(vessel, name, later) and not @is_overdue_by_turnover(vessel, name, later)
+        }
+      }
+    }
+  }
+
   @check_vessel_and_time(vessel, departure)
   due = @plan.drills.keys().map(name => @due(vessel, name, departure))
   Readiness {
@@ -269,6 +303,34 @@ pub fn Fleet.readiness(self, vessel: Name, departure: Moment) -> Readiness {
     crew_size: @crews[vessel].duties.size,
     vacancies: @vacancies(vessel),
     due: due.filter(each => not each.calls.is_empty()),
+  }
+}
+
+// Whether the rules make this call to a drill, for a departure at this time.
+spec fn Fleet.makes(self, call: Call, vessel: Name, name: Name, departure: Moment) -> Bool {
+  drill = @plan.drills[name]
+  crew = @crews[vessel]
+  match call.reason {
+    :untrained(role) | :lapse(role) => {
+      wanted = Credit { person: call.person, drill: name, role, vessel }
+      is_needed(wanted, name, drill, vessel, crew) and @makes_for_training(call, wanted, departure)
+    }
+    :newcomer | :absentee => @turnover[(vessel, name)].makes(call, drill, crew, departure)
+  }
+}
+
+// Missing training is due at the departure. Training that lapses by the end of the lookahead is due
+// when it lapses.
+spec fn Fleet.makes_for_training(self, call: Call, wanted: Credit, departure: Moment) -> Bool {
+  drill = @plan.drills[wanted.drill]
+  call.person == wanted.person and match call.reason {
+    :untrained(role) => role == wanted.role
+      and not @training.is_trained(@plan, drill, wanted)
+      and call.deadline == departure
+    :lapse(role) => role == wanted.role
+      and @training.ends_at(@plan, drill, wanted, call.deadline)
+      and call.deadline <= departure + 1h * @plan.lookahead_hours
+    :newcomer | :absentee => false
   }
 }
 
@@ -304,6 +366,16 @@ fn Fleet.due(self, vessel: Name, name: Name, departure: Moment) -> Due {
   claim result.is_due_by(departure)
     == (not @is_drilled(vessel, name, departure)
       or @is_overdue_by_turnover(vessel, name, departure))
+  claim result.drill == name
+  claim every later: Moment {
+    if result.calls.is_empty() and later <= departure + 1h * @plan.lookahead_hours {
+      @is_drilled(vessel, name, later) and not @is_overdue_by_turnover(vessel, name, later)
+    }
+  }
+
+  claim every call: Call {
+    result.calls.has(call) == @makes(call, vessel, name, departure)
+  }
 
   turnover = @turnover[(vessel, name)]
   drill = @plan.drills[name]
@@ -314,6 +386,16 @@ fn Fleet.due(self, vessel: Name, name: Name, departure: Moment) -> Due {
 
 fn Fleet.training_calls(self, vessel: Name, name: Name, departure: Moment) -> List<Call> {
   claim result.all(call => call.deadline > departure) == @is_drilled(vessel, name, departure)
+  claim every call: Call {
+    result.has(call)
+      == (call.reason is :untrained(_) | :lapse(_) and @makes(call, vessel, name, departure))
+  }
+
+  claim every later: Moment {
+    if result.is_empty() and later <= departure + 1h * @plan.lookahead_hours {
+      @is_drilled(vessel, name, later)
+    }
+  }
 
   needed = credits_needed(name, @plan.drills[name], vessel, @crews[vessel])
   needed.filter_map(wanted => @training_call(wanted, departure))
@@ -322,6 +404,9 @@ fn Fleet.training_calls(self, vessel: Name, name: Name, departure: Moment) -> Li
 fn Fleet.training_call(self, wanted: Credit, departure: Moment) -> Call? {
   claim @training.is_in_date(@plan, @plan.drills[wanted.drill], wanted, departure)
     == not (result is some(call) and call.deadline <= departure)
+  claim every call: Call {
+    (result == call) == @makes_for_training(call, wanted, departure)
+  }
 
   lapses_at = @training.lapses_at(@plan, @plan.drills[wanted.drill], wanted)
     else return Call { person: wanted.person, reason: :untrained(wanted.role), deadline: departure }

@@ -37,10 +37,18 @@ pub fn Readiness.may_sail(self) -> Bool {
 }
 
 pub fn Readiness.due_before_departure(self) -> List<Due> {
+  claim every due: Due {
+    result.has(due) == (@due.has(due) and any call in due.calls { call.deadline <= @departure })
+  }
+
   @due.filter(due => due.is_due_by(@departure))
 }
 
 pub fn Readiness.due_soon_after(self) -> List<Due> {
+  claim every due: Due {
+    result.has(due) == (@due.has(due) and every call in due.calls { call.deadline > @departure })
+  }
+
   @due.filter(due => not due.is_due_by(@departure))
 }
 
@@ -48,5 +56,11 @@ pub fn Due.is_due_by(self, at: Moment) -> Bool { @calls.any(call => call.deadlin
 
 // Everyone who has to attend, once each and in order of name.
 pub fn Due.attendees(self) -> List<Name> {
+  claim every person: Name {
+    result.has(person) == any call in @calls { call.person == person }
+  }
+
+  claim every at in 1..result.size { result[at - 1] < result[at] }
+
   Set.of(@calls.map(call => call.person)).into_list().sorted()
 }

@@ -92,12 +92,32 @@ pub spec fn Training.is_in_date(
   }
 }
 
+// Whether a person has ever had a drill in a role that counts on the vessel that `wanted` names.
+pub spec fn Training.is_trained(self, plan: Plan, drill: Drill, wanted: Credit) -> Bool {
+  any held_on, _ in plan.vessels {
+    plan.credits(drill, held_on, wanted.vessel)
+      and @latest.has(Credit { ..wanted, vessel: held_on })
+  }
+}
+
+// Whether `end` is exactly one interval after the latest such drill.
+pub spec fn Training.ends_at(self, plan: Plan, drill: Drill, wanted: Credit, end: Moment) -> Bool {
+  not @is_in_date(plan, drill, wanted, end) and any held_on, _ in plan.vessels {
+    plan.credits(drill, held_on, wanted.vessel)
+      and @latest.get(Credit { ..wanted, vessel: held_on }) is some(held_at)
+      and end == held_at + 24h * drill.interval_days
+  }
+}
+
 // When a person's training in a role lapses on the vessel that `wanted` names, or none if they've
 // had none that counts there.
 pub fn Training.lapses_at(self, plan: Plan, drill: Drill, wanted: Credit) -> Moment? {
   claim every at: Moment {
     @is_in_date(plan, drill, wanted, at) == (result is some(end) and at < end)
   }
+
+  claim (result is not none) == @is_trained(plan, drill, wanted)
+  claim every end: Moment { (result == end) == @ends_at(plan, drill, wanted, end) }
 
   var last: Moment? = none
   for held_on, _ in plan.vessels {

@@ -78,6 +78,9 @@ pub spec fn Turnover.makes(self, call: Call, drill: Drill, crew: Crew, departure
 pub fn Turnover.calls(self, drill: Drill, crew: Crew, departure: Moment) -> List<Call> {
   claim result.any(call => call.deadline <= departure) == @is_overdue(drill, crew, departure)
   claim every call: Call { result.has(call) == @makes(call, drill, crew, departure) }
+  claim every later: Moment {
+    if result.is_empty() { not @is_overdue(drill, crew, later) }
+  }
 
   @newcomer_calls(drill, crew, departure) + @absentee_calls(drill, crew)
 }
@@ -101,6 +104,8 @@ fn Turnover.newcomer_calls(self, drill: Drill, crew: Crew, departure: Moment) ->
   claim every call: Call {
     result.has(call) == (call.reason == :newcomer and @makes(call, drill, crew, departure))
   }
+
+  claim result.is_empty() == not @is_above_threshold(drill, crew)
 
   rule = drill.turnover else return []
   tally = @tally(drill, crew)
