@@ -38,7 +38,11 @@ pub fn Crew.takes_part(self, drill: Drill, person: Name) -> Bool {
   drill.all_hands or held.has_any(drill.duties)
 }
 
-pub fn Crew.count_holders(self, duty: Name) -> Int { @duties.count((_, held) => held.has(duty)) }
+pub fn Crew.count_holders(self, duty: Name) -> Int {
+  claim result == @duties.keys().count(person => @fills(person, :duty(duty)))
+
+  @duties.count((_, held) => held.has(duty))
+}
 
 // Gives a person these duties and no others, and puts them aboard if they weren't.
 pub fn Crew.post(edit self, person: Name, take duties: Set<Name>) { @duties[person] = duties }

@@ -282,6 +282,13 @@ pub fn Fleet.readiness(self, vessel: Name, departure: Moment) -> Readiness {
     }
   }
 
+  // The figures that come with the answer are the vessel's own.
+  claim if succeeds {
+    result.crew_size == @crews[vessel].duties.size
+      and result.vacancies == @vacancies(vessel)
+      and every due in result.due { due.turnover == @tally(vessel, due.drill) }
+  }
+
   // No drill comes as a surprise. With this crew, one that isn't listed won't stop the ferry at any
   // time within the lookahead.
   claim if succeeds {
@@ -352,6 +359,14 @@ spec fn Fleet.is_drilled(self, vessel: Name, name: Name, at: Moment) -> Bool {
 }
 
 fn Fleet.vacancies(self, vessel: Name) -> List<Vacancy> {
+  claim every vacancy: Vacancy {
+    result.has(vacancy)
+      == (@plan.vessels[vessel].duties.get(vacancy.duty) is some(needed)
+        and vacancy.needed == needed
+        and vacancy.holders == @crews[vessel].count_holders(vacancy.duty)
+        and vacancy.holders < needed)
+  }
+
   @plan.vessels[vessel].duties.filter_map((duty, needed) => {
     holders = @crews[vessel].count_holders(duty)
     if holders < needed { Vacancy { duty, needed, holders } } else { none }
@@ -367,6 +382,7 @@ fn Fleet.due(self, vessel: Name, name: Name, departure: Moment) -> Due {
     == (not @is_drilled(vessel, name, departure)
       or @is_overdue_by_turnover(vessel, name, departure))
   claim result.drill == name
+  claim result.turnover == @turnover[(vessel, name)].tally(@plan.drills[name], @crews[vessel])
   claim every later: Moment {
     if result.calls.is_empty() and later <= departure + 1h * @plan.lookahead_hours {
       @is_drilled(vessel, name, later) and not @is_overdue_by_turnover(vessel, name, later)
@@ -417,21 +433,50 @@ fn Fleet.training_call(self, wanted: Credit, departure: Moment) -> Call? {
 
 // All the training that a vessel's crew needs, in order of name, whether or not any is due.
 pub fn Fleet.standings(self, vessel: Name) -> List<Standing> {
+  claim succeeds == @plan.vessels.has(vessel)
+  claim if succeeds {
+    every standing: Standing { result.has(standing) == @is_standing(standing, vessel) }
+  }
+
   if not @plan.vessels.has(vessel) { fail Refusal.unknown_vessel(vessel) }
 
   var standings = List<Standing>()
-  for name, drill in @plan.drills {
-    for wanted in credits_needed(name, drill, vessel, @crews[vessel]) {
-      lapses_at = @training.lapses_at(@plan, drill, wanted)
-      standings.push(Standing { person: wanted.person, drill: name, role: wanted.role, lapses_at })
+  for name, _ in @plan.drills {
+    invariant every standing: Standing {
+      standings.has(standing) == (@is_standing(standing, vessel) and not _rest.has(standing.drill))
     }
+
+    standings.append(@drill_standings(vessel, name))
   }
 
   standings.sorted_by(standing => standing.person[..])
 }
 
+fn Fleet.drill_standings(self, vessel: Name, name: Name) -> List<Standing> {
+  claim every standing: Standing {
+    result.has(standing) == (standing.drill == name and @is_standing(standing, vessel))
+  }
+
+  drill = @plan.drills[name]
+  credits_needed(name, drill, vessel, @crews[vessel]).map(wanted => {
+    lapses_at = @training.lapses_at(@plan, drill, wanted)
+    Standing { person: wanted.person, drill: name, role: wanted.role, lapses_at }
+  })
+}
+
+// Someone aboard needs this training, and it lapses when the standing says, or they've had none.
+spec fn Fleet.is_standing(self, standing: Standing, vessel: Name) -> Bool {
+  drill = @plan.drills.get(standing.drill) else return false
+  wanted = Credit { person: standing.person, drill: standing.drill, role: standing.role, vessel }
+  is_needed(wanted, standing.drill, drill, vessel, @crews[vessel]) and match standing.lapses_at {
+    none => not @training.is_trained(@plan, drill, wanted)
+    some(end) => @training.ends_at(@plan, drill, wanted, end)
+  }
+}
+
 // Who is new to a vessel since it last held a drill, whether or not that makes the drill due.
 pub fn Fleet.tally(self, vessel: Name, drill: Name) -> Tally {
+  claim succeeds == (@plan.vessels.has(vessel) and @plan.drills.has(drill))
   claim if succeeds {
     result == @turnover[(vessel, drill)].tally(@plan.drills[drill], @crews[vessel])
   }

@@ -67,3 +67,9 @@ test "a departure isn't judged by events that came after it" {
   expect drilled_fleet().readiness("Skua", day(0) - 1s) fails :too_early(_)
   expect drilled_fleet().readiness("Gull", day(0)) fails :unknown_vessel("Gull")
 }
+
+test "standings and tallies are only for what the plan has" {
+  expect drilled_fleet().standings("Gull") fails :unknown_vessel("Gull")
+  expect drilled_fleet().tally("Gull", "fire") fails :unknown_vessel("Gull")
+  expect drilled_fleet().tally("Skua", "flood") fails :unknown_drill("flood")
+}
