@@ -29,6 +29,8 @@ pub type Fleet {
   }
 
 pub fn Fleet.new(take plan: Plan) -> Fleet {
+  claim succeeds == plan.is_sound()
+
   // A fleet starts with nobody aboard, nobody trained, no drill held and no deadline running.
   claim if succeeds {
     identical(result.plan, plan)

@@ -60,7 +60,18 @@ pub Flaw is Shown {
 // Reads a plan from JSON. A misspelled field is refused, since skipping it would drop a rule.
 pub fn Plan.parse(source: [u8]) -> Plan { json.decode_strict<Plan>(source) }
 
+// Every drill is for somebody, and names only duties that some vessel has.
+pub spec fn Plan.is_sound(self) -> Bool {
+  every _, drill in @drills {
+    (drill.all_hands or drill.duties.size > 0) and every duty in drill.duties {
+      any _, vessel in @vessels { vessel.duties.has(duty) }
+    }
+  }
+}
+
 pub fn Plan.find_flaw(self) -> Flaw? {
+  claim (result is none) == @is_sound()
+
   for name, drill in @drills {
     if not drill.all_hands and drill.duties.is_empty() { return :for_nobody(name) }
     for duty in drill.duties {
