@@ -1,15 +1,17 @@
-// Compares a Fleet with a slow model, which keeps only the log and searches it for every answer.
+// Compares a Fleet with a slow model, which keeps only the log and searches it for every answer. It
+// reads the plan's fields, and calls none of the library's code.
 import random
 import ./crew { Role }
 import ./events { Action, Event }
 import ./fleet { Fleet }
-import ./plan { Name }
-import ./readiness { Call }
+import ./plan { Drill, Name, Plan, Threshold, TurnoverRule, Vessel }
+import ./readiness { Call, Tally, Vacancy }
 import ./samples { assign, day, drill, join, leave, sample_plan, swap_duties }
 
 const people: List<Name> = ["Ann", "Bo", "Cy", "Di", "Ed"]
 const vessels: List<Name> = ["Skua", "Tern", "Otter"]
 const drills: List<Name> = ["fire", "boat"]
+const all_duties: List<Name> = ["coxswain", "hose"]
 
 // The duties that a person holds on a vessel after these events, or none if they aren't aboard.
 fn duties(log: [Event], vessel: Name, person: Name) -> Set<Name>? {
@@ -35,11 +37,11 @@ fn holds(log: [Event], vessel: Name, person: Name, duty: Name) -> Bool {
   duties(log, vessel, person) is some(held) and held.has(duty)
 }
 
-fn is_accepted(log: [Event], event: Event) -> Bool {
+fn is_accepted(plan: Plan, log: [Event], event: Event) -> Bool {
   vessel = event.vessel
   match event.action {
-    :join(posting) | :assign(posting) if vessel == "Otter" and posting.duties.has("coxswain") =>
-      false
+    :join(posting) | :assign(posting)
+      if posting.duties.any(duty => not plan.vessels[vessel].duties.has(duty)) => false
     :join(posting) => not vessels.any(other => is_aboard(log, other, posting.person))
     :assign(posting) => is_aboard(log, vessel, posting.person)
     :leave(leaving) => is_aboard(log, vessel, leaving.person)
@@ -49,12 +51,14 @@ fn is_accepted(log: [Event], event: Event) -> Bool {
   }
 }
 
-// What the sample plan asks of a person.
-fn roles(log: [Event], vessel: Name, name: Name, person: Name) -> List<Role> {
+// What a drill asks of a person.
+fn roles(plan: Plan, log: [Event], vessel: Name, name: Name, person: Name) -> List<Role> {
   var needed = List<Role>()
-  if name == "fire" and is_aboard(log, vessel, person) { needed.push(:hand) }
-  duty: Name = if name == "fire" { "hose" } else { "coxswain" }
-  if holds(log, vessel, person, duty) { needed.push(:duty(duty)) }
+  if plan.drills[name].all_hands and is_aboard(log, vessel, person) { needed.push(:hand) }
+  for duty in plan.drills[name].duties {
+    if holds(log, vessel, person, duty) { needed.push(:duty(duty)) }
+  }
+
   needed
 }
 
@@ -65,7 +69,28 @@ fn attended(log: [Event], index: Int, name: Name, person: Name) -> Bool {
     and is_aboard(log[..index], log[index].vessel, person)
 }
 
+fn lapses_at(
+  plan: Plan,
+  log: [Event],
+  vessel: Name,
+  name: Name,
+  person: Name,
+  role: Role,
+) -> Moment? {
+  class = plan.vessels[vessel].class
+  for index, event in reverse log {
+    if not attended(log, index, name, person) { continue }
+    is_sister = class is not none and plan.vessels[event.vessel].class == class
+    if event.vessel != vessel and not (is_sister and plan.drills[name].credits_sisters) { continue }
+    if role is :duty(duty) and not holds(log[..index], event.vessel, person, duty) { continue }
+    return event.at + 24h * plan.drills[name].interval_days
+  }
+
+  none
+}
+
 fn training_call(
+  plan: Plan,
   log: [Event],
   vessel: Name,
   name: Name,
@@ -73,18 +98,10 @@ fn training_call(
   role: Role,
   at: Moment,
 ) -> Call? {
-  for index, event in reverse log {
-    is_sister = name == "fire" and event.vessel != "Otter" and vessel != "Otter"
-    if not attended(log, index, name, person) or not (event.vessel == vessel or is_sister) {
-      continue
-    }
-
-    if role is :duty(duty) and not holds(log[..index], event.vessel, person, duty) { continue }
-    deadline = event.at + if name == "fire" { 720h } else { 2160h }
-    return if deadline - at <= 48h { Call { person, reason: :lapse(role), deadline } } else { none }
-  }
-
-  Call { person, reason: :untrained(role), deadline: at }
+  deadline = lapses_at(plan, log, vessel, name, person, role)
+    else return Call { person, reason: :untrained(role), deadline: at }
+  if deadline - at > 1h * plan.lookahead_hours { return none }
+  Call { person, reason: :lapse(role), deadline }
 }
 
 fn is_drill(event: Event, vessel: Name, name: Name) -> Bool {
@@ -96,19 +113,30 @@ fn last_drill(log: [Event], vessel: Name, name: Name) -> Int {
   log.find_last_where(event => is_drill(event, vessel, name)) else 0
 }
 
-// The newcomers, if there are too many.
-fn excess(log: [Event], vessel: Name, name: Name) -> List<Name> {
+fn tally(plan: Plan, log: [Event], vessel: Name, name: Name) -> Tally {
   then = log[..last_drill(log, vessel, name)]
-  all = people.filter(person => not roles(log, vessel, name, person).is_empty())
-  new = all.filter(person => not is_aboard(then, vessel, person))
-  if name == "boat" or 4 * new.size > all.size { new } else { [] }
+  all = people.filter(person => not roles(plan, log, vessel, name, person).is_empty())
+  Tally { newcomers: all.filter(person => not is_aboard(then, vessel, person)), out_of: all.size }
 }
 
-fn newcomers_deadline(log: [Event], vessel: Name, name: Name, at: Moment) -> Moment {
-  grace = if name == "fire" { 24h } else { 0h }
+// The newcomers, if there are too many.
+fn excess(plan: Plan, log: [Event], vessel: Name, name: Name) -> List<Name> {
+  rule = plan.drills[name].turnover else return []
+  counted = tally(plan, log, vessel, name)
+  allowed = match rule.above {
+    :percent(percent) => counted.out_of * percent / 100
+    :people(count) => count
+  }
+
+  if counted.newcomers.size > allowed { counted.newcomers } else { [] }
+}
+
+fn newcomers_deadline(plan: Plan, log: [Event], vessel: Name, name: Name, at: Moment) -> Moment {
+  rule = plan.drills[name].turnover else panic("only a turnover rule calls newcomers")
+  grace = 1h * rule.grace_hours
   for index in last_drill(log, vessel, name)..log.size {
     is_sailing = log[index].vessel == vessel and log[index].action is :sail
-    if is_sailing and not excess(log[..index], vessel, name).is_empty() {
+    if is_sailing and not excess(plan, log[..index], vessel, name).is_empty() {
       return log[index].at + grace
     }
   }
@@ -117,46 +145,51 @@ fn newcomers_deadline(log: [Event], vessel: Name, name: Name, at: Moment) -> Mom
 }
 
 // The deadline of the first drill that called the person as a newcomer since they last attended.
-fn missed_deadline(log: [Event], vessel: Name, name: Name, person: Name) -> Moment? {
+fn missed_deadline(plan: Plan, log: [Event], vessel: Name, name: Name, person: Name) -> Moment? {
   var deadline: Moment? = none
   for index, event in reverse log {
     if not is_drill(event, vessel, name) { continue }
-    was_for_them = not roles(log[..index], vessel, name, person).is_empty()
+    was_for_them = not roles(plan, log[..index], vessel, name, person).is_empty()
     if was_for_them and attended(log, index, name, person) { break }
-    if excess(log[..index], vessel, name).has(person) {
-      deadline = newcomers_deadline(log[..index], vessel, name, event.at)
+    if excess(plan, log[..index], vessel, name).has(person) {
+      deadline = newcomers_deadline(plan, log[..index], vessel, name, event.at)
     }
   }
 
   deadline
 }
 
-fn calls(log: [Event], vessel: Name, name: Name, at: Moment) -> List<Call> {
+fn calls(plan: Plan, log: [Event], vessel: Name, name: Name, at: Moment) -> List<Call> {
   var found = List<Call>()
   for person in people {
-    needed = roles(log, vessel, name, person)
-    found.append(needed.filter_map(role => training_call(log, vessel, name, person, role, at)))
-    if not needed.is_empty() and missed_deadline(log, vessel, name, person) is some(deadline) {
+    needed = roles(plan, log, vessel, name, person)
+    found.append(
+      needed.filter_map(role => training_call(plan, log, vessel, name, person, role, at))
+    )
+    if not needed.is_empty()
+        and missed_deadline(plan, log, vessel, name, person) is some(deadline) {
       found.push(Call { person, reason: :absentee, deadline })
     }
   }
 
-  found + excess(log, vessel, name).map(person => {
-    Call { person, reason: :newcomer, deadline: newcomers_deadline(log, vessel, name, at) }
+  found + excess(plan, log, vessel, name).map(person => {
+    Call { person, reason: :newcomer, deadline: newcomers_deadline(plan, log, vessel, name, at) }
   })
 }
 
-fn is_manned(log: [Event], vessel: Name) -> Bool {
-  if vessel == "Otter" { return people.any(person => is_aboard(log, vessel, person)) }
-  people.any(person => holds(log, vessel, person, "coxswain"))
-    and people.any(person => holds(log, vessel, person, "hose"))
+fn vacancies(plan: Plan, log: [Event], vessel: Name) -> List<Vacancy> {
+  plan.vessels[vessel].duties.filter_map((duty, needed) => {
+    holders = people.count(person => holds(log, vessel, person, duty))
+    if holders >= needed { none } else { Vacancy { duty, needed, holders } }
+  })
 }
 
-fn expect_agreement(fleet: Fleet, log: [Event], vessel: Name, at: Moment) {
+fn expect_agreement(fleet: Fleet, plan: Plan, log: [Event], vessel: Name, at: Moment) {
   readiness = fleet.readiness(vessel, at)
-  var may_sail = is_manned(log, vessel)
+  var may_sail =
+    people.any(person => is_aboard(log, vessel, person)) and vacancies(plan, log, vessel).is_empty()
   for name in drills {
-    expected = calls(log, vessel, name, at)
+    expected = calls(plan, log, vessel, name, at)
     actual = readiness.due.filter(due => due.drill == name).flat_map(due => due.calls)
     expect Set.of(actual) == Set.of(expected) and actual.size == expected.size
     if expected.any(call => call.deadline <= at) { may_sail = false }
@@ -165,10 +198,50 @@ fn expect_agreement(fleet: Fleet, log: [Event], vessel: Name, at: Moment) {
   expect readiness.may_sail() == may_sail
 }
 
+fn random_rule(edit rng: random.Rng) -> TurnoverRule? {
+  thresholds: List<Threshold> = [
+    :percent(0),
+    :percent(25),
+    :percent(33),
+    :percent(50),
+    :percent(99),
+    :people(0),
+    :people(1),
+    :people(2),
+  ]
+  above = thresholds.get(rng.below(thresholds.size + 2)) else return none
+  TurnoverRule { above, grace_hours: 12 * rng.below(4) }
+}
+
+// Skua has every duty, so that no drill names one that the fleet lacks.
+fn random_plan(edit rng: random.Rng) -> Plan {
+  var plan = Plan { vessels: Map(), drills: Map(), lookahead_hours: [0, 12, 48, 720][rng.below(4)] }
+  classes: List<Name?> = [none, "Seabird", "Seabird", "Seal"]
+  for vessel in vessels {
+    posts = all_duties.filter(_ => vessel == "Skua" or rng.below(4) > 0)
+    plan.vessels[vessel] = Vessel {
+      class: classes[rng.below(classes.size)],
+      duties: Map.of(posts, duty => (duty, [0, 0, 1, 1, 2][rng.below(5)])),
+    }
+  }
+
+  for name in drills {
+    exercised = all_duties.filter(_ => rng.below(2) == 0)
+    plan.drills[name] = Drill {
+      interval_days: [1, 2, 14, 90][rng.below(4)],
+      all_hands: exercised.is_empty() or rng.below(3) == 0,
+      duties: Set.of(exercised),
+      credits_sisters: rng.below(2) == 0,
+      turnover: random_rule(edit rng),
+    }
+  }
+
+  plan
+}
+
 // Steps are drawn at random here, since a generated list is mostly short and mostly refused.
 fn random_action(edit rng: random.Rng) -> Action {
   person = people[rng.below(people.size)]
-  all_duties: List<Name> = ["coxswain", "hose"]
   posted = all_duties.filter(_ => rng.below(2) == 0)
   match rng.below(12) {
     0..=2 => join(person, posted)
@@ -184,8 +257,8 @@ fn random_action(edit rng: random.Rng) -> Action {
 // These add up to the plan's limits exactly, so ties are common.
 const pauses = [0h, 0h, 0h, 0h, 0h, 0h, 12h, 12h, 24h, 336h]
 
-test "a fleet agrees with a search of its log" (seed: u32) {
-  var rng = random.new(seed), fleet = Fleet.new(sample_plan()), log = List<Event>(), now = day(0)
+fn follow_random_log(plan: Plan, edit rng: random.Rng) {
+  var fleet = Fleet.new(plan), log = List<Event>(), now = day(0)
   for _ in 0..80 {
     now += pauses[rng.below(pauses.size)]
     vessel = vessels[[0, 0, 0, 0, 1, 1, 2][rng.below(7)]]
@@ -197,8 +270,19 @@ test "a fleet agrees with a search of its log" (seed: u32) {
       false
     }
 
-    expect was_recorded == is_accepted(log, event)
+    expect was_recorded == is_accepted(plan, log, event)
     if was_recorded { log.push(event) }
-    expect_agreement(fleet, log, vessel, now + 24h * rng.below(2))
+    expect_agreement(fleet, plan, log, vessel, now + 24h * rng.below(2))
   }
+}
+
+test "a fleet agrees with a search of its log" (seed: u32) {
+  var rng = random.new(seed)
+  follow_random_log(sample_plan(), edit rng)
+}
+
+test "it agrees under any plan" (seed: u32) {
+  var rng = random.new(seed)
+  plan = random_plan(edit rng)
+  follow_random_log(plan, edit rng)
 }
