@@ -5,10 +5,10 @@ import ./crew { Role }
 import ./events { Action, Event }
 import ./fleet { Fleet }
 import ./plan { Drill, Name, Plan, Threshold, TurnoverRule, Vessel }
-import ./readiness { Call, Tally, Vacancy }
-import ./samples { assign, day, drill, join, leave, sample_plan, swap_duties }
+import ./readiness { Call, Standing, Tally, Vacancy }
+import ./samples { assign, day, drill, join, leave, record, sample_plan, swap_duties }
 
-const people: List<Name> = ["Ann", "Bo", "Cy", "Di", "Ed"]
+const people: List<Name> = ["Ann", "Bo", "Cy", "Di", "Ed"]  // These are in order of name.
 const vessels: List<Name> = ["Skua", "Tern", "Otter"]
 const drills: List<Name> = ["fire", "boat"]
 const all_duties: List<Name> = ["coxswain", "hose"]
@@ -184,18 +184,77 @@ fn vacancies(plan: Plan, log: [Event], vessel: Name) -> List<Vacancy> {
   })
 }
 
-fn expect_agreement(fleet: Fleet, plan: Plan, log: [Event], vessel: Name, at: Moment) {
-  readiness = fleet.readiness(vessel, at)
-  var may_sail =
-    people.any(person => is_aboard(log, vessel, person)) and vacancies(plan, log, vessel).is_empty()
-  for name in drills {
-    expected = calls(plan, log, vessel, name, at)
-    actual = readiness.due.filter(due => due.drill == name).flat_map(due => due.calls)
-    expect Set.of(actual) == Set.of(expected) and actual.size == expected.size
-    if expected.any(call => call.deadline <= at) { may_sail = false }
+fn standings(plan: Plan, log: [Event], vessel: Name) -> List<Standing> {
+  var found = List<Standing>()
+  for person in people {
+    for name in drills {
+      for role in roles(plan, log, vessel, name, person) {
+        end = lapses_at(plan, log, vessel, name, person, role)
+        found.push(Standing { person, drill: name, role, lapses_at: end })
+      }
+    }
   }
 
-  expect readiness.may_sail() == may_sail
+  found
+}
+
+// `expected` has no repeats, so this allows any order and nothing else.
+fn has_same_items<T: Equal>(actual: [T], expected: [T]) -> Bool {
+  actual.size == expected.size and expected.all(item => actual.has(item))
+}
+
+fn is_same_tally(actual: Tally, expected: Tally) -> Bool {
+  has_same_items(actual.newcomers, expected.newcomers) and actual.out_of == expected.out_of
+}
+
+fn expect_same_readiness(fleet: Fleet, plan: Plan, log: [Event], vessel: Name, at: Moment) {
+  readiness = fleet.readiness(vessel, at)
+  var listed = List<Name>(), before = List<Name>(), after = List<Name>()
+  for name in drills {
+    expected = calls(plan, log, vessel, name, at)
+    if expected.is_empty() { continue }
+    listed.push(name)
+    if expected.any(call => call.deadline <= at) { before.push(name) } else { after.push(name) }
+
+    due = readiness.due.first_where(each => each.drill == name) else panic("{name} is due")
+    expect has_same_items(due.calls, expected)
+    expect due.attendees() == people.filter(person => expected.any(call => call.person == person))
+    expect is_same_tally(due.turnover, tally(plan, log, vessel, name))
+  }
+
+  expect readiness.due.map(due => due.drill) == listed
+  expect readiness.due_before_departure().map(due => due.drill) == before
+  expect readiness.due_soon_after().map(due => due.drill) == after
+
+  crew_size = people.count(person => is_aboard(log, vessel, person))
+  unfilled = vacancies(plan, log, vessel)
+  expect readiness.crew_size == crew_size and readiness.vacancies == unfilled
+  expect readiness.may_sail() == (crew_size > 0 and unfilled.is_empty() and before.is_empty())
+}
+
+fn expect_same_records(fleet: Fleet, plan: Plan, log: [Event], vessel: Name) {
+  for person in people {
+    expect fleet.crews[vessel].duties.get(person) == duties(log, vessel, person)
+    expect fleet.vessel_of(person) == vessels.first_where(each => is_aboard(log, each, person))
+  }
+
+  for name in drills {
+    expect is_same_tally(fleet.tally(vessel, name), tally(plan, log, vessel, name))
+  }
+
+  actual = fleet.standings(vessel)
+  expected = standings(plan, log, vessel)
+  expect has_same_items(actual, expected)
+  expect actual.map(each => (each.person, each.drill))
+    == expected.map(each => (each.person, each.drill))
+}
+
+// If everyone who is called attends, no drill stops the ferry.
+fn expect_attending_is_enough(take fleet: Fleet, vessel: Name, at: Moment) {
+  held =
+    fleet.readiness(vessel, at).due_before_departure().map(due => drill(due.drill, due.attendees()))
+  record(edit fleet, at, vessel, held)
+  expect fleet.readiness(vessel, at).due_before_departure().is_empty()
 }
 
 fn random_rule(edit rng: random.Rng) -> TurnoverRule? {
@@ -272,7 +331,15 @@ fn follow_random_log(plan: Plan, edit rng: random.Rng) {
 
     expect was_recorded == is_accepted(plan, log, event)
     if was_recorded { log.push(event) }
-    expect_agreement(fleet, plan, log, vessel, now + 24h * rng.below(2))
+
+    // An event on one vessel mustn't upset the answers for another.
+    departure = now + 24h * rng.below(2)
+    for asked in [vessel, vessels[rng.below(vessels.size)]] {
+      expect_same_readiness(fleet, plan, log, asked, departure)
+      expect_same_records(fleet, plan, log, asked)
+    }
+
+    expect_attending_is_enough(fleet, vessel, departure)
   }
 }
 
