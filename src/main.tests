@@ -70,6 +70,34 @@ test "--crew lists each person's training, by drill and duty" with scenarios {
   })
 }
 
+test "the largest numbers in a plan wrap no deadline round into the past" with scenarios {
+  most = "{Int.max_value()}"
+  plan = example_plan.replace("72", most).replace("30", most).replace("24", most)
+  end = "9999-12-31T23:59:59.999999999Z"
+  expected = """
+    Skua may sail at 2027-01-08T07:00:00Z.
+
+    Due soon after: fire
+      Ann  before {end}  training lapses then
+      Cy   before {end}  training lapses then
+      Di   before {end}  training lapses then
+      Ed   before {end}  training lapses then
+      Ed   before {end}  training as hose lapses then
+      Ed   before {end}  turnover: 2 new out of 5
+      Flo  before {end}  training lapses then
+      Flo  before {end}  turnover: 2 new out of 5
+
+    Due soon after: rescue boat
+      Ann  before 2027-04-02T08:30:00Z  training as coxswain lapses then
+
+    """
+  with_tool(() => {
+    scenarios.write_file("endless", plan)
+    expect run_command("endless log Skua --at 2027-01-08T07:00:00Z")
+      == CommandResult { stdout: expected }
+  })
+}
+
 test "an empty log clears no vessel" with scenarios {
   expected = """
     Tern may not sail at 2027-01-08T00:00:00Z.
@@ -124,6 +152,9 @@ test "a bad plan, file, vessel or time gives no answer" with scenarios {
     scenarios.write_file("typo", example_plan.replace(`["hose"]`, `["hoes"]`))
     expect run_command("typo log Skua")
       == refusal("the plan: the drill fire names the duty hoes, which no vessel has")
+    scenarios.write_file("idle", example_plan.replace(`["coxswain"]`, "[]"))
+    expect run_command("idle log Skua")
+      == refusal("the plan: the drill rescue boat is for nobody: give it duties, or all_hands")
     expect run_command("plan lost Skua") == refusal(`"lost": no such file or folder`)
     expect run_command("plan log Gull") == refusal("the plan has no vessel named Gull")
     expect run_command("plan log Skua --at noon").exit_code == 2
