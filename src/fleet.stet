@@ -287,8 +287,13 @@ pub fn Fleet.readiness(self, vessel: Name, departure: Moment) -> Readiness {
   // The figures that come with the answer are the vessel's own.
   claim if succeeds {
     result.crew_size == @crews[vessel].duties.size
-      and result.vacancies == @vacancies(vessel)
       and every due in result.due { due.turnover == @tally(vessel, due.drill) }
+  }
+
+  claim if succeeds {
+    every vacancy: Vacancy {
+      result.vacancies.has(vacancy) == @is_vacancy(vacancy, vessel)
+    }
   }
 
   // No drill comes as a surprise. With this crew, one that isn't listed won't stop the ferry at any
@@ -360,14 +365,15 @@ spec fn Fleet.is_drilled(self, vessel: Name, name: Name, at: Moment) -> Bool {
   }
 }
 
+spec fn Fleet.is_vacancy(self, vacancy: Vacancy, vessel: Name) -> Bool {
+  @plan.vessels[vessel].duties.get(vacancy.duty) is some(needed)
+    and vacancy.needed == needed
+    and vacancy.holders == @crews[vessel].count_holders(vacancy.duty)
+    and vacancy.holders < needed
+}
+
 fn Fleet.vacancies(self, vessel: Name) -> List<Vacancy> {
-  claim every vacancy: Vacancy {
-    result.has(vacancy)
-      == (@plan.vessels[vessel].duties.get(vacancy.duty) is some(needed)
-        and vacancy.needed == needed
-        and vacancy.holders == @crews[vessel].count_holders(vacancy.duty)
-        and vacancy.holders < needed)
-  }
+  claim every vacancy: Vacancy { result.has(vacancy) == @is_vacancy(vacancy, vessel) }
 
   @plan.vessels[vessel].duties.filter_map((duty, needed) => {
     holders = @crews[vessel].count_holders(duty)
