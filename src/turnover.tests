@@ -136,6 +136,13 @@ test "an absentee holds the ferry only while aboard, and can't be signed for whi
   expect calls_on(fleet, day(3)) == [absentee("Flo", day(2))]
 }
 
+test "an absentee who is new again, and misses a second drill, keeps the first deadline" {
+  var fleet = relieved_fleet()
+  record(edit fleet, day(1), "Skua", [drill("fire", ["Ed"]), leave("Flo"), drill("fire", ["Ed"])])
+  record(edit fleet, day(5), "Skua", [join("Flo"), join("Gus"), drill("fire", ["Ed"])])
+  expect calls_on(fleet, day(5)) == [absentee("Flo", day(2)), absentee("Gus", day(6))]
+}
+
 test "a newcomer whom turnover isn't calling when a drill is held is no absentee" {
   var fleet = relieved_fleet()
   record(edit fleet, day(1), "Skua", [Action.sail, leave("Flo"), join("Cy")])
