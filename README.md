@@ -73,23 +73,51 @@ The library is all of src/ but main.stet, and does no input or output. Start at
 
 ## What's proved and what's tested
 
-These are proved, for every plan and every call that returns:
+These are proved of the library, for every plan and every call that returns. The claims on
+`Fleet.new` say how a fleet starts, and those on `Fleet.record` say what each event does to it, so
+they hold after any log.
 
-- A drill trains exactly those who attended it while aboard, in the duties that they held. No other
-  event, such as a swap of duties, changes anyone's training.
-- A drill on another vessel counts only if it's of the same class and the plan permits it.
-- Newcomers are exactly those aboard, whom the drill is for, who weren't aboard when that vessel last
-  held it. So someone who leaves and returns isn't new.
-- Only that vessel holding that drill resets a grace period. Someone whom turnover called, and who
-  isn't on the attendance, keeps a deadline that's no later than before.
-- Given the recorded crew, training and deadlines, `may_sail()` is true exactly when the conditions
-  at the top of this page hold.
-- An event that is refused changes nothing.
+- **Plans and events.** A plan makes a fleet unless a drill is for nobody or names a duty that no
+  vessel has. An event is refused exactly when it doesn't fit the plan, the crews or the order of
+  time, and it then changes nothing.
+- **Crews.** A join, a leave, an assignment or a swap does just what the log's table says, to the
+  people that it names. No other event changes a crew. A person is aboard one vessel at most, and
+  `vessel_of` finds it.
+- **Training.** A drill trains exactly those who attended it while aboard, in the duties that they
+  held, and `record` returns the attendees who weren't aboard. No other event, such as a swap of
+  duties, changes anyone's training. A drill on another vessel counts exactly when that is of the
+  same class and the plan permits it.
+- **Turnover.** Newcomers are exactly those aboard, whom the drill is for, who weren't aboard when
+  that vessel last held it. So someone who leaves and returns isn't new.
+- **Grace periods.** One begins at the vessel's first sailing with turnover above the threshold, at
+  that sailing's time. No later sailing moves it, and only that vessel holding that drill ends it.
+- **Absentees.** Whoever turnover is calling when a drill is held, and who misses it, keeps their
+  deadline. Nothing removes it or puts it off, even while they're ashore or out of the duty, until
+  they attend that vessel's drill while it's for them. That does clear it.
+- **Sailing.** `may_sail()` is true exactly when the conditions at the top of this page hold.
+- **Who must attend.** `readiness` lists exactly these people under each drill, each with the right
+  reason and deadline: the untrained, those whose training lapses by the end of the lookahead,
+  newcomers above the threshold, and absentees aboard whom the drill is for. `attendees()` names
+  each once, in order. A listed drill is due before departure if any of its deadlines has come, and
+  soon after otherwise. If the crew stays the same, a drill that isn't listed won't stop the ferry
+  within the lookahead.
+- **The other answers.** `standings` has exactly the training that the crew needs, and when each
+  lapses. The vacancies are exactly the duties that too few hold.
 
-These are only tested, mostly against a slow model that searches random logs: which events are
-refused, who is aboard with which duties after a crew change, which sailing starts a grace period,
-when an absentee is cleared, and the lists of who must attend and by when. Reading JSON, the
-command and its text are tested by examples. A script runs ten years of 20 vessels (760,000 events),
-which takes the command about 7 seconds and under 100 MB.
+The proofs stop at these, which are only tested:
+
+- The order of the drills, vacancies and standings, and that no drill, call, vacancy or standing is
+  listed twice. A slow model that searches the log checks these, and the library's other answers, on
+  random plans and logs of three vessels, two drills and five people. The same runs check that if
+  everyone who is called attends, no drill is left due before departure.
+- Which reason a refusal gives, by examples.
+- Reading JSON, and all of the command: which events it counts for a departure, its text and its
+  exit code. These are tested by examples.
+- Speed. A script runs ten years of 20 vessels (760,000 events) and checks the answer. Measured by
+  hand, that takes the command about 7 seconds and under 100 MB.
+
+It isn't proved that no call panics. An index or a sum that the compiler can't show to be safe is
+checked at run time, as are the limits on a name or a number in the input. Time arithmetic, in the
+claims too, stops about 18,000 years from 1970. And nothing can check that the log is complete.
 
 [NOTES.md](NOTES.md) has the open questions and the finer rules.
