@@ -10,7 +10,11 @@ pub type Crew { pub readonly duties: Map<Name, Set<Name>> = Map() }
 
 pub fn Crew.new() -> Crew { Crew {} }
 
-pub fn Crew.has(self, person: Name) -> Bool { @duties.has(person) }
+pub fn Crew.has(self, person: Name) -> Bool {
+  claim result == @fills(person, :hand)
+
+  @duties.has(person)
+}
 
 pub spec fn Crew.fills(self, person: Name, role: Role) -> Bool {
   held = @duties.get(person) else return false
