@@ -143,12 +143,21 @@ test "an absentee who is new again, and misses a second drill, keeps the first d
   expect calls_on(fleet, day(5)) == [absentee("Flo", day(2)), absentee("Gus", day(6))]
 }
 
-test "a newcomer whom turnover isn't calling when a drill is held is no absentee" {
+test "a newcomer who misses a drill while turnover is within its threshold is still new" {
   var fleet = relieved_fleet()
-  record(edit fleet, day(1), "Skua", [Action.sail, leave("Flo"), join("Cy")])
-  record(edit fleet, day(3), "Skua", [drill("fire", ["Ann"]), join("Flo")])
-  expect fleet.tally("Skua", "fire").newcomers == ["Flo"]
-  expect calls_on(fleet, day(3)).is_empty()
+  record(edit fleet, day(1), "Skua", [leave("Flo"), join("Cy"), drill("fire", ["Ann"])])
+  expect calls_on(fleet, day(1)).is_empty()
+
+  record(edit fleet, day(1), "Skua", [join("Flo")])
+  expect calls_on(fleet, day(1)) == [newcomer("Ed", day(2)), newcomer("Flo", day(2))]
+}
+
+test "drills for one old hand don't hide a crew that is replaced one at a time" {
+  var fleet = fleet_with_reliefs()
+  record(edit fleet, day(1), "Skua", [leave("Cy"), join("Ed"), drill("fire", ["Ann"])])
+  record(edit fleet, day(2), "Skua", [leave("Di"), join("Flo"), drill("fire", ["Ann"])])
+  expect fleet.tally("Skua", "fire") == Tally { newcomers: ["Ed", "Flo"], out_of: 4 }
+  expect not fleet.readiness("Skua", day(3)).may_sail()
 }
 
 // Ed relieves Ann as coxswain on day 1, and misses the boat drill that this calls for. He drilled
