@@ -126,6 +126,21 @@ pub fn Fleet.record(edit self, event: Event) -> List<Name> {
     }
   }
 
+  // Someone who counts as a newcomer stops being one only by attending that vessel's drill.
+  claim every vessel, _ in @plan.vessels {
+    every name, drill in @plan.drills {
+      every person: Name {
+        if (old @turnover)[(vessel, name)].is_newcomer(person, drill, (old @crews)[vessel])
+            and @turnover[(vessel, name)].crew_at_drill.has(person) {
+          event.vessel == vessel
+            and event.action is :drill(held)
+            and held.drill == name
+            and held.attendees.has(person)
+        }
+      }
+    }
+  }
+
   // A grace period begins at the vessel's first sailing above the threshold, at that sailing's
   // time, and lasts until it holds the drill.
   claim if succeeds {

@@ -15,6 +15,10 @@ pub type Turnover {
 
 pub fn Turnover.new() -> Turnover { Turnover {} }
 
+pub spec fn Turnover.is_newcomer(self, person: Name, drill: Drill, crew: Crew) -> Bool {
+  crew.takes_part(drill, person) and not @crew_at_drill.has(person)
+}
+
 pub fn Turnover.tally(self, drill: Drill, crew: Crew) -> Tally {
   // A newcomer is someone aboard now, whom the drill is for, who wasn't aboard at the last one.
   claim every person: Name {
