@@ -2,11 +2,9 @@
 
 ## Open questions about the spec
 1. **Is "the crew at the last drill" everyone who was aboard, or only those who attended?** We take
-   everyone aboard, or else a make-up drill for one person would make all the others new. So that a
-   token drill can't clear a ferry, a newcomer who misses a drill that turnover called for still
-   has to attend one. That is judged when the drill is held. If turnover is within its threshold
-   just then, or the drill isn't for them just then, they stop being new without attending. Their
-   own training still has to be in date.
+   everyone aboard, except newcomers who missed a drill that was for them, who stay new. With only
+   those who attended, a make-up drill for one person would make all the others new. With everyone
+   aboard, a drill for one old hand would count for newcomers who never came to it.
 2. **May one untrained joiner sail while turnover is within its threshold?** We say no, which is the
    safer reading. Only turnover has a grace period, and a lapse has none.
 3. **What is a percentage threshold a share of?** We take the people now aboard whom the drill is

@@ -88,7 +88,8 @@ they hold after any log.
   duties, changes anyone's training. A drill on another vessel counts exactly when that is of the
   same class and the plan permits it.
 - **Turnover.** Newcomers are exactly those aboard, whom the drill is for, who weren't aboard when
-  that vessel last held it. So someone who leaves and returns isn't new.
+  that vessel last held it, or were newcomers then and missed it. So someone who leaves and returns
+  isn't new, and a drill that's for a newcomer doesn't make them less new unless they attend.
 - **Grace periods.** One begins at the vessel's first sailing with turnover above the threshold, at
   that sailing's time. No later sailing moves it, and only that vessel holding that drill ends it.
 - **Absentees.** Whoever turnover is calling when a drill is held, and who misses it, keeps their

@@ -108,20 +108,22 @@ pub fn Fleet.record(edit self, event: Event) -> List<Name> {
   }
 
   // Only a vessel's own drill changes whom its turnover is counted against, and it makes that
-  // everyone aboard. So someone who leaves and returns isn't new, and no port of call restarts a
-  // grace period.
+  // everyone aboard but the newcomers who missed it. So someone who leaves and returns isn't new,
+  // and no port of call restarts a grace period.
   claim every vessel, _ in @plan.vessels {
-    every name, _ in @plan.drills {
+    every name, drill in @plan.drills {
+      spec before = (old @turnover)[(vessel, name)]
       spec after = @turnover[(vessel, name)]
       if succeeds
           and event.vessel == vessel
           and event.action is :drill(held)
           and held.drill == name {
         every person: Name {
-          after.crew_at_drill.has(person) == @crews[vessel].has(person)
+          after.crew_at_drill.has(person)
+            == before.is_settled_by(person, drill, @crews[vessel], held.attendees)
         }
       } else {
-        after.continues((old @turnover)[(vessel, name)])
+        after.continues(before)
       }
     }
   }

@@ -113,10 +113,24 @@ fn last_drill(log: [Event], vessel: Name, name: Name) -> Int {
   log.find_last_where(event => is_drill(event, vessel, name)) else 0
 }
 
+// Looks back through the drills that the person missed, for one that settled whether they're new.
+fn is_new(plan: Plan, log: [Event], vessel: Name, name: Name, person: Name) -> Bool {
+  for index, event in reverse log {
+    if not is_drill(event, vessel, name) { continue }
+    if not is_aboard(log[..index], vessel, person) { return true }
+    was_for_them = not roles(plan, log[..index], vessel, name, person).is_empty()
+    if not was_for_them or attended(log, index, name, person) { return false }
+  }
+
+  true
+}
+
 fn tally(plan: Plan, log: [Event], vessel: Name, name: Name) -> Tally {
-  then = log[..last_drill(log, vessel, name)]
   all = people.filter(person => not roles(plan, log, vessel, name, person).is_empty())
-  Tally { newcomers: all.filter(person => not is_aboard(then, vessel, person)), out_of: all.size }
+  Tally {
+    newcomers: all.filter(person => is_new(plan, log, vessel, name, person)),
+    out_of: all.size,
+  }
 }
 
 // The newcomers, if there are too many.

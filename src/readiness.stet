@@ -16,7 +16,8 @@ pub data Vacancy { duty: Name, needed: Int, holders: Int }
 // A drill that somebody has to attend.
 pub data Due { drill: Name, calls: List<Call>, turnover: Tally }
 
-// Of the people aboard whom a drill is for, those who weren't aboard when it was last held.
+// Of the people aboard whom a drill is for, those who weren't aboard when it was last held, or were
+// new then and missed it.
 pub data Tally { newcomers: List<Name>, out_of: Int }
 
 // One reason that a person has to attend a drill. They may have several.

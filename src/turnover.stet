@@ -4,12 +4,13 @@ import ./plan { Drill, Name, Threshold }
 import ./readiness { Call, Tally }
 
 pub type Turnover {
-  // Everyone who was aboard at the last drill. Before the first one, everybody is new.
+  // Everyone who was aboard at the last drill, but for newcomers who missed it. Before the first
+  // one, everybody is new.
   pub readonly crew_at_drill: Set<Name> = Set(),
   // The first sailing since then with turnover above its threshold. The grace period runs from it.
   pub readonly first_sailing: Moment? = none,
-  // Newcomers who missed a drill that turnover called for, and the deadline that they had. They no
-  // longer count as new, so without this a drill for one person would let all the others off.
+  // Newcomers who missed a drill that turnover called for, and the deadline that they had. Without
+  // this, they'd be let off once enough of the others had attended.
   pub readonly absentees: Map<Name, Moment> = Map(),
 }
 
@@ -20,7 +21,7 @@ pub spec fn Turnover.is_newcomer(self, person: Name, drill: Drill, crew: Crew) -
 }
 
 pub fn Turnover.tally(self, drill: Drill, crew: Crew) -> Tally {
-  // A newcomer is someone aboard now, whom the drill is for, who wasn't aboard at the last one.
+  // A newcomer is someone aboard now, whom the drill is for, who wasn't in the last one's crew.
   claim every person: Name {
     result.newcomers.has(person)
       == (crew.takes_part(drill, person) and not @crew_at_drill.has(person))
@@ -174,8 +175,23 @@ spec fn Turnover.earliest_deadline(
   min(deadline, had else deadline)
 }
 
+// Whether a drill with these attendees leaves a person in the crew that turnover is counted
+// against.
+pub spec fn Turnover.is_settled_by(
+  self,
+  person: Name,
+  drill: Drill,
+  crew: Crew,
+  attendees: Set<Name>,
+) -> Bool {
+  crew.has(person) and (attendees.has(person) or not @is_newcomer(person, drill, crew))
+}
+
 pub fn Turnover.note_drill(edit self, drill: Drill, crew: Crew, attendees: Set<Name>, at: Moment) {
-  claim every person: Name { @crew_at_drill.has(person) == crew.has(person) }
+  claim every person: Name {
+    @crew_at_drill.has(person) == (old self).is_settled_by(person, drill, crew, attendees)
+  }
+
   claim @first_sailing is none
   claim every person: Name {
     @absentees.get(person) == (old self).deadline_after_drill(person, drill, crew, attendees, at)
@@ -204,7 +220,8 @@ pub fn Turnover.note_drill(edit self, drill: Drill, crew: Crew, attendees: Set<N
   }
 
   @absentees.retain((person, _) => not (attendees.has(person) and crew.takes_part(drill, person)))
-  @crew_at_drill = Set.of(crew.duties.keys())
+  missed = Set.of(@tally(drill, crew).newcomers.filter(person => not attendees.has(person)))
+  @crew_at_drill = Set.of(crew.duties.keys().filter(person => not missed.has(person)))
   @first_sailing = none
 }
 

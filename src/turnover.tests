@@ -62,6 +62,14 @@ test "someone who was ashore for the last drill is new" {
   expect fleet.tally("Skua", "fire").newcomers == ["Cy"]
 }
 
+test "an old hand who misses a drill isn't new, and nor is one who takes on a duty" {
+  var fleet = fleet_with_reliefs()
+  held = [drill("fire", ["Ann"]), drill("boat", ["Ann"])]
+  record(edit fleet, day(1), "Skua", [join("Ed")] + held + [assign("Ed", ["coxswain"])])
+  expect fleet.tally("Skua", "fire") == Tally { newcomers: ["Ed"], out_of: 5 }
+  expect fleet.tally("Skua", "boat") == Tally { newcomers: [], out_of: 2 }
+}
+
 test "a drill for some duties counts only their holders, and with no grace it stops the ferry" {
   var fleet = drilled_fleet()
   record(edit fleet, day(1), "Skua", [leave("Ann"), join("Ed", ["coxswain"]), join("Flo")])
@@ -119,7 +127,7 @@ test "a newcomer who misses the drill keeps their deadline until they attend one
   record(edit fleet, day(1), "Skua", [Action.sail])
   record(edit fleet, day(1) + 6h, "Skua", [drill("fire", ["Ann", "Ed"])])
   record(edit fleet, day(1) + 7h, "Skua", [drill("fire", ["Ann"])])
-  expect fleet.tally("Skua", "fire").newcomers.is_empty()
+  expect fleet.tally("Skua", "fire").newcomers == ["Flo"]
   expect calls_on(fleet, day(2)) == [absentee("Flo", day(2))]
   expect not fleet.readiness("Skua", day(2)).may_sail()
 
@@ -136,11 +144,16 @@ test "an absentee holds the ferry only while aboard, and can't be signed for whi
   expect calls_on(fleet, day(3)) == [absentee("Flo", day(2))]
 }
 
-test "an absentee who is new again, and misses a second drill, keeps the first deadline" {
+test "an absentee who is called again, and misses a second drill, keeps the first deadline" {
   var fleet = relieved_fleet()
   record(edit fleet, day(1), "Skua", [drill("fire", ["Ed"]), leave("Flo"), drill("fire", ["Ed"])])
   record(edit fleet, day(5), "Skua", [join("Flo"), join("Gus"), drill("fire", ["Ed"])])
-  expect calls_on(fleet, day(5)) == [absentee("Flo", day(2)), absentee("Gus", day(6))]
+  expect calls_on(fleet, day(5)) == [
+    newcomer("Flo", day(6)),
+    newcomer("Gus", day(6)),
+    absentee("Flo", day(2)),
+    absentee("Gus", day(6)),
+  ]
 }
 
 test "a newcomer who misses a drill while turnover is within its threshold is still new" {
