@@ -1,6 +1,6 @@
 import ./events { Action }
 import ./fleet { Fleet }
-import ./samples { assign, day, drill, drilled_fleet, join, leave, record }
+import ./samples { assign, day, drill, drilled_fleet, join, leave, record, swap_duties }
 
 // Ed, Flo and Gus are in date for fire drills from the sister ship, so only turnover can call them.
 fn fleet_with_reliefs() -> Fleet {
@@ -171,6 +171,33 @@ test "drills for one old hand don't hide a crew that is replaced one at a time" 
   record(edit fleet, day(2), "Skua", [leave("Di"), join("Flo"), drill("fire", ["Ann"])])
   expect fleet.tally("Skua", "fire") == Tally { newcomers: ["Ed", "Flo"], out_of: 4 }
   expect not fleet.readiness("Skua", day(3)).may_sail()
+}
+
+test "a drill that is held while newcomers are ashore gives them no new grace period" {
+  var fleet = relieved_fleet()
+  record(edit fleet, day(1), "Skua", [Action.sail])
+  (away, back) = each(
+    ([leave("Ed"), leave("Flo")], [join("Ed"), join("Flo")]),
+    ([leave("Flo"), join("Cy")], [leave("Cy"), join("Flo")]),
+  )
+  record(edit fleet, day(3), "Skua", away + [drill("fire", ["Ann"])] + back)
+  expect calls_on(fleet, day(3)) == [newcomer("Ed", day(2)), newcomer("Flo", day(2))]
+  expect not fleet.readiness("Skua", day(3)).may_sail()
+}
+
+test "a newcomer who has sailed isn't let off by swapping their duty away for the drill" {
+  var fleet = drilled_fleet()
+  visit = [join("Ed", ["coxswain"]), drill("fire", ["Ed"]), drill("boat", ["Ed"]), leave("Ed")]
+  record(edit fleet, day(0), "Skua", visit + [drill("boat", ["Ann"])])
+  record(edit fleet, day(1), "Skua", [assign("Ann", []), join("Ed", ["coxswain"]), Action.sail])
+
+  trade = swap_duties("Ann", "Ed")
+  held = each(drill("boat", ["Ann"]), drill("boat", ["Ann", "Ed"]))
+  record(edit fleet, day(2), "Skua", [trade, held, trade])
+  expect calls_on(fleet, day(2)) == [newcomer("Ed", day(1))]
+
+  record(edit fleet, day(2), "Skua", [drill("boat", ["Ed"])])
+  expect fleet.readiness("Skua", day(2)).may_sail()
 }
 
 // Ed relieves Ann as coxswain on day 1, and misses the boat drill that this calls for. He drilled
