@@ -367,3 +367,41 @@ test "it agrees under any plan" (seed: u32) {
   plan = random_plan(edit rng)
   follow_random_log(plan, edit rng)
 }
+
+// This uses no model of turnover. It only holds a fleet to what it said when the ferry sailed.
+test "only attending lets off a newcomer whom a ferry has sailed with" (seed: u32) {
+  var rng = random.new(seed)
+  plan = random_plan(edit rng)
+  var fleet = Fleet.new(plan), log = List<Event>(), now = day(0), owed = Map<(Name, Name), Moment>()
+  for _ in 0..200 {
+    now += pauses[rng.below(pauses.size)]
+    event = Event {
+      at: now,
+      vessel: vessels[[0, 0, 0, 1][rng.below(4)]],
+      action: random_action(edit rng),
+    }
+
+    if not is_accepted(plan, log, event) { continue }
+    _ = fleet.record(event)
+    log.push(event)
+
+    needs = Set.of(fleet.standings("Skua").map(each => (each.drill, each.person)))
+    owed.retain(
+      ((name, person), _) => not (is_drill(event, "Skua", name)
+        and attended(log, log.size - 1, name, person)
+        and needs.has((name, person)))
+    )
+
+    for (name, person), _ in owed {
+      expect fleet.tally("Skua", name).newcomers.has(person) == needs.has((name, person))
+    }
+
+    for due in fleet.readiness("Skua", now).due {
+      for call in due.calls.filter(each => each.reason is :newcomer) {
+        key = (due.drill, call.person)
+        if owed.get(key) is some(deadline) { expect call.deadline == deadline }
+        if event.vessel == "Skua" and event.action is :sail { owed[key] = call.deadline }
+      }
+    }
+  }
+}
