@@ -36,9 +36,13 @@
   the lookahead.
 - If turnover falls back within its threshold, the drill is no longer due. But a grace period that
   has begun keeps running until a drill is held, and applies if turnover rises again.
-- A newcomer who misses the drill keeps their deadline. If the ferry hadn't sailed yet, it runs from
-  the drill. It holds the ferry only while they're aboard and the drill is for them, and only
-  attending on that vessel, while the drill is for them, clears it.
+- Once the ferry has sailed with a newcomer whom turnover is calling, they stay new and keep that
+  deadline until they attend, even if a drill is held while they're ashore or out of the duty. It
+  applies whenever turnover is above its threshold, however much later that is.
+- A newcomer who is called to a drill and misses it is an absentee, and keeps their deadline
+  whatever the turnover. If the ferry hadn't sailed yet, it runs from the drill. It holds the ferry
+  only while they're aboard and the drill is for them, and only attending on that vessel, while the
+  drill is for them, clears it.
 - A change of duties never makes someone new. They may need training in the new duty.
 - Every drill applies to every vessel. One person may hold several duties, and fills each of them.
 - An attendee who wasn't aboard gets no credit, and the command warns of it. A drill that nobody

@@ -92,6 +92,8 @@ they hold after any log.
   isn't new, and a drill that's for a newcomer doesn't make them less new unless they attend.
 - **Grace periods.** One begins at the vessel's first sailing with turnover above the threshold, at
   that sailing's time. No later sailing moves it, and only that vessel holding that drill ends it.
+  Whoever turnover was calling at a sailing stays new and keeps that deadline, through any drill,
+  until they attend one on that vessel while it's for them.
 - **Absentees.** Whoever turnover is calling when a drill is held, and who misses it, keeps their
   deadline. Nothing removes it or puts it off, even while they're ashore or out of the duty, until
   they attend that vessel's drill while it's for them. That does clear it.

@@ -43,6 +43,7 @@ pub fn Fleet.new(take plan: Plan) -> Fleet {
     every _, turnover in result.turnover {
       turnover.crew_at_drill.size == 0
         and turnover.first_sailing is none
+        and turnover.sailed_with.size == 0
         and turnover.absentees.size == 0
     }
   }
@@ -154,6 +155,28 @@ pub fn Fleet.record(edit self, event: Event) -> List<Name> {
             before.start_after_sailing(drill, @crews[vessel], event.at)
           :drill(held) if event.vessel == vessel and held.drill == name => none
           else => before.first_sailing
+        }
+      }
+    }
+  }
+
+  // A newcomer whom turnover is calling when the ferry sails keeps that deadline, and so stays new,
+  // until they attend that vessel's drill while it's for them. Nobody else is held to one.
+  claim if succeeds {
+    every vessel, _ in @plan.vessels {
+      every name, drill in @plan.drills {
+        spec before = (old @turnover)[(vessel, name)]
+        every person: Name {
+          @turnover[(vessel, name)].sailed_with.get(person) == match event.action {
+            :sail if event.vessel == vessel =>
+              before.deadline_after_sailing(person, drill, @crews[vessel], event.at)
+            :drill(held)
+              if event.vessel == vessel
+                and held.drill == name
+                and held.attendees.has(person)
+                and @crews[vessel].takes_part(drill, person) => none
+            else => before.sailed_with.get(person)
+          }
         }
       }
     }
@@ -562,12 +585,12 @@ fn Fleet.sail(edit self, vessel: Name, at: Moment) {
   claim every other, _ in @plan.vessels {
     every name, drill in @plan.drills {
       spec before = (old @turnover)[(other, name)]
-      @turnover[(other, name)].first_sailing
-        == if other == vessel {
-          before.start_after_sailing(drill, @crews[vessel], at)
-        } else {
-          before.first_sailing
-        }
+      spec after = @turnover[(other, name)]
+      if other == vessel {
+        after.follows_sailing(before, drill, @crews[vessel], at)
+      } else {
+        identical(after, before)
+      }
     }
   }
 
@@ -575,12 +598,12 @@ fn Fleet.sail(edit self, vessel: Name, at: Moment) {
     invariant every other, _ in @plan.vessels {
       every each_name, each_drill in @plan.drills {
         spec before = (old @turnover)[(other, each_name)]
-        @turnover[(other, each_name)].first_sailing
-          == if other == vessel and not _rest.has(each_name) {
-            before.start_after_sailing(each_drill, @crews[vessel], at)
-          } else {
-            before.first_sailing
-          }
+        spec after = @turnover[(other, each_name)]
+        if other == vessel and not _rest.has(each_name) {
+          after.follows_sailing(before, each_drill, @crews[vessel], at)
+        } else {
+          identical(after, before)
+        }
       }
     }
 

@@ -113,11 +113,63 @@ fn last_drill(log: [Event], vessel: Name, name: Name) -> Int {
   log.find_last_where(event => is_drill(event, vessel, name)) else 0
 }
 
+// A newcomer who was called when a vessel sailed, at this place in the log. The model notes these
+// as it goes, since to search for one would mean searching again at every earlier sailing.
+data Sailed { index: Int, vessel: Name, drill: Name, person: Name, deadline: Moment }
+
+// The deadline of the first sailing that called the person since they last attended.
+fn sailed_deadline(
+  plan: Plan,
+  log: [Event],
+  sailed: [Sailed],
+  vessel: Name,
+  name: Name,
+  person: Name,
+) -> Moment? {
+  sailed.first_where(each => {
+    each.index < log.size
+      and each.vessel == vessel
+      and each.drill == name
+      and each.person == person
+      and not has_drilled_since(plan, log, each.index, vessel, name, person)
+  })?.deadline
+}
+
+fn has_drilled_since(
+  plan: Plan,
+  log: [Event],
+  start: Int,
+  vessel: Name,
+  name: Name,
+  person: Name,
+) -> Bool {
+  for index in start..log.size {
+    if is_drill(log[index], vessel, name)
+        and attended(log, index, name, person)
+        and not roles(plan, log[..index], vessel, name, person).is_empty() {
+      return true
+    }
+  }
+
+  false
+}
+
 // Looks back through the drills that the person missed, for one that settled whether they're new.
-fn is_new(plan: Plan, log: [Event], vessel: Name, name: Name, person: Name) -> Bool {
+fn is_new(
+  plan: Plan,
+  log: [Event],
+  sailed: [Sailed],
+  vessel: Name,
+  name: Name,
+  person: Name,
+) -> Bool {
   for index, event in reverse log {
     if not is_drill(event, vessel, name) { continue }
     if not is_aboard(log[..index], vessel, person) { return true }
+    if sailed_deadline(plan, log[..index + 1], sailed, vessel, name, person) is not none {
+      return true
+    }
+
     was_for_them = not roles(plan, log[..index], vessel, name, person).is_empty()
     if not was_for_them or attended(log, index, name, person) { return false }
   }
@@ -125,18 +177,18 @@ fn is_new(plan: Plan, log: [Event], vessel: Name, name: Name, person: Name) -> B
   true
 }
 
-fn tally(plan: Plan, log: [Event], vessel: Name, name: Name) -> Tally {
+fn tally(plan: Plan, log: [Event], sailed: [Sailed], vessel: Name, name: Name) -> Tally {
   all = people.filter(person => not roles(plan, log, vessel, name, person).is_empty())
   Tally {
-    newcomers: all.filter(person => is_new(plan, log, vessel, name, person)),
+    newcomers: all.filter(person => is_new(plan, log, sailed, vessel, name, person)),
     out_of: all.size,
   }
 }
 
 // The newcomers, if there are too many.
-fn excess(plan: Plan, log: [Event], vessel: Name, name: Name) -> List<Name> {
+fn excess(plan: Plan, log: [Event], sailed: [Sailed], vessel: Name, name: Name) -> List<Name> {
   rule = plan.drills[name].turnover else return []
-  counted = tally(plan, log, vessel, name)
+  counted = tally(plan, log, sailed, vessel, name)
   allowed = match rule.above {
     :percent(percent) => counted.out_of * percent / 100
     :people(count) => count
@@ -145,12 +197,22 @@ fn excess(plan: Plan, log: [Event], vessel: Name, name: Name) -> List<Name> {
   if counted.newcomers.size > allowed { counted.newcomers } else { [] }
 }
 
-fn newcomers_deadline(plan: Plan, log: [Event], vessel: Name, name: Name, at: Moment) -> Moment {
+fn newcomers_deadline(
+  plan: Plan,
+  log: [Event],
+  sailed: [Sailed],
+  vessel: Name,
+  name: Name,
+  person: Name,
+  at: Moment,
+) -> Moment {
+  if sailed_deadline(plan, log, sailed, vessel, name, person) is some(deadline) { return deadline }
+
   rule = plan.drills[name].turnover else panic("only a turnover rule calls newcomers")
   grace = 1h * rule.grace_hours
   for index in last_drill(log, vessel, name)..log.size {
     is_sailing = log[index].vessel == vessel and log[index].action is :sail
-    if is_sailing and not excess(plan, log[..index], vessel, name).is_empty() {
+    if is_sailing and not excess(plan, log[..index], sailed, vessel, name).is_empty() {
       return log[index].at + grace
     }
   }
@@ -159,21 +221,35 @@ fn newcomers_deadline(plan: Plan, log: [Event], vessel: Name, name: Name, at: Mo
 }
 
 // The deadline of the first drill that called the person as a newcomer since they last attended.
-fn missed_deadline(plan: Plan, log: [Event], vessel: Name, name: Name, person: Name) -> Moment? {
+fn missed_deadline(
+  plan: Plan,
+  log: [Event],
+  sailed: [Sailed],
+  vessel: Name,
+  name: Name,
+  person: Name,
+) -> Moment? {
   var deadline: Moment? = none
   for index, event in reverse log {
     if not is_drill(event, vessel, name) { continue }
     was_for_them = not roles(plan, log[..index], vessel, name, person).is_empty()
     if was_for_them and attended(log, index, name, person) { break }
-    if excess(plan, log[..index], vessel, name).has(person) {
-      deadline = newcomers_deadline(plan, log[..index], vessel, name, event.at)
+    if excess(plan, log[..index], sailed, vessel, name).has(person) {
+      deadline = newcomers_deadline(plan, log[..index], sailed, vessel, name, person, event.at)
     }
   }
 
   deadline
 }
 
-fn calls(plan: Plan, log: [Event], vessel: Name, name: Name, at: Moment) -> List<Call> {
+fn calls(
+  plan: Plan,
+  log: [Event],
+  sailed: [Sailed],
+  vessel: Name,
+  name: Name,
+  at: Moment,
+) -> List<Call> {
   var found = List<Call>()
   for person in people {
     needed = roles(plan, log, vessel, name, person)
@@ -181,13 +257,17 @@ fn calls(plan: Plan, log: [Event], vessel: Name, name: Name, at: Moment) -> List
       needed.filter_map(role => training_call(plan, log, vessel, name, person, role, at))
     )
     if not needed.is_empty()
-        and missed_deadline(plan, log, vessel, name, person) is some(deadline) {
+        and missed_deadline(plan, log, sailed, vessel, name, person) is some(deadline) {
       found.push(Call { person, reason: :absentee, deadline })
     }
   }
 
-  found + excess(plan, log, vessel, name).map(person => {
-    Call { person, reason: :newcomer, deadline: newcomers_deadline(plan, log, vessel, name, at) }
+  found + excess(plan, log, sailed, vessel, name).map(person => {
+    Call {
+      person,
+      reason: :newcomer,
+      deadline: newcomers_deadline(plan, log, sailed, vessel, name, person, at),
+    }
   })
 }
 
@@ -221,11 +301,18 @@ fn is_same_tally(actual: Tally, expected: Tally) -> Bool {
   has_same_items(actual.newcomers, expected.newcomers) and actual.out_of == expected.out_of
 }
 
-fn expect_same_readiness(fleet: Fleet, plan: Plan, log: [Event], vessel: Name, at: Moment) {
+fn expect_same_readiness(
+  fleet: Fleet,
+  plan: Plan,
+  log: [Event],
+  sailed: [Sailed],
+  vessel: Name,
+  at: Moment,
+) {
   readiness = fleet.readiness(vessel, at)
   var listed = List<Name>(), before = List<Name>(), after = List<Name>()
   for name in drills {
-    expected = calls(plan, log, vessel, name, at)
+    expected = calls(plan, log, sailed, vessel, name, at)
     if expected.is_empty() { continue }
     listed.push(name)
     if expected.any(call => call.deadline <= at) { before.push(name) } else { after.push(name) }
@@ -233,7 +320,7 @@ fn expect_same_readiness(fleet: Fleet, plan: Plan, log: [Event], vessel: Name, a
     due = readiness.due.first_where(each => each.drill == name) else panic("{name} is due")
     expect has_same_items(due.calls, expected)
     expect due.attendees() == people.filter(person => expected.any(call => call.person == person))
-    expect is_same_tally(due.turnover, tally(plan, log, vessel, name))
+    expect is_same_tally(due.turnover, tally(plan, log, sailed, vessel, name))
   }
 
   expect readiness.due.map(due => due.drill) == listed
@@ -246,14 +333,14 @@ fn expect_same_readiness(fleet: Fleet, plan: Plan, log: [Event], vessel: Name, a
   expect readiness.may_sail() == (crew_size > 0 and unfilled.is_empty() and before.is_empty())
 }
 
-fn expect_same_records(fleet: Fleet, plan: Plan, log: [Event], vessel: Name) {
+fn expect_same_records(fleet: Fleet, plan: Plan, log: [Event], sailed: [Sailed], vessel: Name) {
   for person in people {
     expect fleet.crews[vessel].duties.get(person) == duties(log, vessel, person)
     expect fleet.vessel_of(person) == vessels.first_where(each => is_aboard(log, each, person))
   }
 
   for name in drills {
-    expect is_same_tally(fleet.tally(vessel, name), tally(plan, log, vessel, name))
+    expect is_same_tally(fleet.tally(vessel, name), tally(plan, log, sailed, vessel, name))
   }
 
   actual = fleet.standings(vessel)
@@ -331,7 +418,7 @@ fn random_action(edit rng: random.Rng) -> Action {
 const pauses = [0h, 0h, 0h, 0h, 0h, 0h, 12h, 12h, 24h, 336h]
 
 fn follow_random_log(plan: Plan, edit rng: random.Rng) {
-  var fleet = Fleet.new(plan), log = List<Event>(), now = day(0)
+  var fleet = Fleet.new(plan), log = List<Event>(), sailed = List<Sailed>(), now = day(0)
   for _ in 0..80 {
     now += pauses[rng.below(pauses.size)]
     vessel = vessels[[0, 0, 0, 0, 1, 1, 2][rng.below(7)]]
@@ -344,13 +431,22 @@ fn follow_random_log(plan: Plan, edit rng: random.Rng) {
     }
 
     expect was_recorded == is_accepted(plan, log, event)
+    if event.action is :sail {
+      for name in drills {
+        for person in excess(plan, log, sailed, vessel, name) {
+          deadline = newcomers_deadline(plan, log, sailed, vessel, name, person, now)
+          sailed.push(Sailed { index: log.size, vessel, drill: name, person, deadline })
+        }
+      }
+    }
+
     if was_recorded { log.push(event) }
 
     // An event on one vessel mustn't upset the answers for another.
     departure = now + 24h * rng.below(2)
     for asked in [vessel, vessels[rng.below(vessels.size)]] {
-      expect_same_readiness(fleet, plan, log, asked, departure)
-      expect_same_records(fleet, plan, log, asked)
+      expect_same_readiness(fleet, plan, log, sailed, asked, departure)
+      expect_same_records(fleet, plan, log, sailed, asked)
     }
 
     expect_attending_is_enough(fleet, vessel, departure)

@@ -1,6 +1,6 @@
 // How far one vessel's crew has changed since it last held one kind of drill.
 import ./crew { Crew }
-import ./plan { Drill, Name, Threshold }
+import ./plan { Drill, Name, Threshold, TurnoverRule }
 import ./readiness { Call, Tally }
 
 pub type Turnover {
@@ -9,10 +9,14 @@ pub type Turnover {
   pub readonly crew_at_drill: Set<Name> = Set(),
   // The first sailing since then with turnover above its threshold. The grace period runs from it.
   pub readonly first_sailing: Moment? = none,
+  // Newcomers whom turnover was calling when the ferry sailed, and the deadline that they had. They
+  // stay new and keep it, so nothing is gained by holding the drill while they're away.
+  pub readonly sailed_with: Map<Name, Moment> = Map(),
   // Newcomers who missed a drill that turnover called for, and the deadline that they had. Without
   // this, they'd be let off once enough of the others had attended.
   pub readonly absentees: Map<Name, Moment> = Map(),
 }
+  claim every person, _ in @sailed_with { not @crew_at_drill.has(person) }
 
 pub fn Turnover.new() -> Turnover { Turnover {} }
 
@@ -52,8 +56,14 @@ pub spec fn Turnover.is_overdue(self, drill: Drill, crew: Crew, departure: Momen
 
 spec fn Turnover.has_overdue_newcomers(self, drill: Drill, crew: Crew, departure: Moment) -> Bool {
   rule = drill.turnover else return false
-  @is_above_threshold(drill, crew)
-    and departure >= (@first_sailing else departure) + 1h * rule.grace_hours
+  @is_above_threshold(drill, crew) and any person, _ in crew.duties {
+    @is_newcomer(person, drill, crew) and departure >= @end_of_grace(person, rule, departure)
+  }
+}
+
+// A newcomer's deadline, for a departure at this time.
+spec fn Turnover.end_of_grace(self, person: Name, rule: TurnoverRule, departure: Moment) -> Moment {
+  @sailed_with.get(person) else ((@first_sailing else departure) + 1h * rule.grace_hours)
 }
 
 spec fn Turnover.is_above_threshold(self, drill: Drill, crew: Crew) -> Bool {
@@ -73,7 +83,7 @@ pub spec fn Turnover.makes(self, call: Call, drill: Drill, crew: Crew, departure
     :newcomer => not @crew_at_drill.has(call.person)
       and @is_above_threshold(drill, crew)
       and drill.turnover is some(rule)
-      and call.deadline == (@first_sailing else departure) + 1h * rule.grace_hours
+      and call.deadline == @end_of_grace(call.person, rule, departure)
     :absentee => @absentees.get(call.person) == call.deadline
     :untrained(_) | :lapse(_) => false
   }
@@ -116,8 +126,10 @@ fn Turnover.newcomer_calls(self, drill: Drill, crew: Crew, departure: Moment) ->
   tally = @tally(drill, crew)
   if not is_above(tally, rule.above) { return [] }
 
-  deadline = (@first_sailing else departure) + rule.grace()
-  tally.newcomers.map(person => Call { person, reason: :newcomer, deadline })
+  grace_ends = (@first_sailing else departure) + rule.grace()
+  tally.newcomers.map(person => {
+    Call { person, reason: :newcomer, deadline: @sailed_with.get(person) else grace_ends }
+  })
 }
 
 // The count is against the same crew as before, and every deadline that was running still stands.
@@ -125,6 +137,7 @@ pub spec fn Turnover.continues(self, before: Turnover) -> Bool {
   identical(@crew_at_drill, before.crew_at_drill)
     and identical(@absentees, before.absentees)
     and (before.first_sailing is none or @first_sailing == before.first_sailing)
+    and every person, deadline in before.sailed_with { @sailed_with.get(person) == deadline }
 }
 
 // When the grace period runs from, once the ferry has sailed with this crew at this time.
@@ -132,12 +145,60 @@ pub spec fn Turnover.start_after_sailing(self, drill: Drill, crew: Crew, at: Mom
   if @first_sailing is none and @is_above_threshold(drill, crew) { at } else { @first_sailing }
 }
 
+// The deadline that a person keeps as a newcomer, once the ferry has sailed with this crew at this
+// time.
+pub spec fn Turnover.deadline_after_sailing(
+  self,
+  person: Name,
+  drill: Drill,
+  crew: Crew,
+  at: Moment,
+) -> Moment? {
+  had = @sailed_with.get(person)
+  rule = drill.turnover else return had
+  is_called = @is_newcomer(person, drill, crew) and @is_above_threshold(drill, crew)
+  if is_called { @end_of_grace(person, rule, at) } else { had }
+}
+
+pub spec fn Turnover.follows_sailing(
+  self,
+  before: Turnover,
+  drill: Drill,
+  crew: Crew,
+  at: Moment,
+) -> Bool {
+  @first_sailing == before.start_after_sailing(drill, crew, at) and every person: Name {
+    @sailed_with.get(person) == before.deadline_after_sailing(person, drill, crew, at)
+  }
+}
+
 pub fn Turnover.note_sailing(edit self, drill: Drill, crew: Crew, at: Moment) {
   claim @continues(old self)
-  claim @first_sailing == (old self).start_after_sailing(drill, crew, at)
+  claim @follows_sailing(old self, drill, crew, at)
 
-  rule = drill.turnover else return
-  if @first_sailing is none and is_above(@tally(drill, crew), rule.above) { @first_sailing = at }
+  calls = @newcomer_calls(drill, crew, at)
+  if @first_sailing is none and not calls.is_empty() { @first_sailing = at }
+  for index, call in calls {
+    invariant every person: Name {
+      @sailed_with.get(person)
+        == if calls[..index].any(each => each.person == person) {
+          (old self).deadline_after_sailing(person, drill, crew, at)
+        } else {
+          (old @sailed_with).get(person)
+        }
+    }
+
+    @sailed_with[call.person] = call.deadline
+  }
+
+  prove every person: Name {
+    @sailed_with.get(person) == (old self).deadline_after_sailing(person, drill, crew, at)
+  } by {
+    if drill.turnover is some(rule) {
+      call = Call { person, reason: :newcomer, deadline: (old self).end_of_grace(person, rule, at) }
+      prove if (old self).makes(call, drill, crew, at) { calls.has(call) }
+    }
+  }
 }
 
 // The person who was called is an absentee, whose deadline is no later than the call's.
@@ -171,7 +232,7 @@ spec fn Turnover.earliest_deadline(
   if not is_new or not @is_above_threshold(drill, crew) { return had }
 
   rule = drill.turnover else return had
-  deadline = (@first_sailing else at) + 1h * rule.grace_hours
+  deadline = @end_of_grace(person, rule, at)
   min(deadline, had else deadline)
 }
 
@@ -184,7 +245,8 @@ pub spec fn Turnover.is_settled_by(
   crew: Crew,
   attendees: Set<Name>,
 ) -> Bool {
-  crew.has(person) and (attendees.has(person) or not @is_newcomer(person, drill, crew))
+  if attendees.has(person) and crew.takes_part(drill, person) { return true }
+  crew.has(person) and not @is_newcomer(person, drill, crew) and not @sailed_with.has(person)
 }
 
 pub fn Turnover.note_drill(edit self, drill: Drill, crew: Crew, attendees: Set<Name>, at: Moment) {
@@ -193,6 +255,11 @@ pub fn Turnover.note_drill(edit self, drill: Drill, crew: Crew, attendees: Set<N
   }
 
   claim @first_sailing is none
+  claim every person: Name {
+    spec is_drilled = attendees.has(person) and crew.takes_part(drill, person)
+    @sailed_with.get(person) == if is_drilled { none } else { (old @sailed_with).get(person) }
+  }
+
   claim every person: Name {
     @absentees.get(person) == (old self).deadline_after_drill(person, drill, crew, attendees, at)
   }
@@ -209,19 +276,26 @@ pub fn Turnover.note_drill(edit self, drill: Drill, crew: Crew, attendees: Set<N
     @absentees.get(person) == before.earliest_deadline(person, drill, crew, at)
   } by {
     if drill.turnover is some(rule) {
-      call = Call {
-        person,
-        reason: :newcomer,
-        deadline: (before.first_sailing else at) + 1h * rule.grace_hours,
-      }
+      call = Call { person, reason: :newcomer, deadline: before.end_of_grace(person, rule, at) }
 
       prove if before.makes(call, drill, crew, at) { calls.has(call) and @holds_to(call) }
     }
   }
 
   @absentees.retain((person, _) => not (attendees.has(person) and crew.takes_part(drill, person)))
+  for person in attendees {
+    invariant every each: Name {
+      spec is_done = attendees.has(each) and crew.takes_part(drill, each) and not _rest.has(each)
+      @sailed_with.get(each) == if is_done { none } else { (old @sailed_with).get(each) }
+    }
+
+    if crew.takes_part(drill, person) { @sailed_with.swap_remove(person) }
+  }
+
   missed = Set.of(@tally(drill, crew).newcomers.filter(person => not attendees.has(person)))
-  @crew_at_drill = Set.of(crew.duties.keys().filter(person => not missed.has(person)))
+  @crew_at_drill = Set.of(
+    crew.duties.keys().filter(person => not missed.has(person) and not @sailed_with.has(person))
+  )
   @first_sailing = none
 }
 
