@@ -22,6 +22,11 @@ test "a name can't be blank, padded or on two lines" {
   expect edited("Otter", "Sea Ötter").vessels.has("Sea Ötter")
 }
 
+test "nor can it be with Unicode's spaces, line breaks and control characters" {
+  name = each(`Otter\u00a0`, `\u3000Otter`, `\u00a0`, `Ot\u2028ter`, `Ot\u0085ter`, `Otter\u007f`)
+  expect edited("Otter", name) fails json.Error { .. }
+}
+
 test "a drill that would call nobody is a flaw" {
   expect edited(`["coxswain"]`, "[]").find_flaw() == :for_nobody("boat")
   expect edited(`["coxswain"]`, `["cox"]`).find_flaw() == :unknown_duty("boat", "cox")
