@@ -53,6 +53,7 @@
   order given. The command judges by the events up to and including the departure's time, but a bad
   line anywhere in the log means no answer.
 - Names are compared exactly, and a name is one person across the fleet. A name that appears twice
-  in one list is refused, as is an unknown field.
+  in one list is refused, as is an unknown field. So is a name with any kind of space at either end,
+  or with a line break, a control character or a mark that changes the direction of text.
 - A plan is refused if a drill is for nobody, or names a duty that no vessel has.
 - A time after the year 9999 is printed as the end of that year.

@@ -1,5 +1,6 @@
 // The operator's plan: the vessels, their emergency duties, and the drills that crews have to hold.
 import json { Json }
+import unicode
 
 // The name of a person, a vessel, a duty or a drill. Names are compared exactly, so a stray space,
 // which would make "Ann " a second person, is refused.
@@ -7,7 +8,9 @@ pub type Name = Text
   where is_name(it), "must be one line, with no space at either end, and not empty"
 
 fn is_name(text: Str) -> Bool {
-  not text.is_empty() and text == text.trim() and text.bytes.all(byte => byte >= ' ')
+  not text.is_empty()
+    and text == unicode.trim(text)
+    and not text.chars.any(char => char.is_unsafe_to_print())
 }
 
 pub type Count = Int where it >= 0

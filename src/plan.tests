@@ -19,7 +19,8 @@ test "a misspelled field, a repeated name or a number out of range is refused" {
 
 test "a name can't be blank, padded or on two lines" {
   expect edited("Otter", each("", " Otter", "Otter ", `Ot\nter`)) fails json.Error { .. }
-  expect edited("Otter", "Sea Ötter").vessels.has("Sea Ötter")
+  name: Name = each("Sea Ötter", "Sea\u{a0}Otter", "海獺", "سمور\u{200c}آبی")
+  expect edited("Otter", name).vessels.has(name)
 }
 
 test "nor can it be with Unicode's spaces, line breaks and control characters" {
