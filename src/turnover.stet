@@ -35,8 +35,13 @@ pub fn Turnover.tally(self, drill: Drill, crew: Crew) -> Tally {
   claim result.newcomers.size == crew.duties.keys()
     .count(person => crew.takes_part(drill, person) and not @crew_at_drill.has(person))
 
-  people = crew.duties.keys().filter(person => crew.takes_part(drill, person))
-  Tally { newcomers: people.filter(person => not @crew_at_drill.has(person)), out_of: people.size }
+  aboard = crew.duties.keys()
+  Tally {
+    newcomers: aboard.filter(
+      person => crew.takes_part(drill, person) and not @crew_at_drill.has(person)
+    ),
+    out_of: aboard.count(person => crew.takes_part(drill, person)),
+  }
 }
 
 // Whole numbers are compared, so nothing is rounded, and exactly the threshold isn't above it.
