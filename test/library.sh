@@ -10,3 +10,9 @@ sed 's|/src/fleet|ferry/fleet|; s|/src/|ferry/fleet/|' "$project/examples/first_
 
 stet run src/main.stet > out
 printf 'fire drill for Ann and Bo\nmay sail: true\n' | diff - out
+
+# The command needs nothing that an outside caller can't have.
+sed 's|^import \./fleet|import ferry/fleet|; s|^import \./|import ferry/fleet/|' \
+  "$project/src/main.stet" > src/main.stet
+sed -i 's|may run nothing|may read args|' package.stet
+stet check
