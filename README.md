@@ -60,8 +60,14 @@ The log has one JSON object on each line, in order of time, as in
 
 ## The library
 
-The library is all of src/ but main.stet, and does no input or output. Start at
-[src/fleet.stet](src/fleet.stet), or copy [examples/first_day.stet](examples/first_day.stet).
+The library is all of src/ but main.stet, and does no input or output. To use it in another project,
+run this there, with DIR as this project's folder:
+
+    $ stet add DIR/src ferry/fleet
+
+Start at [src/fleet.stet](src/fleet.stet), or copy
+[examples/first_day.stet](examples/first_day.stet). In your copy, import `ferry/fleet` for
+`/src/fleet`, `ferry/fleet/plan` for `/src/plan`, and so on.
 
 | Call | What it does |
 |-|-|

@@ -1,5 +1,8 @@
 // Who is aboard one vessel, and which emergency duties they hold. Training is kept elsewhere, under
 // each person's name, so nothing here can move it.
+
+pub module
+
 import ./events { Refusal }
 import ./plan { Drill, Name }
 
@@ -51,12 +54,12 @@ pub fn Crew.count_holders(self, duty: Name) -> Int {
 // Gives a person these duties and no others, and puts them aboard if they weren't.
 pub fn Crew.post(edit self, person: Name, take duties: Set<Name>) { @duties[person] = duties }
 
-pub fn Crew.remove(edit self, person: Name) {
+pub fn Crew.remove(edit self, person: Name) fails Refusal {
   if not @has(person) { fail Refusal.not_aboard(person) }
   @duties.swap_remove(person)
 }
 
-pub fn Crew.swap_duties(edit self, person: Name, other: Name) {
+pub fn Crew.swap_duties(edit self, person: Name, other: Name) fails Refusal {
   persons_duties = @duties.get(person) else fail Refusal.not_aboard(person)
   others_duties = @duties.get(other) else fail Refusal.not_aboard(other)
   @duties[person] = others_duties

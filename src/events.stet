@@ -1,4 +1,7 @@
 // What the operator records, and the reasons that a record can be refused.
+
+pub module
+
 import format
 import json { Json }
 import time
@@ -30,7 +33,7 @@ Attendance is Json
 
 // Reads an event from JSON, as in
 // {"at": "2027-01-04T08:00:00Z", "vessel": "Skua", "event": "leave", "person": "Ann"}.
-pub fn Event.parse(source: [u8]) -> Event {
+pub fn Event.parse(source: [u8]) -> Event fails json.Error {
   line = json.decode_strict<Line>(source)
   Event { at: line.at, vessel: line.vessel, action: line.action.value }
 }

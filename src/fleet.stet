@@ -1,7 +1,10 @@
 // The library's entry point. A Fleet folds events, in order of time, into the state of each vessel.
+
+pub module
+
 import ./crew { Crew }
 import ./events { Action, Attendance, Event, Posting, Refusal }
-import ./plan { Name, Plan }
+import ./plan { Flaw, Name, Plan }
 import ./readiness { Call, Due, Readiness, Standing, Tally, Vacancy }
 import ./training { Credit, Training, credits_needed, is_earned, is_needed }
 import ./turnover { Turnover }
@@ -28,7 +31,7 @@ pub type Fleet {
     }
   }
 
-pub fn Fleet.new(take plan: Plan) -> Fleet {
+pub fn Fleet.new(take plan: Plan) -> Fleet fails Flaw {
   claim succeeds == plan.is_sound()
 
   // A fleet starts with nobody aboard, nobody trained, no drill held and no deadline running.
@@ -57,7 +60,7 @@ pub fn Fleet.new(take plan: Plan) -> Fleet {
 // Events at the same time take effect in the order that they're recorded.
 //
 // Returns the names on a drill's attendance that got no credit because they weren't aboard.
-pub fn Fleet.record(edit self, event: Event) -> List<Name> {
+pub fn Fleet.record(edit self, event: Event) -> List<Name> fails Refusal {
   // An event is refused exactly when it doesn't fit the plan, the crews or the order of time.
   claim succeeds == (old self).accepts(event)
   claim if succeeds { @latest == event.at }
@@ -293,7 +296,7 @@ spec fn duties_after(action: Action, before: Crew, person: Name) -> Set<Name>? {
 }
 
 // Judges a departure by the events so far, none of which may be later than it.
-pub fn Fleet.readiness(self, vessel: Name, departure: Moment) -> Readiness {
+pub fn Fleet.readiness(self, vessel: Name, departure: Moment) -> Readiness fails Refusal {
   claim fails == (not @plan.vessels.has(vessel) or (@latest is some(latest) and departure < latest))
   claim if succeeds {
     result.may_sail()
@@ -480,7 +483,7 @@ fn Fleet.training_call(self, wanted: Credit, departure: Moment) -> Call? {
 }
 
 // All the training that a vessel's crew needs, in order of name, whether or not any is due.
-pub fn Fleet.standings(self, vessel: Name) -> List<Standing> {
+pub fn Fleet.standings(self, vessel: Name) -> List<Standing> fails Refusal {
   claim succeeds == @plan.vessels.has(vessel)
   claim if succeeds {
     every standing: Standing { result.has(standing) == @is_standing(standing, vessel) }
@@ -523,7 +526,7 @@ spec fn Fleet.is_standing(self, standing: Standing, vessel: Name) -> Bool {
 }
 
 // Who is new to a vessel since it last held a drill, whether or not that makes the drill due.
-pub fn Fleet.tally(self, vessel: Name, drill: Name) -> Tally {
+pub fn Fleet.tally(self, vessel: Name, drill: Name) -> Tally fails Refusal {
   claim succeeds == (@plan.vessels.has(vessel) and @plan.drills.has(drill))
   claim if succeeds {
     result == @turnover[(vessel, drill)].tally(@plan.drills[drill], @crews[vessel])

@@ -1,4 +1,7 @@
 // The operator's plan: the vessels, their emergency duties, and the drills that crews have to hold.
+
+pub module
+
 import json { Json }
 import unicode
 
@@ -61,7 +64,7 @@ pub Flaw is Shown {
 }
 
 // Reads a plan from JSON. A misspelled field is refused, since skipping it would drop a rule.
-pub fn Plan.parse(source: [u8]) -> Plan { json.decode_strict<Plan>(source) }
+pub fn Plan.parse(source: [u8]) -> Plan fails json.Error { json.decode_strict<Plan>(source) }
 
 // Every drill is for somebody, and names only duties that some vessel has.
 pub spec fn Plan.is_sound(self) -> Bool {

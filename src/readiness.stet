@@ -1,4 +1,7 @@
 // The answer for one departure: whether the ferry may sail, which drills are due, and for whom.
+
+pub module
+
 import ./crew { Role }
 import ./plan { Name }
 

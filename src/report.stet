@@ -1,4 +1,7 @@
 // The library's answers as text for people.
+
+pub module
+
 import time
 import unicode
 import ./crew { Role }

@@ -1,4 +1,7 @@
 // When each person last attended each drill, on which vessel and in which role.
+
+pub module
+
 import ./crew { Crew, Role }
 import ./events { Attendance }
 import ./plan { Drill, Name, Plan }
