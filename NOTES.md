@@ -4,23 +4,32 @@
 1. **Is "the crew at the last drill" everyone who was aboard, or only those who attended?** We take
    everyone aboard, except newcomers who missed a drill that was for them, who stay new. With only
    those who attended, a make-up drill for one person would make all the others new. With everyone
-   aboard, a drill for one old hand would count for newcomers who never came to it.
+   aboard, a drill for one old hand would count for newcomers who never came to it. One case is
+   left: a new coxswain who hasn't sailed as one yet can give up the duty during the boat drill, and
+   isn't new on taking it back, like any hand who is promoted. Their own training still has to be in
+   date. To stop that, a promotion would have to count as turnover.
 2. **May one untrained joiner sail while turnover is within its threshold?** We say no, which is the
    safer reading. Only turnover has a grace period, and a lapse has none.
 3. **What is a percentage threshold a share of?** We take the people now aboard whom the drill is
    for. So people who leave and aren't replaced don't count as turnover.
 4. **Does a drill on a sister ship make someone less new?** We say no. It only keeps their own
    training in date.
-5. **Is an absentee cleared by attending while the drill isn't for them?** We say no, since by rule 1
-   a drill counts only in the duties held then. Otherwise a coxswain who missed the boat drill could
-   drop the duty, attend as a hand and take the duty back.
+5. **Is an absentee cleared by attending while the drill isn't for them?** We say no, since by rule
+   1 a drill counts only in the duties held then. Otherwise a coxswain who missed the boat drill
+   could drop the duty, attend as a hand and take the duty back.
+6. **Are two spellings that look alike one person?** We say no. "Zoë" typed with a separate accent,
+   or with a zero-width space, is a second person, who is untrained and new. The alternative is to
+   match names loosely, which could give one person another's training.
+7. **May a plan have no drills?** We say yes, and then any ferry whose duties are filled may sail.
+   The alternative is to refuse it, as we do a drill that's for nobody.
 
 ## Rules that must always hold
 1. A drill counts only for people who attended it while aboard, and only in the duties that they
-   held then. It never lets off someone who missed it.
+   held then. It never lets off someone who missed it while it was for them, or whom turnover was
+   calling at a sailing.
 2. Swapping duties, or any other crew change, never gives anyone training or takes it away.
-3. Turnover is an exact count against the crew at the last drill, so someone who leaves and returns
-   isn't new.
+3. Turnover is an exact count against the crew at the last drill (question 1), so someone who leaves
+   and returns isn't new.
 4. A ferry is never cleared to sail with anyone aboard whose training is missing or has lapsed,
    with an overdue drill, or with an emergency duty unfilled. Otherwise, if it has a crew, it is
    cleared.

@@ -93,13 +93,15 @@ they hold after any log.
   held, and `record` returns the attendees who weren't aboard. No other event, such as a swap of
   duties, changes anyone's training. A drill on another vessel counts exactly when that is of the
   same class and the plan permits it.
-- **Turnover.** Newcomers are exactly those aboard, whom the drill is for, who weren't aboard when
-  that vessel last held it, or were newcomers then and missed it. So someone who leaves and returns
-  isn't new, and a drill that's for a newcomer doesn't make them less new unless they attend.
+- **Turnover.** Newcomers are exactly those aboard, whom the drill is for, who weren't in the crew
+  when that vessel last held it. So someone who leaves and returns isn't new. That crew is everyone
+  who was aboard, except newcomers who missed the drill and anyone who kept a deadline from a
+  sailing.
 - **Grace periods.** One begins at the vessel's first sailing with turnover above the threshold, at
   that sailing's time. No later sailing moves it, and only that vessel holding that drill ends it.
-  Whoever turnover was calling at a sailing stays new and keeps that deadline, through any drill,
-  until they attend one on that vessel while it's for them.
+  Whoever turnover was calling as a newcomer at a sailing stays new and keeps that deadline, even
+  while they're ashore or out of the duty, until they attend that vessel's drill while it's for
+  them.
 - **Absentees.** Whoever turnover is calling when a drill is held, and who misses it, keeps their
   deadline. Nothing removes it or puts it off, even while they're ashore or out of the duty, until
   they attend that vessel's drill while it's for them. That does clear it.
@@ -119,7 +121,8 @@ The proofs stop at these, which are only tested:
   listed twice. A slow model that searches the log checks these, and the library's other answers, on
   random plans and logs of three vessels, two drills and five people. The same runs check that if
   everyone who is called attends, no drill is left due before departure.
-- Which reason a refusal gives, by examples.
+- Which reason a refusal gives, and which names are refused, by examples.
+- That another project can add the library and call it, by a script.
 - Reading JSON, and all of the command: which events it counts for a departure, its text and its
   exit code. These are tested by examples.
 - Speed. A script runs ten years of 20 vessels (760,000 events) and checks the answer. Measured by

@@ -112,8 +112,8 @@ pub fn Fleet.record(edit self, event: Event) -> List<Name> fails Refusal {
   }
 
   // Only a vessel's own drill changes whom its turnover is counted against, and it makes that
-  // everyone aboard but the newcomers who missed it. So someone who leaves and returns isn't new,
-  // and no port of call restarts a grace period.
+  // everyone aboard but the newcomers who still owe it. So someone who leaves and returns isn't
+  // new, and no port of call restarts a grace period.
   claim every vessel, _ in @plan.vessels {
     every name, drill in @plan.drills {
       spec before = (old @turnover)[(vessel, name)]

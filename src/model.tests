@@ -1,5 +1,5 @@
-// Compares a Fleet with a slow model, which keeps only the log and searches it for every answer. It
-// reads the plan's fields, and calls none of the library's code.
+// Compares a Fleet with a slow model, which keeps the log and whom it called at each sailing, and
+// searches them for every answer. It reads the plan's fields, and calls none of the library's code.
 import random
 import ./crew { Role }
 import ./events { Action, Event }

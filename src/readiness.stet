@@ -20,7 +20,7 @@ pub data Vacancy { duty: Name, needed: Int, holders: Int }
 pub data Due { drill: Name, calls: List<Call>, turnover: Tally }
 
 // Of the people aboard whom a drill is for, those who weren't aboard when it was last held, or were
-// new then and missed it.
+// new then and haven't attended it yet.
 pub data Tally { newcomers: List<Name>, out_of: Int }
 
 // One reason that a person has to attend a drill. They may have several.

@@ -4,8 +4,8 @@ import ./plan { Drill, Name, Threshold, TurnoverRule }
 import ./readiness { Call, Tally }
 
 pub type Turnover {
-  // Everyone who was aboard at the last drill, but for newcomers who missed it. Before the first
-  // one, everybody is new.
+  // Everyone who was aboard at the last drill, but for newcomers who missed it or are still in
+  // `sailed_with`. Before the first one, everybody is new.
   pub readonly crew_at_drill: Set<Name> = Set(),
   // The first sailing since then with turnover above its threshold. The grace period runs from it.
   pub readonly first_sailing: Moment? = none,
@@ -282,7 +282,6 @@ pub fn Turnover.note_drill(edit self, drill: Drill, crew: Crew, attendees: Set<N
   } by {
     if drill.turnover is some(rule) {
       call = Call { person, reason: :newcomer, deadline: before.end_of_grace(person, rule, at) }
-
       prove if before.makes(call, drill, crew, at) { calls.has(call) and @holds_to(call) }
     }
   }
