@@ -25,8 +25,8 @@
 
 ## Rules that must always hold
 1. A drill counts only for people who attended it while aboard, and only in the duties that they
-   held then. It never lets off someone who missed it while it was for them, or whom turnover was
-   calling at a sailing.
+   held then. It never lets off someone who missed it, if it was for them or if turnover had
+   called them at a sailing.
 2. Swapping duties, or any other crew change, never gives anyone training or takes it away.
 3. Turnover is an exact count against the crew at the last drill (question 1), so someone who leaves
    and returns isn't new.
