@@ -14,7 +14,7 @@ pub type Fleet {
   pub readonly crews: Map<Name, Crew>,  // There's one for each vessel in the plan.
   pub readonly training: Training = Training.new(),
   turnover: Map<(Name, Name), Turnover>,  // There's one for each vessel and drill.
-  latest: Moment? = none,                 // The time of the last event.
+  pub readonly latest: Moment? = none,    // The time of the last event.
 }
   claim every vessel, _ in @plan.vessels {
     @crews.has(vessel) and every drill, _ in @plan.drills { @turnover.has((vessel, drill)) }
