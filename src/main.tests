@@ -160,3 +160,102 @@ test "a bad plan, file, vessel or time gives no answer" with scenarios {
     expect run_command("plan log Skua --at noon").exit_code == 2
   })
 }
+
+const example_roster: Str = embed "../examples/roster.jsonl"
+
+// Asks what a roster needs after noon on the log's last day.
+fn run_with_roster(roster: Str, arguments: Str = "Skua") -> CommandResult {
+  scenarios.write_file("roster", roster)
+  run_command("plan log {arguments} --at 2027-01-08T12:00:00Z --roster roster")
+}
+
+// A line of a log or a roster, at a time in January 2027. `fields` begins with the kind of event.
+fn line(at: Str, vessel: Str, fields: Str) -> Text {
+  "\{\"at\": \"2027-01-{at}Z\", \"vessel\": \"{vessel}\", \"event\": {fields}}\n"
+}
+
+fn sail(at: Str, vessel: Str = "Skua") -> Text { line(at, vessel, `"sail"`) }
+
+test "a roster's sailings after the start get their drills, or are stopped" with scenarios {
+  expected = """
+    After 2027-01-08T12:00:00Z: sailings 5, drills to hold 2, stopped 1.
+
+    Hold before Skua sails at 2027-01-08T13:00:00Z: rescue boat
+      Attend: Cy
+      Cy  no training as coxswain that counts here
+
+    Hold before Skua sails at 2027-01-09T07:00:00Z: fire
+      Attend: Ann, Cy, Di, Ed, Flo
+      Ed   turnover: 2 new out of 5
+      Flo  turnover: 2 new out of 5
+
+    Stopped: Skua at 2027-01-10T07:00:00Z
+      Too few hold the duty hose: 0 of 1.
+
+    """
+  with_tool(() => {
+    expect run_with_roster(example_roster) == CommandResult { exit_code: 1, stdout: expected }
+  })
+}
+
+test "a booking has only the rows marked now, in their order, aligned by themselves"
+    with scenarios {
+  roster = line("09T06:00:00", "Skua", `"join", "person": "Bartholomew"`)
+    + line("09T06:00:00", "Skua", `"drill", "drill": "fire", "attendees": ["Bartholomew"]`)
+    + line("09T06:00:00", "Skua", `"join", "person": "Al", "duties": ["hose"]`)
+    + line("09T06:00:00", "Skua", `"join", "person": "Bo"`)
+    + sail("09T06:30:00")
+  expected = """
+    Hold before Skua sails at 2027-01-09T06:30:00Z: fire
+      Attend: Al, Ann, Bartholomew, Bo, Cy, Di, Ed, Flo
+      Al  no training that counts here
+      Al  no training as hose that counts here
+
+    Hold before Skua sails at 2027-01-09T06:30:00Z: rescue boat
+    """
+  with_tool(() => { expect run_with_roster(roster).stdout.contains(expected) })
+}
+
+test "a roster with nothing after the start needs nothing" with scenarios {
+  roster = each("", "\n", sail("08T12:00:00", "Gull"))
+  expected = "After 2027-01-08T12:00:00Z: sailings 0, drills to hold 0, stopped 0.\n"
+  with_tool(() => {
+    expect run_with_roster(roster) == CommandResult { stdout: expected }
+  })
+}
+
+test "a bad line in a roster gives no answer, even before the start" with scenarios {
+  (first, second, message) = each(
+    (sail("09T07:00:00"), sail("09T06:00:00"), "this is before an event at 2027-01-09T07:00:00Z"),
+    (sail("09T07:00:00"), sail("02T06:00:00"), "this is before an event at 2027-01-09T07:00:00Z"),
+    (sail("02T07:00:00"), sail("02T06:00:00"), "this is before an event at 2027-01-02T07:00:00Z"),
+    ("\n", sail("02T06:00:00")[..40] + "", "must be JSON, but ends too soon"),
+    (sail("09T07:00:00"), sail("09T08:00:00", "Gull"), "the plan has no vessel named Gull"),
+    ("\n", line("09T07:00:00", "Tern", `"leave", "person": "Ed"`), "Ed isn't aboard this vessel"),
+  )
+  with_tool(() => {
+    expect run_with_roster(first + second) == refusal("roster line 2: {message}")
+  })
+}
+
+test "a roster needs its file, a known vessel, a good log and no --crew" with scenarios {
+  with_tool(() => {
+    expect run_command("plan log --roster lost") == refusal(`"lost": no such file or folder`)
+    expect run_with_roster("", "Gull") == refusal("the plan has no vessel named Gull")
+    expect run_with_roster("", each("--crew", "Skua --crew"))
+      == refusal("--crew can't be used with --roster (see --help)")
+
+    scenarios.write_file(
+      "log",
+      example_log + line("20T07:00:00", "Skua", `"leave", "person": "Bo"`),
+    )
+    expect run_with_roster("") == refusal("log line 17: Bo isn't aboard this vessel")
+  })
+}
+
+test "without a roster, the vessel is still needed" with scenarios {
+  with_tool(() => {
+    expect run_command("plan log")
+      == refusal("too few arguments for PLAN LOG VESSEL: expected 3 (see --help)")
+  })
+}
