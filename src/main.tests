@@ -259,3 +259,180 @@ test "without a roster, the vessel is still needed" with scenarios {
       == refusal("too few arguments for PLAN LOG VESSEL: expected 3 (see --help)")
   })
 }
+
+fn joins(at: Str, vessel: Str, people: [Str]) -> Text {
+  people.map(person => line(at, vessel, `"join", "person": "` + person + `"`)).join("")
+}
+
+fn leaves(at: Str, vessel: Str, person: Str) -> Text {
+  line(at, vessel, `"leave", "person": "` + person + `"`)
+}
+
+// `attendees` is a list in JSON.
+fn fire_drill(at: Str, vessel: Str, attendees: Str) -> Text {
+  line(at, vessel, `"drill", "drill": "fire", "attendees": ` + attendees)
+}
+
+test "drills that the roster plans aren't booked again, and a stranger is pointed out"
+    with scenarios {
+  roster = line("08T12:30:00", "Skua", `"drill", "drill": "rescue boat", "attendees": ["Cy"]`)
+    + sail("08T13:00:00")
+    + fire_drill("08T20:00:00", "Skua", `["Ann", "Bo", "Cy", "Di", "Ed", "Flo"]`)
+    + sail("09T07:00:00")
+    + sail("09T08:00:00", "Tern")
+  with_tool(() => {
+    expect run_with_roster(roster) == CommandResult {
+      stdout: "After 2027-01-08T12:00:00Z: sailings 2, drills to hold 0, stopped 0.\n",
+      stderr: "ferry-drills: roster line 3: Bo wasn't aboard, so gets no credit\n",
+    }
+  })
+}
+
+test "neither the log after the start nor the lines below a sailing count for it" with scenarios {
+  plan = `{"lookahead_hours": 72, "drills": {"fire": {"interval_days": 7}}, `
+    + `"vessels": {"Skua": {"class": "Seabird"}, "Tern": {"class": "Seabird"}}}`
+  log = joins("01T08:00:00", "Skua", ["Bo", "Ann"])
+    + fire_drill("01T09:00:00", "Skua", `["Ann", "Bo"]`)
+    + fire_drill("07T09:00:00", "Skua", `["Ann", "Bo"]`)
+  roster = sail("08T08:59:59")
+    + sail("08T09:00:00")
+    + sail("14T09:00:00")
+    + sail("15T09:00:00")
+    + joins("15T09:00:00", "Skua", ["Cy"])
+    + sail("15T12:00:00")
+  expected = """
+    After 2027-01-05T00:00:00Z: sailings 5, drills to hold 3, stopped 0.
+
+    Hold before Skua sails at 2027-01-08T09:00:00Z: fire
+      Attend: Ann, Bo
+      Ann  training lapsed at 2027-01-08T09:00:00Z
+      Bo   training lapsed at 2027-01-08T09:00:00Z
+
+    Hold before Skua sails at 2027-01-15T09:00:00Z: fire
+      Attend: Ann, Bo
+      Ann  training lapsed at 2027-01-15T09:00:00Z
+      Bo   training lapsed at 2027-01-15T09:00:00Z
+
+    Hold before Skua sails at 2027-01-15T12:00:00Z: fire
+      Attend: Ann, Bo, Cy
+      Cy  no training that counts here
+
+    """
+  with_tool(() => {
+    write_fleet(plan, log)
+    scenarios.write_file("roster", roster)
+    expect run_command("plan log Skua --at 2027-01-05T00:00:00Z --roster roster")
+      == CommandResult { exit_code: 1, stdout: expected }
+  })
+}
+
+fn write_fleet(plan: Str, log: Str) {
+  scenarios.write_file("plan", plan)
+  scenarios.write_file("log", log)
+}
+
+test "a sailing's stop comes first, and then its drills in the plan's order" with scenarios {
+  boat = `"rescue boat": {"interval_days": 90, "all_hands": false, "duties": ["coxswain"]}`
+  plan = example_plan.replace(",\n    {boat}", "").replace(`"fire"`, boat + `, "fire"`)
+  roster = fire_drill("08T20:00:00", "Skua", `["Ann", "Cy", "Di", "Ed"]`)
+    + line("09T06:00:00", "Skua", `"assign", "person": "Ed"`)
+    + sail("09T07:00:00")
+  expected = """
+    After 2027-01-08T12:00:00Z: sailings 1, drills to hold 2, stopped 1.
+
+    Stopped: Skua at 2027-01-09T07:00:00Z
+      Too few hold the duty hose: 0 of 1.
+
+    Hold before Skua sails at 2027-01-09T07:00:00Z: rescue boat
+      Attend: Cy
+      Cy  no training as coxswain that counts here
+
+    Hold before Skua sails at 2027-01-09T07:00:00Z: fire
+      Attend: Ann, Cy, Di, Ed, Flo
+      Flo  turnover: missed the drill that it called for
+
+    """
+  with_tool(() => {
+    write_fleet(plan, example_log)
+    expect run_with_roster(roster) == CommandResult { exit_code: 1, stdout: expected }
+  })
+}
+
+const sisters_plan = `
+  {
+    "lookahead_hours": 72,
+    "vessels": {"Skua": {"class": "Seabird"}, "Tern": {"class": "Seabird"}},
+    "drills": {
+      "fire": {
+        "interval_days": 30, "credits_sisters": true,
+        "turnover": {"above": {"percent": 25}, "grace_hours": 24}
+      }
+    }
+  }
+  `
+
+test "a stopped sailing is taken as made, so it starts a grace period" with scenarios {
+  plan = sisters_plan.replace(`"Skua": {`, `"Skua": {"duties": {"hose": 1}, `)
+  log = line("01T08:00:00", "Skua", `"join", "person": "Ann", "duties": ["hose"]`)
+    + joins("01T08:00:00", "Skua", ["Bo"])
+    + fire_drill("01T09:00:00", "Skua", `["Ann", "Bo"]`)
+    + joins("01T09:00:00", "Tern", ["Ed"])
+    + fire_drill("01T10:00:00", "Tern", `["Ed"]`)
+  roster = leaves("09T06:00:00", "Tern", "Ed")
+    + leaves("09T06:00:00", "Skua", "Ann")
+    + joins("09T06:00:00", "Skua", ["Ed"])
+    + sail("09T07:00:00")
+    + sail("09T07:00:00", "Tern")
+    + line("09T12:00:00", "Skua", `"assign", "person": "Bo", "duties": ["hose"]`)
+    + sail("09T13:00:00")
+    + sail("10T07:00:00")
+  expected = """
+    After 2027-01-08T12:00:00Z: sailings 4, drills to hold 1, stopped 2.
+
+    Stopped: Skua at 2027-01-09T07:00:00Z
+      Too few hold the duty hose: 0 of 1.
+
+    Stopped: Tern at 2027-01-09T07:00:00Z
+      Nobody is aboard.
+
+    Hold before Skua sails at 2027-01-10T07:00:00Z: fire
+      Attend: Bo, Ed
+      Ed  turnover: 1 new out of 2
+
+    """
+  with_tool(() => {
+    write_fleet(plan, log)
+    expect run_with_roster(roster, "") == CommandResult { exit_code: 1, stdout: expected }
+  })
+}
+
+test "a vessel that isn't asked about has no drills booked, but its lines count" with scenarios {
+  log = joins("01T08:00:00", "Skua", ["Ann", "Bo", "Cy"])
+    + fire_drill("01T09:00:00", "Skua", `["Ann", "Bo", "Cy"]`)
+  on_tern = joins("09T06:00:00", "Tern", ["Gus"]) + sail("09T07:00:00", "Tern")
+  on_skua = joins("11T06:00:00", "Skua", ["Gus"]) + sail("11T07:00:00")
+  roster = on_tern + leaves("11T06:00:00", "Tern", "Gus") + on_skua + sail("13T07:00:00")
+  for_all = """
+    After 2027-01-08T12:00:00Z: sailings 3, drills to hold 1, stopped 0.
+
+    Hold before Tern sails at 2027-01-09T07:00:00Z: fire
+      Attend: Gus
+      Gus  no training that counts here
+
+    """
+  for_skua = """
+    After 2027-01-08T12:00:00Z: sailings 2, drills to hold 1, stopped 0.
+
+    Hold before Skua sails at 2027-01-11T07:00:00Z: fire
+      Attend: Ann, Bo, Cy, Gus
+      Gus  no training that counts here
+
+    """
+  with_tool(() => {
+    write_fleet(sisters_plan, log)
+    expect run_with_roster(roster, "") == CommandResult { exit_code: 1, stdout: for_all }
+    expect run_with_roster(roster) == CommandResult { exit_code: 1, stdout: for_skua }
+    expect run_with_roster(on_tern + sail("10T07:00:00") + on_skua)
+      == refusal("roster line 4: Gus is still aboard Tern")
+  })
+}
