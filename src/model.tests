@@ -6,6 +6,7 @@ import ./events { Action, Event }
 import ./fleet { Fleet }
 import ./plan { Drill, Name, Plan, Threshold, TurnoverRule, Vessel }
 import ./readiness { Call, Standing, Tally, Vacancy }
+import ./roster { Forecast, Sailing }
 import ./samples { assign, day, drill, join, leave, record, sample_plan, swap_duties }
 
 const people: List<Name> = ["Ann", "Bo", "Cy", "Di", "Ed"]  // These are in order of name.
@@ -417,6 +418,20 @@ fn random_action(edit rng: random.Rng) -> Action {
 // These add up to the plan's limits exactly, so ties are common.
 const pauses = [0h, 0h, 0h, 0h, 0h, 0h, 12h, 12h, 24h, 336h]
 
+fn add_to_log(plan: Plan, edit log: List<Event>, edit sailed: List<Sailed>, event: Event) {
+  vessel = event.vessel
+  if event.action is :sail {
+    for name in drills {
+      for person in excess(plan, log, sailed, vessel, name) {
+        deadline = newcomers_deadline(plan, log, sailed, vessel, name, person, event.at)
+        sailed.push(Sailed { index: log.size, vessel, drill: name, person, deadline })
+      }
+    }
+  }
+
+  log.push(event)
+}
+
 fn follow_random_log(plan: Plan, edit rng: random.Rng) {
   var fleet = Fleet.new(plan), log = List<Event>(), sailed = List<Sailed>(), now = day(0)
   for _ in 0..80 {
@@ -431,16 +446,7 @@ fn follow_random_log(plan: Plan, edit rng: random.Rng) {
     }
 
     expect was_recorded == is_accepted(plan, log, event)
-    if event.action is :sail {
-      for name in drills {
-        for person in excess(plan, log, sailed, vessel, name) {
-          deadline = newcomers_deadline(plan, log, sailed, vessel, name, person, now)
-          sailed.push(Sailed { index: log.size, vessel, drill: name, person, deadline })
-        }
-      }
-    }
-
-    if was_recorded { log.push(event) }
+    if was_recorded { add_to_log(plan, edit log, edit sailed, event) }
 
     // An event on one vessel mustn't upset the answers for another.
     departure = now + 24h * rng.below(2)
@@ -498,6 +504,124 @@ test "only attending lets off a newcomer whom a ferry has sailed with" (seed: u3
         if owed.get(key) is some(deadline) { expect call.deadline == deadline }
         if event.vessel == "Skua" and event.action is :sail { owed[key] = call.deadline }
       }
+    }
+  }
+}
+
+// Events in order of time, many of which would be refused. Sailings are more common than in a log.
+fn random_events(edit rng: random.Rng, from: Moment, count: Size) -> List<Event> {
+  var events = List<Event>(), now = from
+  for _ in 0..count {
+    now += pauses[rng.below(pauses.size)]
+    action: Action = if rng.below(4) == 0 { :sail } else { random_action(edit rng) }
+    events.push(Event { at: now, vessel: vessels[[0, 0, 0, 1, 1, 2][rng.below(6)]], action })
+  }
+
+  events
+}
+
+// Adds to the log each drill that the model finds due before a sailing, and expects the forecast to
+// have shown just that. `shown` is what it added for the sailing.
+fn expect_same_bookings(
+  shown: [Sailing],
+  plan: Plan,
+  edit log: List<Event>,
+  edit sailed: List<Sailed>,
+  vessel: Name,
+  at: Moment,
+) {
+  is_empty = not people.any(person => is_aboard(log, vessel, person))
+  unfilled = vacancies(plan, log, vessel)
+  is_stopped = is_empty or not unfilled.is_empty()
+  bookings = shown.flat_map(sailing => sailing.bookings)
+  var count = 0
+  for name in drills {
+    stopping = calls(plan, log, sailed, vessel, name, at).filter(call => call.deadline <= at)
+    if stopping.is_empty() { continue }
+    attendees = people.filter(person => not roles(plan, log, vessel, name, person).is_empty())
+    booking = bookings[count]
+    expect booking.due.drill == name and booking.attendees == attendees
+    expect has_same_items(booking.due.calls, stopping)
+    expect is_same_tally(booking.due.turnover, tally(plan, log, sailed, vessel, name))
+    add_to_log(plan, edit log, edit sailed, Event { at, vessel, action: drill(name, attendees) })
+    count += 1
+  }
+
+  expect bookings.size == count
+  expect shown.size == if is_stopped or count > 0 { 1 } else { 0 }
+  for sailing in shown {
+    expect sailing.readiness.vessel == vessel and sailing.readiness.departure == at
+    expect sailing.is_stopped() == is_stopped and sailing.readiness.vacancies == unfilled
+  }
+}
+
+test "a forecast agrees with a search of the log, the roster and its bookings" (seed: u32) {
+  var rng = random.new(seed)
+  plan = random_plan(edit rng)
+  var fleet = Fleet.new(plan), log = List<Event>(), sailed = List<Sailed>()
+  history = random_events(edit rng, day(0), 30)
+  for event in history {
+    if not is_accepted(plan, log, event) { continue }
+    _ = fleet.record(event)
+    add_to_log(plan, edit log, edit sailed, event)
+  }
+
+  start = history[29].at + 12h * rng.below(2)
+  asked: Name? = vessels.get(rng.below(2 * vessels.size))
+  var forecast = Forecast.new(fleet, start, asked), sailing_count = 0
+  for event in random_events(edit rng, start - 24h, 80) {
+    before = forecast
+    if event.at > start and not is_accepted(plan, log, event) {
+      expect forecast.follow(event) fails _
+      expect forecast == before
+      continue
+    }
+
+    _ = forecast.follow(event)
+    expect forecast.sailings[..before.sailings.size] == before.sailings
+    shown = forecast.sailings[before.sailings.size..]
+    if event.at > start and event.action is :sail and (asked is none or asked == event.vessel) {
+      expect_same_bookings(shown, plan, edit log, edit sailed, event.vessel, event.at)
+      sailing_count += 1
+    } else {
+      expect shown.is_empty()
+    }
+
+    if event.at > start { add_to_log(plan, edit log, edit sailed, event) }
+    expect forecast.sailing_count == sailing_count
+  }
+}
+
+// This uses no model. It gets the whole answer first, and then acts on it with a real fleet.
+test "each booking is needed, and with them every sailing that isn't stopped may go" (seed: u32) {
+  var rng = random.new(seed)
+  var fleet = Fleet.new(random_plan(edit rng))
+  asked: Name? = vessels.get(rng.below(2 * vessels.size))
+  var forecast = Forecast.new(fleet, day(0), asked), roster = List<(Event, Bool)>()
+  for event in random_events(edit rng, day(1), 200) {
+    shown_so_far = forecast.sailings.size
+    _ = forecast.follow(event) catch _ { continue }
+    roster.push((event, forecast.sailings.size > shown_so_far))
+  }
+
+  var shown = copy forecast.sailings
+  for (event, is_shown) in roster {
+    Event { at, vessel, action } = event
+    var is_stopped = false
+    if is_shown {
+      sailing = shown.remove(0)
+      is_stopped = sailing.is_stopped()
+      for booking in sailing.bookings {
+        name = booking.due.drill
+        expect fleet.readiness(vessel, at).due_before_departure().any(due => due.drill == name)
+        expect fleet.record(Event { at, vessel, action: drill(name, booking.attendees) }) == []
+      }
+    }
+
+    _ = fleet.record(event)
+    if action is :sail and (asked is none or asked == vessel) {
+      expect fleet.readiness(vessel, at).may_sail() == not is_stopped
+      expect fleet.readiness(vessel, at).due_before_departure().is_empty()
     }
   }
 }
