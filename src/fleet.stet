@@ -363,6 +363,31 @@ pub fn Fleet.readiness(self, vessel: Name, departure: Moment) -> Readiness fails
   }
 }
 
+// What `readiness` says, less the calls that can wait until after the departure. It's much quicker,
+// since it doesn't work out when training that's in date will lapse.
+pub fn Fleet.obstacles(self, vessel: Name, departure: Moment) -> Readiness fails Refusal {
+  @check_vessel_and_time(vessel, departure)
+  Readiness {
+    vessel,
+    departure,
+    crew_size: @crews[vessel].duties.size,
+    vacancies: @vacancies(vessel),
+    due: @plan.drills.keys().filter_map(name => @due_now(vessel, name, departure)),
+  }
+}
+
+fn Fleet.due_now(self, vessel: Name, name: Name, departure: Moment) -> Due? {
+  turnover = @turnover[(vessel, name)]
+  drill = @plan.drills[name]
+  crew = @crews[vessel]
+  lacking = credits_needed(name, drill, vessel, crew)
+    .filter(wanted => not @training.covers(@plan, drill, wanted, departure))
+  calls = lacking.filter_map(wanted => @training_call(wanted, departure))
+    + turnover.calls(drill, crew, departure).filter(call => call.deadline <= departure)
+  if calls.is_empty() { return none }
+  Due { drill: name, calls, turnover: turnover.tally(drill, crew) }
+}
+
 // Whether the rules make this call to a drill, for a departure at this time.
 spec fn Fleet.makes(self, call: Call, vessel: Name, name: Name, departure: Moment) -> Bool {
   drill = @plan.drills[name]

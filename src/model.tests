@@ -5,7 +5,7 @@ import ./crew { Role }
 import ./events { Action, Event }
 import ./fleet { Fleet }
 import ./plan { Drill, Name, Plan, Threshold, TurnoverRule, Vessel }
-import ./readiness { Call, Standing, Tally, Vacancy }
+import ./readiness { Call, Due, Readiness, Standing, Tally, Vacancy }
 import ./roster { Forecast, Sailing }
 import ./samples { assign, day, drill, join, leave, record, sample_plan, swap_duties }
 
@@ -332,6 +332,10 @@ fn expect_same_readiness(
   unfilled = vacancies(plan, log, vessel)
   expect readiness.crew_size == crew_size and readiness.vacancies == unfilled
   expect readiness.may_sail() == (crew_size > 0 and unfilled.is_empty() and before.is_empty())
+
+  stopping = readiness.due_before_departure()
+    .map(due => Due { ..due, calls: due.calls.filter(call => call.deadline <= at) })
+  expect fleet.obstacles(vessel, at) == Readiness { ..readiness, due: stopping }
 }
 
 fn expect_same_records(fleet: Fleet, plan: Plan, log: [Event], sailed: [Sailed], vessel: Name) {

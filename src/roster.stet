@@ -7,8 +7,8 @@ import ./fleet { Fleet }
 import ./plan { Name }
 import ./readiness { Due, Readiness }
 
-// A planned sailing that couldn't leave as it stood. `readiness` is from before its bookings, which
-// are in the plan's order.
+// A planned sailing that couldn't leave as it stood. `readiness` has what would stop it without its
+// bookings, which are in the plan's order.
 pub data Sailing { readiness: Readiness, bookings: List<Booking> }
 
 // A drill to hold just before a sailing. `due` has only the calls that would stop the ferry. The
@@ -63,8 +63,8 @@ fn Forecast.asks_about(self, vessel: Name) -> Bool { @vessel is none or @vessel 
 
 // Judges a sailing, and holds each drill that would stop it.
 fn Forecast.book(edit self, vessel: Name, at: Moment) {
-  readiness = @fleet.readiness(vessel, at)
-  bookings = readiness.due_before_departure().map(due => booking_for(due, @fleet, vessel, at))
+  readiness = @fleet.obstacles(vessel, at)
+  bookings = readiness.due.map(due => booking_for(due, @fleet, vessel))
   for booking in bookings {
     held = Attendance { drill: booking.due.drill, attendees: Set.of(booking.attendees) }
     _ = @fleet.record(Event { at, vessel, action: :drill(held) })
@@ -74,11 +74,11 @@ fn Forecast.book(edit self, vessel: Name, at: Moment) {
   if not readiness.may_sail() { @sailings.push(Sailing { readiness, bookings }) }
 }
 
-fn booking_for(due: Due, fleet: Fleet, vessel: Name, at: Moment) -> Booking {
+fn booking_for(due: Due, fleet: Fleet, vessel: Name) -> Booking {
   crew = fleet.crews[vessel]
   drill = fleet.plan.drills[due.drill]
   Booking {
-    due: Due { ..due, calls: due.calls.filter(call => call.deadline <= at) },
+    due,
     attendees: crew.duties.keys().filter(person => crew.takes_part(drill, person)).sorted(),
   }
 }

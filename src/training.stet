@@ -59,24 +59,23 @@ pub fn credits_needed(name: Name, drill: Drill, vessel: Name, crew: Crew) -> Lis
   }
 
   var needed = List<Credit>()
-  for person, _ in crew.duties {
+  for person, held in crew.duties {
     invariant every credit: Credit {
       needed.has(credit)
         == (is_needed(credit, name, drill, vessel, crew) and not _rest.has(credit.person))
     }
 
-    roles = crew.roles_of(person).filter(role => exercises(drill, role))
-    needed.append(roles.map(role => Credit { person, drill: name, role, vessel }))
+    if drill.all_hands {
+      needed.push(Credit { person, drill: name, role: :hand, vessel })
+    }
+
+    for duty in held {
+      if not drill.duties.has(duty) { continue }
+      needed.push(Credit { person, drill: name, role: :duty(duty), vessel })
+    }
   }
 
   needed
-}
-
-fn exercises(drill: Drill, role: Role) -> Bool {
-  match role {
-    :hand => drill.all_hands
-    :duty(duty) => drill.duties.has(duty)
-  }
 }
 
 // Whether, at some time, a person's last drill in a role is less than an interval old, on the
@@ -93,6 +92,19 @@ pub spec fn Training.is_in_date(
       and @latest.get(Credit { ..wanted, vessel: held_on }) is some(held_at)
       and at < held_at + 24h * drill.interval_days
   }
+}
+
+// Whether a person is in date. It's quicker than `lapses_at`, since it stops at the first drill
+// that will do, and looks first where most people had theirs.
+pub fn Training.covers(self, plan: Plan, drill: Drill, wanted: Credit, at: Moment) -> Bool {
+  @is_recent(drill, wanted, at) or plan.vessels.any((held_on, _) => {
+    @is_recent(drill, Credit { ..wanted, vessel: held_on }, at)
+      and plan.credits(drill, held_on, wanted.vessel)
+  })
+}
+
+fn Training.is_recent(self, drill: Drill, credit: Credit, at: Moment) -> Bool {
+  @latest.get(credit) is some(held_at) and at < held_at + drill.interval()
 }
 
 // Whether a person has ever had a drill in a role that counts on the vessel that `wanted` names.
