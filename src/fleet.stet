@@ -242,6 +242,37 @@ pub fn Fleet.record(edit self, event: Event) -> List<Name> fails Refusal {
     }
   }
 
+  // A drill that everyone whom it's for attends no longer stops the ferry, short of the end of
+  // time.
+  claim if succeeds and event.action is :drill(held) and event.at < event.at + 24h {
+    spec crew = @crews[event.vessel]
+    if every person: Name {
+      not crew.takes_part(@plan.drills[held.drill], person) or held.attendees.has(person)
+    } {
+      @is_drilled(event.vessel, held.drill, event.at)
+        and not @is_overdue_by_turnover(event.vessel, held.drill, event.at)
+    }
+  }
+
+  // Holding one drill, or sailing, makes no difference to whether another stops the ferry then.
+  claim if event.action is :drill(_) | :sail { identical(@crews, old @crews) }
+  claim if succeeds and event.action is :drill(held) {
+    every name, _ in @plan.drills {
+      if name != held.drill {
+        identical(@turnover[(event.vessel, name)], (old @turnover)[(event.vessel, name)])
+          and @is_drilled(event.vessel, name, event.at)
+            == (old self).is_drilled(event.vessel, name, event.at)
+      }
+    }
+  }
+
+  claim if succeeds and event.action is :sail {
+    every name, _ in @plan.drills {
+      @is_overdue_by_turnover(event.vessel, name, event.at)
+        == (old self).is_overdue_by_turnover(event.vessel, name, event.at)
+    }
+  }
+
   var uncredited = List<Name>()
   @check_vessel_and_time(event.vessel, event.at)
   match event.action {
@@ -266,7 +297,7 @@ pub fn Fleet.record(edit self, event: Event) -> List<Name> fails Refusal {
   uncredited
 }
 
-spec fn Fleet.accepts(self, event: Event) -> Bool {
+pub spec fn Fleet.accepts(self, event: Event) -> Bool {
   vessel = @plan.vessels.get(event.vessel) else return false
   if @latest is some(latest) and event.at < latest { return false }
 
@@ -366,6 +397,45 @@ pub fn Fleet.readiness(self, vessel: Name, departure: Moment) -> Readiness fails
 // What `readiness` says, less the calls that can wait until after the departure. It's much quicker,
 // since it doesn't work out when training that's in date will lapse.
 pub fn Fleet.obstacles(self, vessel: Name, departure: Moment) -> Readiness fails Refusal {
+  claim fails == (not @plan.vessels.has(vessel) or (@latest is some(latest) and departure < latest))
+  claim if succeeds {
+    result.vessel == vessel
+      and result.departure == departure
+      and result.crew_size == @crews[vessel].duties.size
+      and every vacancy: Vacancy {
+        result.vacancies.has(vacancy) == @is_vacancy(vacancy, vessel)
+      }
+  }
+
+  claim if succeeds {
+    (result.crew_size > 0 and result.vacancies.is_empty()) == @is_manned(vessel)
+  }
+
+  // It lists exactly the drills that would stop the ferry, each with the calls that would.
+  claim if succeeds {
+    every due in result.due {
+      @plan.drills.has(due.drill)
+        and @is_stopped_by(vessel, due.drill, departure)
+        and due.is_due_by(departure)
+        and due.turnover == @tally(vessel, due.drill)
+        and (every call in due.calls {
+          @crews[vessel].takes_part(@plan.drills[due.drill], call.person)
+        })
+        and every call: Call {
+          due.calls.has(call)
+            == (@makes(call, vessel, due.drill, departure) and call.deadline <= departure)
+        }
+    }
+  }
+
+  claim if succeeds {
+    every name, _ in @plan.drills {
+      if @is_stopped_by(vessel, name, departure) {
+        any due in result.due { due.drill == name }
+      }
+    }
+  }
+
   @check_vessel_and_time(vessel, departure)
   Readiness {
     vessel,
@@ -377,15 +447,44 @@ pub fn Fleet.obstacles(self, vessel: Name, departure: Moment) -> Readiness fails
 }
 
 fn Fleet.due_now(self, vessel: Name, name: Name, departure: Moment) -> Due? {
+  proved require @plan.vessels.has(vessel) and @plan.drills.has(name)
+
+  claim (result is not none) == @is_stopped_by(vessel, name, departure)
+  claim if result is some(due) {
+    due.drill == name
+      and due.is_due_by(departure)
+      and due.turnover == @turnover[(vessel, name)].tally(@plan.drills[name], @crews[vessel])
+      and every call: Call {
+        due.calls.has(call)
+          == (@makes(call, vessel, name, departure) and call.deadline <= departure)
+      }
+  }
+
   turnover = @turnover[(vessel, name)]
   drill = @plan.drills[name]
   crew = @crews[vessel]
-  lacking = credits_needed(name, drill, vessel, crew)
-    .filter(wanted => not @training.covers(@plan, drill, wanted, departure))
-  calls = lacking.filter_map(wanted => @training_call(wanted, departure))
+  calls = @training_calls_now(vessel, name, departure)
     + turnover.calls(drill, crew, departure).filter(call => call.deadline <= departure)
   if calls.is_empty() { return none }
   Due { drill: name, calls, turnover: turnover.tally(drill, crew) }
+}
+
+fn Fleet.training_calls_now(self, vessel: Name, name: Name, departure: Moment) -> List<Call> {
+  proved require @plan.vessels.has(vessel)
+
+  claim result.is_empty() == @is_drilled(vessel, name, departure)
+  claim every call: Call {
+    result.has(call)
+      == (call.reason is :untrained(_) | :lapse(_)
+        and @makes(call, vessel, name, departure)
+        and call.deadline <= departure)
+  }
+
+  drill = @plan.drills[name]
+  credits_needed(name, drill, vessel, @crews[vessel]).filter_map(wanted => {
+    if @training.covers(@plan, drill, wanted, departure) { return none }
+    @training_call(wanted, departure)
+  })
 }
 
 // Whether the rules make this call to a drill, for a departure at this time.
@@ -417,10 +516,15 @@ spec fn Fleet.makes_for_training(self, call: Call, wanted: Credit, departure: Mo
 }
 
 // The vessel has a crew, and enough of them hold each emergency duty.
-spec fn Fleet.is_manned(self, vessel: Name) -> Bool {
+pub spec fn Fleet.is_manned(self, vessel: Name) -> Bool {
   crew = @crews[vessel]
   crew.duties.size > 0
     and every duty, needed in @plan.vessels[vessel].duties { crew.count_holders(duty) >= needed }
+}
+
+// The ordinary check wouldn't let the vessel leave at this time, on account of this drill.
+pub spec fn Fleet.is_stopped_by(self, vessel: Name, name: Name, at: Moment) -> Bool {
+  not @is_drilled(vessel, name, at) or @is_overdue_by_turnover(vessel, name, at)
 }
 
 // Everyone aboard is in date for a drill, in each role that it asks of them.

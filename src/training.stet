@@ -65,11 +65,22 @@ pub fn credits_needed(name: Name, drill: Drill, vessel: Name, crew: Crew) -> Lis
         == (is_needed(credit, name, drill, vessel, crew) and not _rest.has(credit.person))
     }
 
+    spec waiting = _rest
     if drill.all_hands {
       needed.push(Credit { person, drill: name, role: :hand, vessel })
     }
 
     for duty in held {
+      invariant every credit: Credit {
+        spec is_done = if credit.person == person {
+          not (credit.role is :duty(each) and _rest.has(each))
+        } else {
+          not waiting.has(credit.person)
+        }
+
+        needed.has(credit) == (is_needed(credit, name, drill, vessel, crew) and is_done)
+      }
+
       if not drill.duties.has(duty) { continue }
       needed.push(Credit { person, drill: name, role: :duty(duty), vessel })
     }
@@ -97,6 +108,8 @@ pub spec fn Training.is_in_date(
 // Whether a person is in date. It's quicker than `lapses_at`, since it stops at the first drill
 // that will do, and looks first where most people had theirs.
 pub fn Training.covers(self, plan: Plan, drill: Drill, wanted: Credit, at: Moment) -> Bool {
+  claim if plan.vessels.has(wanted.vessel) { result == @is_in_date(plan, drill, wanted, at) }
+
   @is_recent(drill, wanted, at) or plan.vessels.any((held_on, _) => {
     @is_recent(drill, Credit { ..wanted, vessel: held_on }, at)
       and plan.credits(drill, held_on, wanted.vessel)
