@@ -30,6 +30,13 @@ pub type Forecast {
 // Looks ahead from `start`, by the fleet's events so far, none of which may be later than it.
 pub fn Forecast.new(take fleet: Fleet, start: Moment, vessel: Name? = none) -> Forecast
     fails Refusal {
+  claim fails
+    == ((vessel is some(name) and not fleet.plan.vessels.has(name))
+      or (fleet.latest is some(latest) and start < latest))
+
+  // A forecast starts from the fleet as it is, with nothing counted or booked.
+  claim if succeeds { identical(result, Forecast { fleet, start, vessel }) }
+
   if vessel is some(name) and not fleet.plan.vessels.has(name) { fail Refusal.unknown_vessel(name) }
   if fleet.latest is some(latest) and start < latest { fail Refusal.too_early(latest) }
   Forecast { fleet, start, vessel }
