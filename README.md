@@ -2,6 +2,7 @@
 
 A Stet library, with a small command, that folds crew changes and attended drills into whether a
 ferry may sail. It says which drills are due before departure or soon after, and who must attend.
+Given a roster of planned sailings and crew changes, it books the drills that they will need.
 
 A ferry may sail when it has a crew, every emergency duty is filled, everyone aboard is in date for
 each drill that's for them, and no drill that turnover called for is overdue.
@@ -58,6 +59,39 @@ The log has one JSON object on each line, in order of time, as in
 | `drill` | `drill`, `attendees` | A drill is held. |
 | `sail` | | The ferry leaves a port. **Record these, or a grace period never starts to run out.** |
 
+### A roster
+
+A roster has the log's form, for the whole fleet, but says what is planned.
+
+    $ tmp/main examples/plan.json examples/log.jsonl Skua --at 2027-01-08T12:00:00Z \
+        --roster examples/roster.jsonl
+    After 2027-01-08T12:00:00Z: sailings 5, drills to hold 2, stopped 1.
+
+    Hold before Skua sails at 2027-01-08T13:00:00Z: rescue boat
+      Attend: Cy
+      Cy  no training as coxswain that counts here
+
+    Hold before Skua sails at 2027-01-09T07:00:00Z: fire
+      Attend: Ann, Cy, Di, Ed, Flo
+      Ed   turnover: 2 new out of 5
+      Flo  turnover: 2 new out of 5
+
+    Stopped: Skua at 2027-01-10T07:00:00Z
+      Too few hold the duty hose: 0 of 1.
+
+- The start is `--at`, or now. The log counts up to and including it, and the roster only after it,
+  so one roster serves all month.
+- Leave the vessel out to ask about them all. Every vessel's lines take effect, but only those asked
+  about have their sailings counted, judged and given drills.
+- Each drill that would be due before a departure is booked just before it, for everyone aboard whom
+  it's for, and counts as held from then on. So does a drill in the roster, for those that it lists.
+- A sailing with nobody aboard or a duty unfilled is stopped. It still gets its drills, and is still
+  taken as made.
+- Sailings come in the roster's order, and one that needs nothing isn't shown.
+
+The exit code is 0 if nothing is booked or stopped, and 1 otherwise. It's 2, with no answer, for bad
+input, such as a roster line that the log would refuse at that point, or `--crew` with `--roster`.
+
 ## The library
 
 The library is all of src/ but main.stet, and does no input or output. To use it in another project,
@@ -74,8 +108,12 @@ Start at [src/fleet.stet](src/fleet.stet), or copy
 | `Fleet.new(plan)` | Starts with nobody aboard. Build the `Plan`, or read it with `Plan.parse`. |
 | `fleet.record(event)` | Takes the next `Event`, or fails with a `Refusal`. It returns any attendees who weren't aboard. |
 | `fleet.readiness(vessel, departure)` | Returns a `Readiness`, with `may_sail()`, `due_before_departure()` and `due_soon_after()`. Each `Due` has `attendees()`, and `calls` with their reasons and deadlines. |
+| `fleet.obstacles(vessel, departure)` | Returns that `Readiness` with only the calls that would stop the ferry, and is much quicker. |
 | `fleet.standings(vessel)` | Says when each person's training lapses, by drill and duty. |
 | `fleet.tally(vessel, drill)` | Says who is new since the last drill, and out of how many. |
+| `Forecast.new(fleet, start, vessel)` | Starts looking ahead, on its own copy of a fleet that has no event after `start`. Leave the vessel out for them all. It's in [src/roster.stet](src/roster.stet). |
+| `forecast.follow(event)` | Takes a roster's next `Event`, as `record` does a log's, and books the drills for a sailing. |
+| `forecast.sailings` | Lists those that need something, each with `is_stopped()`, `readiness` and `bookings`. A `Booking` has its `due` and its `attendees`. The totals are `sailing_count`, `booking_count()` and `stopped_count()`. |
 
 ## What's proved and what's tested
 
@@ -113,7 +151,20 @@ they hold after any log.
   soon after otherwise. If the crew stays the same, a drill that isn't listed won't stop the ferry
   within the lookahead.
 - **The other answers.** `standings` has exactly the training that the crew needs, and when each
-  lapses. The vacancies are exactly the duties that too few hold.
+  lapses. The vacancies are exactly the duties that too few hold. `obstacles` has exactly the calls
+  whose deadlines have come.
+- **Following a roster.** A forecast judges by just what a real fleet would be after the roster's
+  events since the start, with the bookings held. It refuses such an event exactly when that fleet
+  would, and an earlier one exactly when it's out of order. A refusal changes nothing. Only a sailing
+  after the start that's asked about is counted or shown, and it's shown exactly when it couldn't
+  leave as it stood.
+- **Bookings.** A drill is booked for a sailing exactly when, with the earlier bookings held, it
+  would stop that sailing. Its attendees are exactly those aboard whom it's for. A sailing is shown
+  as stopped exactly when nobody is aboard or a duty is unfilled. With its bookings held, any other
+  passes `may_sail()` as it leaves.
+
+A planned or booked drill can't count for the real fleet, since a forecast works on a private copy,
+which it never gives out. The compiler enforces that, and no claim is needed.
 
 The proofs stop at these, which are only tested:
 
@@ -121,15 +172,20 @@ The proofs stop at these, which are only tested:
   listed twice. A slow model that searches the log checks these, and the library's other answers, on
   random plans and logs of three vessels, two drills and five people. The same runs check that if
   everyone who is called attends, no drill is left due before departure.
+- The order of a sailing's bookings, that none is listed twice, and the reasons and vacancies that a
+  forecast gives. The same model checks these on random rosters. Another test acts on a whole
+  forecast with a real fleet, and checks that each booking was needed and that they were enough.
+- A forecast's totals of bookings and stops, and the warnings that it returns, by examples.
 - Which reason a refusal gives, and which names are refused, by examples.
 - That another project can add the library and call it, by a script.
-- Reading JSON, and all of the command: which events it counts for a departure, its text and its
-  exit code. These are tested by examples.
-- Speed. A script runs ten years of 20 vessels (760,000 events) and checks the answer. Measured by
-  hand, that takes the command about 7 seconds and under 100 MB.
+- Reading JSON, and all of the command: which events of the log it counts for a departure or a
+  roster, its text and its exit code. These are tested by examples.
+- Speed. A script runs ten years of 20 vessels (760,000 events), with and without a roster of 20,000
+  lines, and checks the answers. Measured by hand, the log takes the command about 6 seconds and
+  under 100 MB. The roster, with 6,000 bookings, adds about 1 second and 40 MB.
 
 It isn't proved that no call panics. An index or a sum that the compiler can't show to be safe is
 checked at run time, as are the limits on a name or a number in the input. Time arithmetic, in the
 claims too, stops about 18,000 years from 1970. And nothing can check that the log is complete.
 
-[NOTES.md](NOTES.md) has the open questions and the finer rules.
+[NOTES.md](NOTES.md) has the rules that must always hold, and the finer ones.
