@@ -155,9 +155,9 @@ they hold after any log.
   whose deadlines have come.
 - **Following a roster.** A forecast judges by just what a real fleet would be after the roster's
   events since the start, with the bookings held. It refuses such an event exactly when that fleet
-  would, and an earlier one exactly when it's out of order. A refusal changes nothing. Only a sailing
-  after the start that's asked about is counted or shown, and it's shown exactly when it couldn't
-  leave as it stood.
+  would, and an earlier one exactly when it's out of order. A refusal changes nothing. Only a
+  sailing after the start that's asked about is counted or shown, and it's shown exactly when it
+  couldn't leave as it stood.
 - **Bookings.** A drill is booked for a sailing exactly when, with the earlier bookings held, it
   would stop that sailing. Its attendees are exactly those aboard whom it's for. A sailing is shown
   as stopped exactly when nobody is aboard or a duty is unfilled. With its bookings held, any other
