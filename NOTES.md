@@ -1,7 +1,12 @@
 # Notes
 
 ## Open questions about the spec
-None.
+1. Whom does a late sheet count for, if the crew changed between `held` and `at`? The ticket calls
+   it a drill line like any other, which would go by the crew at `at`. That would train someone who
+   joined or took a duty after the drill, against rules 1 to 3. So it goes by the crew at `held`.
+2. Should a late sheet make an absentee of a newcomer who joined after `held`? For now it does, if
+   turnover is calling them at `at`, as any drill line would. That's the stricter choice, but they
+   couldn't have attended.
 
 ## Rules that must always hold
 1. A drill counts only for people who attended it while aboard, and only in the duties that they
@@ -22,6 +27,9 @@ None.
    it.
 10. Looking ahead changes nothing: a planned or booked drill never counts in any answer about the
     real fleet.
+11. Training from a late sheet never lasts beyond one interval after the drill was held.
+12. A late sheet never shortens anyone's training.
+13. A log and a roster with no `held` give the same answers as before there were late sheets.
 
 ## Other rules that a user would notice
 - A deadline is exclusive. At exactly one interval after a drill, or at the end of a grace period,
@@ -49,6 +57,16 @@ None.
 - Every drill applies to every vessel. One person may hold several duties, and fills each of them.
 - An attendee who wasn't aboard gets no credit, and the command warns of it. A drill that nobody
   aboard attended is refused.
+- A late sheet goes by who was aboard at `held`, and their duties, after every line up to and
+  including that time. So an attendee who has since left or changed duties gets the training that
+  they had then. The warning and the refusal above go by that crew too.
+- For turnover, the last drill is the one that was held last, whatever the order of the sheets.
+  Whoever joined after it is new, even if that was before its sheet was entered.
+- A late sheet makes absentees of those who missed the drill and whom turnover is calling at `at`.
+  If it's for the last drill, that goes for the crew at `held` too, though they've since left.
+  Their deadlines run from `at`, if the ferry hadn't sailed yet.
+- A sheet for an older drill than the last makes nobody new. It counts for an attendee's turnover
+  only if they were aboard for each later drill entered so far. Otherwise it only trains them.
 - A person has to leave one vessel before joining another.
 - A sailing is recorded even if the ferry wasn't ready.
 - Events are in order of time across the whole fleet, and those at the same time take effect in the
@@ -64,8 +82,9 @@ None.
 - A time after the year 9999 is printed as the end of that year.
 - A roster's sailing is judged by the lines above it. A line below it doesn't count for it, even at
   the same time, though `--at` that time would count it once it's in the log.
-- A roster's lines up to and including the start have to be well formed and in order of time, but
-  needn't fit the plan or the crews. The log's lines after the start are checked, and don't count.
+- A roster's lines up to and including the start have to be well formed and in order of time, with
+  no `held` after its `at`, but needn't fit the plan or the crews. The log's lines after the start
+  are checked, and don't count.
 - A vessel that isn't asked about gets no bookings, so whoever moves from it brings only the drills
   that the log or the roster gave them. Its roster lines are still checked, and warned of.
 - A roster has to be a file. Only the log can be standard input.
