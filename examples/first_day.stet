@@ -18,8 +18,8 @@ fn main() {
 
   for due in fleet.readiness("Skua", now).due_before_departure() {
     Console.print("{due.drill} drill for {due.attendees().join(" and ")}")
-    held = Attendance { drill: due.drill, attendees: Set.of(due.attendees()) }
-    for person in fleet.record(Event { at: now, vessel: "Skua", action: :drill(held) }) {
+    sheet = Attendance { drill: due.drill, attendees: Set.of(due.attendees()) }
+    for person in fleet.record(Event { at: now, vessel: "Skua", action: :drill(sheet) }) {
       Console.print("{person} wasn't aboard, so gets no credit")
     }
   }

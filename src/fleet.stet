@@ -93,9 +93,9 @@ pub fn Fleet.record(edit self, event: Event) -> List<Name> fails Refusal {
 
   // A drill counts for those who attended it while aboard, in the roles that they had, and for
   // nobody else.
-  claim if succeeds and event.action is :drill(held) {
+  claim if succeeds and event.action is :drill(sheet) {
     every credit: Credit {
-      spec is_new = is_earned(credit, held, event.vessel, (old @crews)[event.vessel])
+      spec is_new = is_earned(credit, sheet, event.vessel, (old @crews)[event.vessel])
       @training.latest.get(credit)
         == if is_new { event.at } else { (old @training).latest.get(credit) }
     }
@@ -105,8 +105,8 @@ pub fn Fleet.record(edit self, event: Event) -> List<Name> fails Refusal {
   claim if succeeds {
     every person: Name {
       result.has(person)
-        == (event.action is :drill(held)
-          and held.attendees.has(person)
+        == (event.action is :drill(sheet)
+          and sheet.attendees.has(person)
           and not @crews[event.vessel].has(person))
     }
   }
@@ -120,11 +120,11 @@ pub fn Fleet.record(edit self, event: Event) -> List<Name> fails Refusal {
       spec after = @turnover[(vessel, name)]
       if succeeds
           and event.vessel == vessel
-          and event.action is :drill(held)
-          and held.drill == name {
+          and event.action is :drill(sheet)
+          and sheet.drill == name {
         every person: Name {
           after.crew_at_drill.has(person)
-            == before.is_settled_by(person, drill, @crews[vessel], held.attendees)
+            == before.is_settled_by(person, drill, @crews[vessel], sheet.attendees)
         }
       } else {
         after.continues(before)
@@ -139,9 +139,9 @@ pub fn Fleet.record(edit self, event: Event) -> List<Name> fails Refusal {
         if (old @turnover)[(vessel, name)].is_newcomer(person, drill, (old @crews)[vessel])
             and @turnover[(vessel, name)].crew_at_drill.has(person) {
           event.vessel == vessel
-            and event.action is :drill(held)
-            and held.drill == name
-            and held.attendees.has(person)
+            and event.action is :drill(sheet)
+            and sheet.drill == name
+            and sheet.attendees.has(person)
         }
       }
     }
@@ -156,7 +156,7 @@ pub fn Fleet.record(edit self, event: Event) -> List<Name> fails Refusal {
         @turnover[(vessel, name)].first_sailing == match event.action {
           :sail if event.vessel == vessel =>
             before.start_after_sailing(drill, @crews[vessel], event.at)
-          :drill(held) if event.vessel == vessel and held.drill == name => none
+          :drill(sheet) if event.vessel == vessel and sheet.drill == name => none
           else => before.first_sailing
         }
       }
@@ -173,10 +173,10 @@ pub fn Fleet.record(edit self, event: Event) -> List<Name> fails Refusal {
           @turnover[(vessel, name)].sailed_with.get(person) == match event.action {
             :sail if event.vessel == vessel =>
               before.deadline_after_sailing(person, drill, @crews[vessel], event.at)
-            :drill(held)
+            :drill(sheet)
               if event.vessel == vessel
-                and held.drill == name
-                and held.attendees.has(person)
+                and sheet.drill == name
+                and sheet.attendees.has(person)
                 and @crews[vessel].takes_part(drill, person) => none
             else => before.sailed_with.get(person)
           }
@@ -201,14 +201,14 @@ pub fn Fleet.record(edit self, event: Event) -> List<Name> fails Refusal {
   }
 
   // A drill never lets off someone whom turnover called and who missed it, or gives them longer.
-  claim if succeeds and event.action is :drill(held) {
-    spec key = (event.vessel, held.drill)
+  claim if succeeds and event.action is :drill(sheet) {
+    spec key = (event.vessel, sheet.drill)
     every call in (old @turnover)[key].calls(
-      @plan.drills[held.drill],
+      @plan.drills[sheet.drill],
       @crews[event.vessel],
       event.at,
     ) {
-      held.attendees.has(call.person) or @turnover[key].holds_to(call)
+      sheet.attendees.has(call.person) or @turnover[key].holds_to(call)
     }
   }
 
@@ -220,23 +220,23 @@ pub fn Fleet.record(edit self, event: Event) -> List<Name> fails Refusal {
           and after.absentees.get(person) is some(deadline)
           and deadline <= had)
         or (succeeds
-          and event.action is :drill(held)
-          and key == (event.vessel, held.drill)
-          and held.attendees.has(person)
-          and @crews[event.vessel].takes_part(@plan.drills[held.drill], person))
+          and event.action is :drill(sheet)
+          and key == (event.vessel, sheet.drill)
+          and sheet.attendees.has(person)
+          and @crews[event.vessel].takes_part(@plan.drills[sheet.drill], person))
     }
   }
 
   // Attending does clear them, and the only new absentees are the newcomers who were called and
   // missed it.
-  claim if succeeds and event.action is :drill(held) {
-    spec key = (event.vessel, held.drill)
+  claim if succeeds and event.action is :drill(sheet) {
+    spec key = (event.vessel, sheet.drill)
     every person: Name {
       @turnover[key].absentees.get(person) == (old @turnover)[key].deadline_after_drill(
         person,
-        @plan.drills[held.drill],
+        @plan.drills[sheet.drill],
         @crews[event.vessel],
-        held.attendees,
+        sheet.attendees,
         event.at,
       )
     }
@@ -244,21 +244,21 @@ pub fn Fleet.record(edit self, event: Event) -> List<Name> fails Refusal {
 
   // A drill that everyone whom it's for attends no longer stops the ferry, short of the end of
   // time.
-  claim if succeeds and event.action is :drill(held) and event.at < event.at + 24h {
+  claim if succeeds and event.action is :drill(sheet) and event.at < event.at + 24h {
     spec crew = @crews[event.vessel]
     if every person: Name {
-      not crew.takes_part(@plan.drills[held.drill], person) or held.attendees.has(person)
+      not crew.takes_part(@plan.drills[sheet.drill], person) or sheet.attendees.has(person)
     } {
-      @is_drilled(event.vessel, held.drill, event.at)
-        and not @is_overdue_by_turnover(event.vessel, held.drill, event.at)
+      @is_drilled(event.vessel, sheet.drill, event.at)
+        and not @is_overdue_by_turnover(event.vessel, sheet.drill, event.at)
     }
   }
 
   // Holding one drill, or sailing, makes no difference to whether another stops the ferry then.
   claim if event.action is :drill(_) | :sail { identical(@crews, old @crews) }
-  claim if succeeds and event.action is :drill(held) {
+  claim if succeeds and event.action is :drill(sheet) {
     every name, _ in @plan.drills {
-      if name != held.drill {
+      if name != sheet.drill {
         identical(@turnover[(event.vessel, name)], (old @turnover)[(event.vessel, name)])
           and @is_drilled(event.vessel, name, event.at)
             == (old self).is_drilled(event.vessel, name, event.at)
@@ -309,8 +309,8 @@ pub spec fn Fleet.accepts(self, event: Event) -> Bool {
       (every duty in posting.duties { vessel.duties.has(duty) }) and aboard.has(posting.person)
     :leave(leaving) => aboard.has(leaving.person)
     :swap(pair) => aboard.has(pair.person) and aboard.has(pair.other)
-    :drill(held) => @plan.drills.has(held.drill)
-      and any person in held.attendees { aboard.has(person) }
+    :drill(sheet) => @plan.drills.has(sheet.drill)
+      and any person in sheet.attendees { aboard.has(person) }
     :sail => true
   }
 }

@@ -47,7 +47,7 @@ fn is_accepted(plan: Plan, log: [Event], event: Event) -> Bool {
     :assign(posting) => is_aboard(log, vessel, posting.person)
     :leave(leaving) => is_aboard(log, vessel, leaving.person)
     :swap(pair) => is_aboard(log, vessel, pair.person) and is_aboard(log, vessel, pair.other)
-    :drill(held) => held.attendees.any(person => is_aboard(log, vessel, person))
+    :drill(sheet) => sheet.attendees.any(person => is_aboard(log, vessel, person))
     :sail => true
   }
 }
@@ -64,9 +64,9 @@ fn roles(plan: Plan, log: [Event], vessel: Name, name: Name, person: Name) -> Li
 }
 
 fn attended(log: [Event], index: Int, name: Name, person: Name) -> Bool {
-  log[index].action is :drill(held)
-    and held.drill == name
-    and held.attendees.has(person)
+  log[index].action is :drill(sheet)
+    and sheet.drill == name
+    and sheet.attendees.has(person)
     and is_aboard(log[..index], log[index].vessel, person)
 }
 
@@ -106,7 +106,7 @@ fn training_call(
 }
 
 fn is_drill(event: Event, vessel: Name, name: Name) -> Bool {
-  event.vessel == vessel and event.action is :drill(held) and held.drill == name
+  event.vessel == vessel and event.action is :drill(sheet) and sheet.drill == name
 }
 
 // Where the vessel last held the drill, or the start of the log, when nobody was aboard.

@@ -118,9 +118,9 @@ fn after(take fleet: Fleet, event: Event) -> Fleet {
 
 spec fn after_drills(fleet: Fleet, bookings: [Booking], vessel: Name, at: Moment) -> Fleet {
   last = bookings.last() else return fleet
-  held = Attendance { drill: last.due.drill, attendees: Set.of(last.attendees) }
+  sheet = Attendance { drill: last.due.drill, attendees: Set.of(last.attendees) }
   before = after_drills(fleet, bookings[..bookings.size - 1], vessel, at)
-  after(before, Event { at, vessel, action: :drill(held) })
+  after(before, Event { at, vessel, action: :drill(sheet) })
 }
 
 // The answer is as it was before, but for one more sailing, which is shown unless it may just
@@ -220,9 +220,9 @@ fn hold(edit fleet: Fleet, bookings: [Booking], vessel: Name, at: Moment) {
       }
     }
 
-    held = Attendance { drill: booking.due.drill, attendees: Set.of(booking.attendees) }
-    prove held.attendees.has(booking.attendees[0])
-    _ = fleet.record(Event { at, vessel, action: :drill(held) })
+    sheet = Attendance { drill: booking.due.drill, attendees: Set.of(booking.attendees) }
+    prove sheet.attendees.has(booking.attendees[0])
+    _ = fleet.record(Event { at, vessel, action: :drill(sheet) })
   }
 }
 

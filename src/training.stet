@@ -14,26 +14,26 @@ pub fn Training.new() -> Training { Training {} }
 
 // A drill counts for those who attended it while aboard, in the roles that they had, and for nobody
 // else.
-pub spec fn is_earned(credit: Credit, held: Attendance, vessel: Name, crew: Crew) -> Bool {
-  credit.drill == held.drill
+pub spec fn is_earned(credit: Credit, sheet: Attendance, vessel: Name, crew: Crew) -> Bool {
+  credit.drill == sheet.drill
     and credit.vessel == vessel
-    and held.attendees.has(credit.person)
+    and sheet.attendees.has(credit.person)
     and crew.fills(credit.person, credit.role)
 }
 
-pub fn Training.add_drill(edit self, held: Attendance, vessel: Name, crew: Crew, at: Moment) {
+pub fn Training.add_drill(edit self, sheet: Attendance, vessel: Name, crew: Crew, at: Moment) {
   claim every credit: Credit {
     @latest.get(credit)
-      == if is_earned(credit, held, vessel, crew) { at } else { (old @latest).get(credit) }
+      == if is_earned(credit, sheet, vessel, crew) { at } else { (old @latest).get(credit) }
   }
 
-  for person in held.attendees {
+  for person in sheet.attendees {
     invariant every credit: Credit {
-      spec is_done = is_earned(credit, held, vessel, crew) and not _rest.has(credit.person)
+      spec is_done = is_earned(credit, sheet, vessel, crew) and not _rest.has(credit.person)
       @latest.get(credit) == if is_done { at } else { (old @latest).get(credit) }
     }
 
-    @add(crew.roles_of(person).map(role => Credit { person, drill: held.drill, role, vessel }), at)
+    @add(crew.roles_of(person).map(role => Credit { person, drill: sheet.drill, role, vessel }), at)
   }
 }
 
