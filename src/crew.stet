@@ -59,6 +59,11 @@ pub fn Crew.remove(edit self, person: Name) fails Refusal {
   @duties.swap_remove(person)
 }
 
+// Puts a person back as they were: aboard with these duties, or else ashore.
+internal fn Crew.restore(edit self, person: Name, had: Set<Name>?) {
+  if had is some(duties) { @duties[person] = duties } else { @duties.swap_remove(person) }
+}
+
 pub fn Crew.swap_duties(edit self, person: Name, other: Name) fails Refusal {
   persons_duties = @duties.get(person) else fail Refusal.not_aboard(person)
   others_duties = @duties.get(other) else fail Refusal.not_aboard(other)

@@ -4,6 +4,7 @@ pub module
 
 import ./crew { Crew }
 import ./events { Action, Attendance, Event, Posting, Refusal }
+import ./history { History, changes_by }
 import ./plan { Flaw, Name, Plan }
 import ./readiness { Call, Due, Readiness, Standing, Tally, Vacancy }
 import ./training { Credit, Training, credits_needed, is_earned, is_needed }
@@ -12,12 +13,15 @@ import ./turnover { Turnover }
 pub type Fleet {
   pub readonly plan: Plan,
   pub readonly crews: Map<Name, Crew>,  // There's one for each vessel in the plan.
+  history: Map<Name, History>,          // There's one for each vessel.
   pub readonly training: Training = Training.new(),
   turnover: Map<(Name, Name), Turnover>,  // There's one for each vessel and drill.
   pub readonly latest: Moment? = none,    // The time of the last event.
 }
   claim every vessel, _ in @plan.vessels {
-    @crews.has(vessel) and every drill, _ in @plan.drills { @turnover.has((vessel, drill)) }
+    @crews.has(vessel)
+      and @history.has(vessel)
+      and every drill, _ in @plan.drills { @turnover.has((vessel, drill)) }
   }
 
   claim every vessel, _ in @crews { @plan.vessels.has(vessel) }
@@ -53,8 +57,9 @@ pub fn Fleet.new(take plan: Plan) -> Fleet fails Flaw {
 
   if plan.find_flaw() is some(flaw) { fail flaw }
   crews = Map.of(plan.vessels.keys(), vessel => (vessel, Crew.new()))
+  history = Map.of(plan.vessels.keys(), vessel => (vessel, History.new()))
   pairs = plan.vessels.keys().flat_map(vessel => plan.drills.keys().map(drill => (vessel, drill)))
-  Fleet { plan, crews, turnover: Map.of(pairs, pair => (pair, Turnover.new())) }
+  Fleet { plan, crews, history, turnover: Map.of(pairs, pair => (pair, Turnover.new())) }
 }
 
 // Events at the same time take effect in the order that they're recorded.
@@ -275,6 +280,7 @@ pub fn Fleet.record(edit self, event: Event) -> List<Name> fails Refusal {
 
   var uncredited = List<Name>()
   @check_vessel_and_time(event.vessel, event.at)
+  changes = changes_by(event, @crews[event.vessel])
   match event.action {
     :join(posting) => {
       if @vessel_of(posting.person) is some(vessel) {
@@ -293,6 +299,7 @@ pub fn Fleet.record(edit self, event: Event) -> List<Name> fails Refusal {
     :sail => @sail(event.vessel, event.at)
   }
 
+  @history[event.vessel].add(changes)
   @latest = event.at
   uncredited
 }
@@ -677,6 +684,11 @@ pub fn Fleet.vessel_of(self, person: Name) -> Name? {
   }
 
   none
+}
+
+// A vessel's crew as it was after the events up to and including a time.
+fn Fleet.crew_at(self, vessel: Name, at: Moment) -> Crew {
+  @history[vessel].rewind(@crews[vessel], at)
 }
 
 fn Fleet.check_vessel_and_time(self, vessel: Name, at: Moment) {

@@ -42,3 +42,25 @@ test "vessels and duties come from the plan, and time doesn't go back" {
   )
   expect record(edit fleet, day(0) - 1s, "Tern", [join("Ed")]) fails :too_early(_)
 }
+
+test "the crew at an earlier time is as the events up to and including it left it" {
+  var fleet = crewed_fleet()
+  var crews: List<Crew> = [fleet.crews["Skua"]]
+  days: List<List<Action>> = [
+    [leave("Cy"), join("Ed", ["hose"])],
+    [swap_duties("Ann", "Bo"), swap_duties("Di", "Di"), assign("Ed", [])],
+    [:sail],
+    [join("Cy", ["coxswain"]), leave("Cy"), join("Cy"), leave("Bo")],
+  ]
+  for index, actions in days {
+    record(edit fleet, day(index + 1), "Skua", actions)
+    crews.push(fleet.crews["Skua"])
+  }
+
+  record(edit fleet, day(5), "Tern", [join("Bo")])
+  expect fleet.crew_at("Skua", day(0) - 1s) == Crew.new()
+  for number, crew in crews {
+    expect fleet.crew_at("Skua", day(number)) == crew
+    expect fleet.crew_at("Skua", day(number + 1) - 1s) == crew
+  }
+}

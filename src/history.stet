@@ -1,0 +1,35 @@
+// How one vessel's crew came to be as it is, so that a late sheet can go by the crew at its drill.
+import ./crew { Crew }
+import ./events { Event }
+import ./plan { Name }
+
+// The duties that a person had until this time, or none if they weren't aboard.
+pub data Change { at: Moment, person: Name, had: Set<Name>? }
+
+pub type History { pub readonly changes: List<Change> = [] }  // These are in order of time.
+
+pub fn History.new() -> History { History {} }
+
+pub fn History.add(edit self, take changes: List<Change>) { @changes.append(changes) }
+
+// What an event would change in its vessel's crew.
+pub fn changes_by(event: Event, crew: Crew) -> List<Change> {
+  people: List<Name> = match event.action {
+    :join(posting) | :assign(posting) => [posting.person]
+    :leave(leaving) => [leaving.person]
+    :swap(pair) => [pair.person, pair.other]
+    :drill(_) | :sail => []
+  }
+
+  people.map(person => Change { at: event.at, person, had: crew.duties.get(person) })
+}
+
+// Takes today's crew back to how it was after the events up to and including a time.
+pub fn History.rewind(self, take crew: Crew, at: Moment) -> Crew {
+  for change in reverse @changes {
+    if change.at <= at { break }
+    crew.restore(change.person, change.had)
+  }
+
+  crew
+}
