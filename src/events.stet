@@ -20,7 +20,12 @@ pub type Action =
 pub data Posting { person: Name, duties: Set<Name> = Set() }
 pub data Leaving { person: Name }
 pub data Swap { person: Name, other: Name }
-pub data Attendance { drill: Name, attendees: Set<Name> }
+
+// A drill's sheet. If it's entered late, `held` is when the drill took place.
+pub data Attendance { drill: Name, attendees: Set<Name>, held: Moment? = none }
+
+// When the drill took place, if its sheet was entered at this time.
+pub fn Attendance.held_at(self, entered: Moment) -> Moment { @held else entered }
 
 // In JSON, an action's fields stand beside `at` and `vessel`.
 data Line is Json { at: Moment, vessel: Name, action: format.Flat<Action> }
@@ -38,6 +43,11 @@ pub fn Event.parse(source: [u8]) -> Event fails json.Error {
   Event { at: line.at, vessel: line.vessel, action: line.action.value }
 }
 
+// This needs no plan or crew, so it applies to a roster's skipped events too.
+internal fn Event.check_held(self) fails Refusal {
+  if @action is :drill(sheet) and sheet.held_at(@at) > @at { fail Refusal.held_after_entry }
+}
+
 pub type Refusal =
   | too_early(latest: Moment)
   | unknown_vessel(Name)
@@ -46,6 +56,7 @@ pub type Refusal =
   | already_aboard(person: Name, vessel: Name)
   | not_aboard(Name)
   | nobody_attended
+  | held_after_entry
 
 pub Refusal is Shown {
   fn text(self) -> Text {
@@ -57,6 +68,7 @@ pub Refusal is Shown {
       :already_aboard(person, vessel) => "{person} is still aboard {vessel}"
       :not_aboard(person) => "{person} isn't aboard this vessel"
       :nobody_attended => "nobody who was aboard attended this drill"
+      :held_after_entry => "a drill can't be held after it's entered"
     }
   }
 }

@@ -1,4 +1,4 @@
-import ./samples { assign, day, drill, join, leave, swap_duties }
+import ./samples { assign, day, drill, join, late_sheet, leave, swap_duties }
 
 fn action_of(fields: Str) -> Action {
   Event.parse(`{"at": "1970-01-02T00:00:00Z", "vessel": "Skua", ` + fields + `}`).action
@@ -34,4 +34,19 @@ test "a name can't appear twice in one list" {
   expect action_of(
     `"event": "drill", "drill": "fire", "attendees": ["Bo", "Bo"]`
   ) fails json.Error { .. }
+}
+
+test "a drill may say when it was held, and no other event may" {
+  held = `, "held": "1970-01-01T01:00:00+01:00"`
+  expect action_of(`"event": "drill", "drill": "fire", "attendees": ["Bo"]` + held)
+    == late_sheet("fire", day(0), ["Bo"])
+
+  other = each(
+    `"sail"`,
+    `"join", "person": "Ann"`,
+    `"leave", "person": "Ann"`,
+    `"assign", "person": "Ann"`,
+    `"swap", "person": "Ann", "other": "Bo"`,
+  )
+  expect action_of(`"event": ` + other + held) fails json.Error { .. }
 }

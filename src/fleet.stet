@@ -64,8 +64,13 @@ pub fn Fleet.new(take plan: Plan) -> Fleet fails Flaw {
 
 // Events at the same time take effect in the order that they're recorded.
 //
-// Returns the names on a drill's attendance that got no credit because they weren't aboard.
+// Returns the names on a drill's attendance that got no credit because they weren't aboard when
+// it was held.
 pub fn Fleet.record(edit self, event: Event) -> List<Name> fails Refusal {
+  // For a drill, these are when it was held and who was aboard then.
+  spec held_at = if event.action is :drill(sheet) { sheet.held else event.at } else { event.at }
+  spec crew_then = (old self).crew_at_event(event)
+
   // An event is refused exactly when it doesn't fit the plan, the crews or the order of time.
   claim succeeds == (old self).accepts(event)
   claim if succeeds { @latest == event.at }
@@ -96,13 +101,17 @@ pub fn Fleet.record(edit self, event: Event) -> List<Name> fails Refusal {
   // Only a drill changes anyone's training, so a swap of duties never transfers it.
   claim if event.action is not :drill(_) { identical(@training, old @training) }
 
-  // A drill counts for those who attended it while aboard, in the roles that they had, and for
-  // nobody else.
+  // A drill counts for those who attended it while aboard, in the roles that they had then, and
+  // for nobody else. It counts from when it was held, unless they've had a later one.
   claim if succeeds and event.action is :drill(sheet) {
     every credit: Credit {
-      spec is_new = is_earned(credit, sheet, event.vessel, (old @crews)[event.vessel])
+      spec is_new = is_earned(credit, sheet, event.vessel, crew_then)
       @training.latest.get(credit)
-        == if is_new { event.at } else { (old @training).latest.get(credit) }
+        == if is_new {
+          (old @training).latest_with(credit, held_at)
+        } else {
+          (old @training).latest.get(credit)
+        }
     }
   }
 
@@ -112,7 +121,7 @@ pub fn Fleet.record(edit self, event: Event) -> List<Name> fails Refusal {
       result.has(person)
         == (event.action is :drill(sheet)
           and sheet.attendees.has(person)
-          and not @crews[event.vessel].has(person))
+          and not crew_then.has(person))
     }
   }
 
@@ -129,7 +138,7 @@ pub fn Fleet.record(edit self, event: Event) -> List<Name> fails Refusal {
           and sheet.drill == name {
         every person: Name {
           after.crew_at_drill.has(person)
-            == before.is_settled_by(person, drill, @crews[vessel], sheet.attendees)
+            == before.is_settled_by(person, drill, crew_then, sheet.attendees)
         }
       } else {
         after.continues(before)
@@ -182,7 +191,7 @@ pub fn Fleet.record(edit self, event: Event) -> List<Name> fails Refusal {
               if event.vessel == vessel
                 and sheet.drill == name
                 and sheet.attendees.has(person)
-                and @crews[vessel].takes_part(drill, person) => none
+                and crew_then.takes_part(drill, person) => none
             else => before.sailed_with.get(person)
           }
         }
@@ -228,7 +237,7 @@ pub fn Fleet.record(edit self, event: Event) -> List<Name> fails Refusal {
           and event.action is :drill(sheet)
           and key == (event.vessel, sheet.drill)
           and sheet.attendees.has(person)
-          and @crews[event.vessel].takes_part(@plan.drills[sheet.drill], person))
+          and crew_then.takes_part(@plan.drills[sheet.drill], person))
     }
   }
 
@@ -240,16 +249,20 @@ pub fn Fleet.record(edit self, event: Event) -> List<Name> fails Refusal {
       @turnover[key].absentees.get(person) == (old @turnover)[key].deadline_after_drill(
         person,
         @plan.drills[sheet.drill],
+        sheet,
+        crew_then,
         @crews[event.vessel],
-        sheet.attendees,
         event.at,
       )
     }
   }
 
-  // A drill that everyone whom it's for attends no longer stops the ferry, short of the end of
-  // time.
-  claim if succeeds and event.action is :drill(sheet) and event.at < event.at + 24h {
+  // A drill that everyone whom it's for attends, and that's entered on time, no longer stops the
+  // ferry, short of the end of time.
+  claim if succeeds
+      and event.action is :drill(sheet)
+      and held_at == event.at
+      and event.at < event.at + 24h {
     spec crew = @crews[event.vessel]
     if every person: Name {
       not crew.takes_part(@plan.drills[sheet.drill], person) or sheet.attendees.has(person)
@@ -279,6 +292,7 @@ pub fn Fleet.record(edit self, event: Event) -> List<Name> fails Refusal {
   }
 
   var uncredited = List<Name>()
+  event.check_held()
   @check_vessel_and_time(event.vessel, event.at)
   changes = changes_by(event, @crews[event.vessel])
   match event.action {
@@ -295,7 +309,7 @@ pub fn Fleet.record(edit self, event: Event) -> List<Name> fails Refusal {
       @post(event.vessel, posting)
     }
     :swap(pair) => @crews[event.vessel].swap_duties(pair.person, pair.other)
-    :drill(attendance) => uncredited = @hold_drill(event.vessel, event.at, attendance)
+    :drill(sheet) => uncredited = @hold_drill(event.vessel, event.at, sheet)
     :sail => @sail(event.vessel, event.at)
   }
 
@@ -317,9 +331,20 @@ pub spec fn Fleet.accepts(self, event: Event) -> Bool {
     :leave(leaving) => aboard.has(leaving.person)
     :swap(pair) => aboard.has(pair.person) and aboard.has(pair.other)
     :drill(sheet) => @plan.drills.has(sheet.drill)
-      and any person in sheet.attendees { aboard.has(person) }
+      and not (sheet.held is some(held) and held > event.at)
+      and any person in sheet.attendees { @crew_at_event(event).duties.has(person) }
     :sail => true
   }
+}
+
+// The crew when the next event took place, which is today's unless that's a late sheet.
+spec fn Fleet.crew_at_event(self, event: Event) -> Crew {
+  crew = @crews.get(event.vessel) else return Crew.new()
+  if event.action is :drill(sheet) and sheet.held is some(held) and held < event.at {
+    return @crew_at(event.vessel, held)
+  }
+
+  crew
 }
 
 // The duties that a person holds after an action on this crew's vessel, or none if not aboard it.
@@ -706,19 +731,21 @@ fn Fleet.post(edit self, vessel: Name, posting: Posting) {
   @crews[vessel].post(posting.person, posting.duties)
 }
 
-fn Fleet.hold_drill(edit self, vessel: Name, at: Moment, attendance: Attendance) -> List<Name> {
-  if not @plan.drills.has(attendance.drill) { fail Refusal.unknown_drill(attendance.drill) }
-  crew = @crews[vessel]
-  if not attendance.attendees.any(person => crew.has(person)) { fail Refusal.nobody_attended }
+fn Fleet.hold_drill(edit self, vessel: Name, at: Moment, sheet: Attendance) -> List<Name> {
+  if not @plan.drills.has(sheet.drill) { fail Refusal.unknown_drill(sheet.drill) }
+  held_at = sheet.held_at(at)
+  crew = if held_at < at { @crew_at(vessel, held_at) } else { @crews[vessel] }
+  if not sheet.attendees.any(person => crew.has(person)) { fail Refusal.nobody_attended }
 
-  @training.add_drill(attendance, vessel, crew, at)
-  @turnover[(vessel, attendance.drill)].note_drill(
-    @plan.drills[attendance.drill],
+  @training.add_drill(sheet, vessel, crew, held_at)
+  @turnover[(vessel, sheet.drill)].note_drill(
+    @plan.drills[sheet.drill],
+    sheet,
     crew,
-    attendance.attendees,
+    @crews[vessel],
     at,
   )
-  attendance.attendees.keys().filter(person => not crew.has(person))
+  sheet.attendees.keys().filter(person => not crew.has(person))
 }
 
 fn Fleet.sail(edit self, vessel: Name, at: Moment) {

@@ -42,7 +42,8 @@ pub fn Forecast.new(take fleet: Fleet, start: Moment, vessel: Name? = none) -> F
   Forecast { fleet, start, vessel }
 }
 
-// Takes the roster's next event. One that isn't after the start only has to be in order of time.
+// Takes the roster's next event. One that isn't after the start only has to be in order of time,
+// and not be a drill that's held after it's entered.
 //
 // Returns the names on a drill's attendance that get no credit because they won't be aboard.
 pub fn Forecast.follow(edit self, event: Event) -> List<Name> fails Refusal {
@@ -57,6 +58,7 @@ pub fn Forecast.follow(edit self, event: Event) -> List<Name> fails Refusal {
       (old @fleet).accepts(event)
     } else {
       not (old @latest is some(latest) and event.at < latest)
+        and not (event.action is :drill(sheet) and sheet.held is some(held) and held > event.at)
     }
 
   claim if fails { identical(self, old self) } else { @latest == event.at }
@@ -85,6 +87,7 @@ pub fn Forecast.follow(edit self, event: Event) -> List<Name> fails Refusal {
   }
 
   var uncredited = List<Name>()
+  event.check_held()
   if event.at > @start {
     if event.action is :sail and @asks_about(event.vessel) { @book(event.vessel, event.at) }
     uncredited = @fleet.record(event)

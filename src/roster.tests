@@ -1,6 +1,6 @@
 import ./events { Action }
 import ./readiness { Call, Vacancy }
-import ./samples { assign, crewed_fleet, day, drill, drilled_fleet, join, leave }
+import ./samples { assign, crewed_fleet, day, drill, drilled_fleet, join, late_sheet, leave }
 
 fn follow(edit forecast: Forecast, at: Moment, vessel: Name, actions: [Action]) {
   for action in actions { _ = forecast.follow(Event { at, vessel, action }) }
@@ -92,4 +92,19 @@ test "looking ahead leaves the real fleet as it was" {
   follow(edit forecast, day(1), "Skua", [drill("boat", ["Ann"]), :sail])
   expect forecast.booking_count() == 1
   expect fleet == crewed_fleet() and fleet.readiness("Skua", day(1)).due.size == 2
+}
+
+test "a roster's late sheet goes by the crew at its drill, even before the start" {
+  var forecast = Forecast.new(crewed_fleet(), day(5))
+  follow(edit forecast, day(6), "Skua", [join("Ed")])
+  action = late_sheet("fire", day(1), ["Ann", "Ed"])
+  expect forecast.follow(Event { at: day(7), vessel: "Skua", action }) == ["Ed"]
+}
+
+test "a drill can't be held after it's entered, even if it would be skipped" {
+  var forecast = Forecast.new(crewed_fleet(), day(5))
+  at = each(day(4), day(5), day(6))
+  sheet = late_sheet("fire", at + 1s, ["Ann"])
+  expect follow(edit forecast, at, "Skua", [sheet]) fails :held_after_entry
+  expect forecast == Forecast.new(crewed_fleet(), day(5))
 }

@@ -46,6 +46,10 @@ pub fn drill(name: Name, attendees: [Name]) -> Action {
   :drill(Attendance { drill: name, attendees: Set.of(attendees) })
 }
 
+pub fn late_sheet(name: Name, held: Moment, attendees: [Name]) -> Action {
+  :drill(Attendance { drill: name, attendees: Set.of(attendees), held })
+}
+
 pub fn record(edit fleet: Fleet, at: Moment, vessel: Name, actions: [Action]) {
   for action in actions { _ = fleet.record(Event { at, vessel, action }) }
 }

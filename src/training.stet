@@ -21,16 +21,27 @@ pub spec fn is_earned(credit: Credit, sheet: Attendance, vessel: Name, crew: Cre
     and crew.fills(credit.person, credit.role)
 }
 
+// When a person last had a drill, once one that was held at this time is counted too.
+pub spec fn Training.latest_with(self, credit: Credit, at: Moment) -> Moment {
+  if @latest.get(credit) is some(had) and had > at { had } else { at }
+}
+
+// `crew` and `at` are those of the drill itself, and not of its sheet's entry.
 pub fn Training.add_drill(edit self, sheet: Attendance, vessel: Name, crew: Crew, at: Moment) {
   claim every credit: Credit {
     @latest.get(credit)
-      == if is_earned(credit, sheet, vessel, crew) { at } else { (old @latest).get(credit) }
+      == if is_earned(credit, sheet, vessel, crew) {
+        (old self).latest_with(credit, at)
+      } else {
+        (old @latest).get(credit)
+      }
   }
 
   for person in sheet.attendees {
     invariant every credit: Credit {
       spec is_done = is_earned(credit, sheet, vessel, crew) and not _rest.has(credit.person)
-      @latest.get(credit) == if is_done { at } else { (old @latest).get(credit) }
+      @latest.get(credit)
+        == if is_done { (old self).latest_with(credit, at) } else { (old @latest).get(credit) }
     }
 
     @add(crew.roles_of(person).map(role => Credit { person, drill: sheet.drill, role, vessel }), at)
@@ -39,10 +50,18 @@ pub fn Training.add_drill(edit self, sheet: Attendance, vessel: Name, crew: Crew
 
 fn Training.add(edit self, credits: [Credit], at: Moment) {
   claim every credit: Credit {
-    @latest.get(credit) == if credits.has(credit) { at } else { (old @latest).get(credit) }
+    @latest.get(credit)
+      == if credits.has(credit) {
+        (old self).latest_with(credit, at)
+      } else {
+        (old @latest).get(credit)
+      }
   }
 
-  for credit in credits { @latest[credit] = at }
+  for credit in credits {
+    edit latest = @latest.get_or_insert(credit, at)
+    latest = max(latest, at)
+  }
 }
 
 // A drill asks for training in each role that it exercises, of everyone aboard who fills that role.

@@ -1,5 +1,6 @@
 // How far one vessel's crew has changed since it last held one kind of drill.
 import ./crew { Crew }
+import ./events { Attendance }
 import ./plan { Drill, Name, Threshold, TurnoverRule }
 import ./readiness { Call, Tally }
 
@@ -211,17 +212,20 @@ pub spec fn Turnover.holds_to(self, call: Call) -> Bool {
   @absentees.get(call.person) is some(deadline) and deadline <= call.deadline
 }
 
-// The deadline that a person still has after a drill, or none if they're no absentee.
+// The deadline that a person still has after a drill's sheet, or none if they're no absentee.
 pub spec fn Turnover.deadline_after_drill(
   self,
   person: Name,
   drill: Drill,
-  crew: Crew,
-  attendees: Set<Name>,
+  sheet: Attendance,
+  crew_then: Crew,
+  crew_now: Crew,
   at: Moment,
 ) -> Moment? {
-  if attendees.has(person) and crew.takes_part(drill, person) { return none }
-  @earliest_deadline(person, drill, crew, at)
+  if sheet.attendees.has(person) and crew_then.takes_part(drill, person) { return none }
+  by_now = @earliest_deadline(person, drill, crew_now, at)
+  by_then = @earliest_deadline(person, drill, crew_then, at) else return by_now
+  min(by_then, by_now else by_then)
 }
 
 // The earlier of a person's deadlines as an absentee and as a newcomer who is called at this time.
@@ -254,24 +258,66 @@ pub spec fn Turnover.is_settled_by(
   crew.has(person) and not @is_newcomer(person, drill, crew) and not @sailed_with.has(person)
 }
 
-pub fn Turnover.note_drill(edit self, drill: Drill, crew: Crew, attendees: Set<Name>, at: Moment) {
+// Takes a sheet that's entered at `at`. It counts for the crew as it was at the drill.
+pub fn Turnover.note_drill(
+  edit self,
+  drill: Drill,
+  sheet: Attendance,
+  crew_then: Crew,
+  crew_now: Crew,
+  at: Moment,
+) {
   claim every person: Name {
-    @crew_at_drill.has(person) == (old self).is_settled_by(person, drill, crew, attendees)
+    @crew_at_drill.has(person)
+      == (old self).is_settled_by(person, drill, crew_then, sheet.attendees)
   }
 
   claim @first_sailing is none
   claim every person: Name {
-    spec is_drilled = attendees.has(person) and crew.takes_part(drill, person)
+    spec is_drilled = sheet.attendees.has(person) and crew_then.takes_part(drill, person)
     @sailed_with.get(person) == if is_drilled { none } else { (old @sailed_with).get(person) }
   }
 
   claim every person: Name {
-    @absentees.get(person) == (old self).deadline_after_drill(person, drill, crew, attendees, at)
+    @absentees.get(person)
+      == (old self).deadline_after_drill(person, drill, sheet, crew_then, crew_now, at)
   }
 
   // A drill never lets off someone who missed it, or gives them longer.
-  claim every call in (old self).calls(drill, crew, at) {
-    attendees.has(call.person) or @holds_to(call)
+  claim every call in (old self).calls(drill, crew_now, at) {
+    sheet.attendees.has(call.person) or @holds_to(call)
+  }
+
+  @keep_called(drill, crew_now, at)
+  if sheet.held_at(at) < at { @keep_called(drill, crew_then, at) }
+
+  @absentees.retain(
+    (person, _) => not (sheet.attendees.has(person) and crew_then.takes_part(drill, person))
+  )
+  for person in sheet.attendees {
+    invariant every each: Name {
+      spec is_done =
+        sheet.attendees.has(each) and crew_then.takes_part(drill, each) and not _rest.has(each)
+      @sailed_with.get(each) == if is_done { none } else { (old @sailed_with).get(each) }
+    }
+
+    if crew_then.takes_part(drill, person) { @sailed_with.swap_remove(person) }
+  }
+
+  missed =
+    Set.of(@tally(drill, crew_then).newcomers.filter(person => not sheet.attendees.has(person)))
+  @crew_at_drill = Set.of(
+    crew_then.duties.keys()
+      .filter(person => not missed.has(person) and not @sailed_with.has(person))
+  )
+  @first_sailing = none
+}
+
+// Makes an absentee of everyone in this crew whom turnover is calling.
+fn Turnover.keep_called(edit self, drill: Drill, crew: Crew, at: Moment) {
+  claim identical(self, Turnover { ..old self, absentees: @absentees })
+  claim every person: Name {
+    @absentees.get(person) == (old self).earliest_deadline(person, drill, crew, at)
   }
 
   spec before = self
@@ -285,22 +331,6 @@ pub fn Turnover.note_drill(edit self, drill: Drill, crew: Crew, attendees: Set<N
       prove if before.makes(call, drill, crew, at) { calls.has(call) and @holds_to(call) }
     }
   }
-
-  @absentees.retain((person, _) => not (attendees.has(person) and crew.takes_part(drill, person)))
-  for person in attendees {
-    invariant every each: Name {
-      spec is_done = attendees.has(each) and crew.takes_part(drill, each) and not _rest.has(each)
-      @sailed_with.get(each) == if is_done { none } else { (old @sailed_with).get(each) }
-    }
-
-    if crew.takes_part(drill, person) { @sailed_with.swap_remove(person) }
-  }
-
-  missed = Set.of(@tally(drill, crew).newcomers.filter(person => not attendees.has(person)))
-  @crew_at_drill = Set.of(
-    crew.duties.keys().filter(person => not missed.has(person) and not @sailed_with.has(person))
-  )
-  @first_sailing = none
 }
 
 // Keeps the earliest deadline of each person who is called.

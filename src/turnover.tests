@@ -1,6 +1,6 @@
 import ./events { Action }
 import ./fleet { Fleet }
-import ./samples { assign, day, drill, drilled_fleet, join, leave, record, swap_duties }
+import ./samples { assign, day, drill, drilled_fleet, join, late_sheet, leave, record, swap_duties }
 
 // Ed, Flo and Gus are in date for fire drills from the sister ship, so only turnover can call them.
 fn fleet_with_reliefs() -> Fleet {
@@ -228,4 +228,48 @@ test "an absentee isn't let off by attending without the duty that the drill is 
 
   record(edit fleet, day(2), "Skua", [drill("boat", ["Ed"])])
   expect fleet.readiness("Skua", day(2)).may_sail()
+}
+
+test "a late sheet counts for turnover, and an absentee's deadline runs from its entry" {
+  var fleet = relieved_fleet()
+  record(edit fleet, day(5), "Skua", [late_sheet("fire", day(2), ["Ed"])])
+  expect fleet.tally("Skua", "fire").newcomers == ["Flo"]
+  expect calls_on(fleet, day(5)) == [absentee("Flo", day(6))]
+}
+
+test "a late sheet clears those who attended, though the ferry has sailed with them since" {
+  var fleet = relieved_fleet()
+  record(edit fleet, day(3), "Skua", [Action.sail])
+  record(edit fleet, day(5), "Skua", [late_sheet("fire", day(2), ["Ed", "Flo"])])
+  expect calls_on(fleet, day(5)).is_empty()
+}
+
+test "turnover is counted against the crew at the drill, and not at its sheet's entry" {
+  var fleet = fleet_with_reliefs()
+  sheets = [late_sheet("fire", day(1), ["Ann", "Ed"]), late_sheet("boat", day(1), ["Ann"])]
+  record(edit fleet, day(2), "Skua", [leave("Cy"), join("Ed")] + sheets)
+  record(edit fleet, day(3), "Skua", [join("Cy"), assign("Ed", ["coxswain"])])
+  expect fleet.tally("Skua", each("fire", "boat")).newcomers == ["Ed"]
+}
+
+test "a late sheet doesn't let off someone who joined after the drill, though it lists them" {
+  var fleet = relieved_fleet()
+  record(edit fleet, day(1), "Skua", [Action.sail])
+  record(edit fleet, day(3), "Skua", [late_sheet("fire", day(1) - 1s, ["Ann", "Ed", "Flo"])])
+  expect calls_on(fleet, day(3)) == [
+    newcomer("Ed", day(2)),
+    newcomer("Flo", day(2)),
+    absentee("Ed", day(2)),
+    absentee("Flo", day(2)),
+  ]
+}
+
+test "a newcomer who missed a drill isn't let off by being ashore when its sheet is entered" {
+  var fleet = relieved_fleet()
+  record(edit fleet, day(3), "Skua", [
+    leave("Flo"),
+    late_sheet("fire", day(2), ["Ed"]),
+    join("Flo"),
+  ])
+  expect calls_on(fleet, day(3)) == [absentee("Flo", day(4))]
 }
