@@ -138,7 +138,7 @@ pub fn Fleet.record(edit self, event: Event) -> List<Name> fails Refusal {
           and sheet.drill == name {
         every person: Name {
           after.crew_at_drill.has(person)
-            == before.is_settled_by(person, drill, crew_then, sheet.attendees)
+            == before.is_settled_by(person, drill, sheet, crew_then, event.at)
         }
       } else {
         after.continues(before)
@@ -190,8 +190,7 @@ pub fn Fleet.record(edit self, event: Event) -> List<Name> fails Refusal {
             :drill(sheet)
               if event.vessel == vessel
                 and sheet.drill == name
-                and sheet.attendees.has(person)
-                and crew_then.takes_part(drill, person) => none
+                and before.is_cleared_by(person, drill, sheet, crew_then, event.at) => none
             else => before.sailed_with.get(person)
           }
         }

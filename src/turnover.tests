@@ -273,3 +273,30 @@ test "a newcomer who missed a drill isn't let off by being ashore when its sheet
   ])
   expect calls_on(fleet, day(3)) == [absentee("Flo", day(4))]
 }
+
+test "a sheet for an older drill leaves the count against the crew at the last one" {
+  var fleet = relieved_fleet()
+  record(edit fleet, day(2), "Skua", [drill("fire", ["Ed", "Flo"])])
+  record(edit fleet, day(3), "Skua", [late_sheet("fire", day(0), ["Ann", "Cy"]), join("Cy")])
+  expect fleet.tally("Skua", "fire").newcomers == ["Cy"]
+
+  record(edit fleet, day(3), "Skua", [join("Di")])
+  expect calls_on(fleet, day(3)) == [newcomer("Cy", day(4)), newcomer("Di", day(4))]
+}
+
+test "an older drill's sheet clears an attendee who has been aboard for each drill since" {
+  var fleet = relieved_fleet()
+  record(edit fleet, day(3), "Skua", [drill("fire", ["Ann"]), leave("Ed"), join("Ed")])
+  record(edit fleet, day(4), "Skua", [late_sheet("fire", day(2), ["Ed"])])
+  expect calls_on(fleet, day(4)) == [absentee("Flo", day(4))]
+}
+
+test "an older drill's sheet doesn't let off an attendee who was ashore for a later one" {
+  var fleet = relieved_fleet()
+  record(edit fleet, day(3), "Skua", [leave("Ed")])
+  record(edit fleet, day(4), "Skua", [join("Ed"), drill("fire", ["Ann"])])
+  sheets = [late_sheet("fire", day(3), ["Flo"]), late_sheet("fire", day(2), ["Ed"])]
+  record(edit fleet, day(5), "Skua", sheets)
+  expect fleet.tally("Skua", "fire").newcomers == ["Ed"]
+  expect calls_on(fleet, day(5)) == [absentee("Ed", day(5))]
+}
