@@ -2,7 +2,7 @@
 // searches them for every answer. It reads the plan's fields, and calls none of the library's code.
 import random
 import ./crew { Role }
-import ./events { Action, Event }
+import ./events { Action, Attendance, Event }
 import ./fleet { Fleet }
 import ./plan { Drill, Name, Plan, Threshold, TurnoverRule, Vessel }
 import ./readiness { Call, Due, Readiness, Standing, Tally, Vacancy }
@@ -38,6 +38,15 @@ fn holds(log: [Event], vessel: Name, person: Name, duty: Name) -> Bool {
   duties(log, vessel, person) is some(held) and held.has(duty)
 }
 
+fn held_at(event: Event) -> Moment {
+  if event.action is :drill(sheet) and sheet.held is some(held) { held } else { event.at }
+}
+
+// Of the events that were entered before this one, those up to the time when it took place.
+fn until_held(log: [Event], event: Event) -> [Event] {
+  log[..log.find_where(each => each.at > held_at(event)) else log.size]
+}
+
 fn is_accepted(plan: Plan, log: [Event], event: Event) -> Bool {
   vessel = event.vessel
   match event.action {
@@ -47,7 +56,8 @@ fn is_accepted(plan: Plan, log: [Event], event: Event) -> Bool {
     :assign(posting) => is_aboard(log, vessel, posting.person)
     :leave(leaving) => is_aboard(log, vessel, leaving.person)
     :swap(pair) => is_aboard(log, vessel, pair.person) and is_aboard(log, vessel, pair.other)
-    :drill(sheet) => sheet.attendees.any(person => is_aboard(log, vessel, person))
+    :drill(sheet) => held_at(event) <= event.at
+      and sheet.attendees.any(person => is_aboard(until_held(log, event), vessel, person))
     :sail => true
   }
 }
@@ -67,7 +77,28 @@ fn attended(log: [Event], index: Int, name: Name, person: Name) -> Bool {
   log[index].action is :drill(sheet)
     and sheet.drill == name
     and sheet.attendees.has(person)
-    and is_aboard(log[..index], log[index].vessel, person)
+    and is_aboard(until_held(log[..index], log[index]), log[index].vessel, person)
+}
+
+// The drills like the one at `index` that were held after it, but entered before it.
+fn overtaking(log: [Event], index: Int, name: Name) -> List<Int> {
+  var found = List<Int>()
+  for other, event in log[..index] {
+    if is_drill(event, log[index].vessel, name) and held_at(event) > held_at(log[index]) {
+      found.push(other)
+    }
+  }
+
+  found
+}
+
+// They attended the drill at `index` while it was for them, and were aboard for each later one.
+fn is_cleared(plan: Plan, log: [Event], index: Int, name: Name, person: Name) -> Bool {
+  vessel = log[index].vessel
+  attended(log, index, name, person)
+    and not roles(plan, until_held(log[..index], log[index]), vessel, name, person).is_empty()
+    and overtaking(log, index, name)
+      .all(other => is_aboard(until_held(log[..other], log[other]), vessel, person))
 }
 
 fn lapses_at(
@@ -79,15 +110,17 @@ fn lapses_at(
   role: Role,
 ) -> Moment? {
   class = plan.vessels[vessel].class
-  for index, event in reverse log {
+  var ends = List<Moment>()
+  for index, event in log {
     if not attended(log, index, name, person) { continue }
     is_sister = class is not none and plan.vessels[event.vessel].class == class
     if event.vessel != vessel and not (is_sister and plan.drills[name].credits_sisters) { continue }
-    if role is :duty(duty) and not holds(log[..index], event.vessel, person, duty) { continue }
-    return event.at + 24h * plan.drills[name].interval_days
+    then = until_held(log[..index], event)
+    if role is :duty(duty) and not holds(then, event.vessel, person, duty) { continue }
+    ends.push(held_at(event) + 24h * plan.drills[name].interval_days)
   }
 
-  none
+  ends.max()
 }
 
 fn training_call(
@@ -109,7 +142,7 @@ fn is_drill(event: Event, vessel: Name, name: Name) -> Bool {
   event.vessel == vessel and event.action is :drill(sheet) and sheet.drill == name
 }
 
-// Where the vessel last held the drill, or the start of the log, when nobody was aboard.
+// Where the vessel last entered the drill, or the start of the log, when nobody was aboard.
 fn last_drill(log: [Event], vessel: Name, name: Name) -> Int {
   log.find_last_where(event => is_drill(event, vessel, name)) else 0
 }
@@ -145,9 +178,7 @@ fn has_drilled_since(
   person: Name,
 ) -> Bool {
   for index in start..log.size {
-    if is_drill(log[index], vessel, name)
-        and attended(log, index, name, person)
-        and not roles(plan, log[..index], vessel, name, person).is_empty() {
+    if is_drill(log[index], vessel, name) and is_cleared(plan, log, index, name, person) {
       return true
     }
   }
@@ -166,20 +197,35 @@ fn is_new(
 ) -> Bool {
   for index, event in reverse log {
     if not is_drill(event, vessel, name) { continue }
-    if not is_aboard(log[..index], vessel, person) { return true }
+    if is_cleared(plan, log, index, name, person) { return false }
+    if not overtaking(log, index, name).is_empty() { continue }
+
+    then = until_held(log[..index], event)
+    if not is_aboard(then, vessel, person) { return true }
     if sailed_deadline(plan, log[..index + 1], sailed, vessel, name, person) is not none {
       return true
     }
 
-    was_for_them = not roles(plan, log[..index], vessel, name, person).is_empty()
-    if not was_for_them or attended(log, index, name, person) { return false }
+    if roles(plan, then, vessel, name, person).is_empty() { return false }
   }
 
   true
 }
 
 fn tally(plan: Plan, log: [Event], sailed: [Sailed], vessel: Name, name: Name) -> Tally {
-  all = people.filter(person => not roles(plan, log, vessel, name, person).is_empty())
+  tally_of(log, plan, log, sailed, vessel, name)
+}
+
+// Counts the crew that `crew_log` leaves aboard.
+fn tally_of(
+  crew_log: [Event],
+  plan: Plan,
+  log: [Event],
+  sailed: [Sailed],
+  vessel: Name,
+  name: Name,
+) -> Tally {
+  all = people.filter(person => not roles(plan, crew_log, vessel, name, person).is_empty())
   Tally {
     newcomers: all.filter(person => is_new(plan, log, sailed, vessel, name, person)),
     out_of: all.size,
@@ -188,8 +234,19 @@ fn tally(plan: Plan, log: [Event], sailed: [Sailed], vessel: Name, name: Name) -
 
 // The newcomers, if there are too many.
 fn excess(plan: Plan, log: [Event], sailed: [Sailed], vessel: Name, name: Name) -> List<Name> {
+  excess_of(log, plan, log, sailed, vessel, name)
+}
+
+fn excess_of(
+  crew_log: [Event],
+  plan: Plan,
+  log: [Event],
+  sailed: [Sailed],
+  vessel: Name,
+  name: Name,
+) -> List<Name> {
   rule = plan.drills[name].turnover else return []
-  counted = tally(plan, log, sailed, vessel, name)
+  counted = tally_of(crew_log, plan, log, sailed, vessel, name)
   allowed = match rule.above {
     :percent(percent) => counted.out_of * percent / 100
     :people(count) => count
@@ -233,9 +290,12 @@ fn missed_deadline(
   var deadline: Moment? = none
   for index, event in reverse log {
     if not is_drill(event, vessel, name) { continue }
-    was_for_them = not roles(plan, log[..index], vessel, name, person).is_empty()
-    if was_for_them and attended(log, index, name, person) { break }
-    if excess(plan, log[..index], sailed, vessel, name).has(person) {
+    if is_cleared(plan, log, index, name, person) { break }
+    then = until_held(log[..index], event)
+    if excess(plan, log[..index], sailed, vessel, name).has(person)
+        or (then.size < index
+          and overtaking(log, index, name).is_empty()
+          and excess_of(then, plan, log[..index], sailed, vessel, name).has(person)) {
       deadline = newcomers_deadline(plan, log[..index], sailed, vessel, name, person, event.at)
     }
   }
@@ -422,6 +482,14 @@ fn random_action(edit rng: random.Rng) -> Action {
 // These add up to the plan's limits exactly, so ties are common.
 const pauses = [0h, 0h, 0h, 0h, 0h, 0h, 12h, 12h, 24h, 336h]
 
+// Makes some drills' sheets late, and has a few say that they're held as or after they're entered.
+fn with_random_held(edit rng: random.Rng, event: Event) -> Event {
+  :drill(sheet) = event.action else return event
+  delays = [-12h, 0h, 12h, 12h, 24h, 48h, 336h, 720h]
+  delay = delays.get(rng.below(delays.size + 4)) else return event
+  Event { ..event, action: :drill(Attendance { ..sheet, held: event.at - delay }) }
+}
+
 fn add_to_log(plan: Plan, edit log: List<Event>, edit sailed: List<Sailed>, event: Event) {
   vessel = event.vessel
   if event.action is :sail {
@@ -436,12 +504,13 @@ fn add_to_log(plan: Plan, edit log: List<Event>, edit sailed: List<Sailed>, even
   log.push(event)
 }
 
-fn follow_random_log(plan: Plan, edit rng: random.Rng) {
+fn follow_random_log(plan: Plan, edit rng: random.Rng, has_late_sheets: Bool = false) {
   var fleet = Fleet.new(plan), log = List<Event>(), sailed = List<Sailed>(), now = day(0)
   for _ in 0..80 {
     now += pauses[rng.below(pauses.size)]
     vessel = vessels[[0, 0, 0, 0, 1, 1, 2][rng.below(7)]]
-    event = Event { at: now, vessel, action: random_action(edit rng) }
+    var event = Event { at: now, vessel, action: random_action(edit rng) }
+    if has_late_sheets { event = with_random_held(edit rng, event) }
     was_recorded = {
       _ = fleet.record(event)
       true
@@ -472,6 +541,51 @@ test "it agrees under any plan" (seed: u32) {
   var rng = random.new(seed)
   plan = random_plan(edit rng)
   follow_random_log(plan, edit rng)
+}
+
+test "it agrees when sheets are entered late" (seed: u32) {
+  var rng = random.new(seed)
+  plan = random_plan(edit rng)
+  follow_random_log(plan, edit rng, has_late_sheets: true)
+}
+
+// This uses no model. Each event has its own time, so that `held` says just where a drill was.
+test "once its sheets are in, a fleet has the training that it would with none late" (
+  seed: u32,
+  is_in_order: Bool,
+) {
+  var rng = random.new(seed)
+  var plan = random_plan(edit rng)
+  for name in drills { plan.drills[name].turnover = none }
+
+  var timely = Fleet.new(plan), late = Fleet.new(plan), waiting = List<(Event, List<Name>)>()
+  for hour in 0..400 {
+    at = day(0) + 1h * hour
+    event = Event { at, vessel: vessels[rng.below(2)], action: random_action(edit rng) }
+    if hour < 200 {
+      uncredited = timely.record(event) catch _ { continue }
+      if event.action is :drill(_) {
+        waiting.push((event, uncredited))
+      } else {
+        _ = late.record(event)
+      }
+    }
+
+    if waiting.is_empty() or (hour < 200 and rng.below(4) > 0) { continue }
+    (held, uncredited) = waiting.remove(if is_in_order { 0 } else { rng.below(waiting.size) })
+    :drill(sheet) = held.action else panic("only drills wait")
+    action = Action.drill(Attendance { ..sheet, held: held.at })
+    expect late.record(Event { at, vessel: held.vessel, action }) == uncredited
+  }
+
+  expect late.training.latest == timely.training.latest
+  for vessel in vessels {
+    for name in drills {
+      if is_in_order {
+        expect late.tally(vessel, name) == timely.tally(vessel, name)
+      }
+    }
+  }
 }
 
 // This uses no model of turnover. It only holds a fleet to what it said when the ferry sailed.
@@ -513,12 +627,18 @@ test "only attending lets off a newcomer whom a ferry has sailed with" (seed: u3
 }
 
 // Events in order of time, many of which would be refused. Sailings are more common than in a log.
-fn random_events(edit rng: random.Rng, from: Moment, count: Size) -> List<Event> {
+fn random_events(
+  edit rng: random.Rng,
+  from: Moment,
+  count: Size,
+  has_late_sheets: Bool,
+) -> List<Event> {
   var events = List<Event>(), now = from
   for _ in 0..count {
     now += pauses[rng.below(pauses.size)]
     action: Action = if rng.below(4) == 0 { :sail } else { random_action(edit rng) }
-    events.push(Event { at: now, vessel: vessels[[0, 0, 0, 1, 1, 2][rng.below(6)]], action })
+    event = Event { at: now, vessel: vessels[[0, 0, 0, 1, 1, 2][rng.below(6)]], action }
+    events.push(if has_late_sheets { with_random_held(edit rng, event) } else { event })
   }
 
   events
@@ -559,11 +679,14 @@ fn expect_same_bookings(
   }
 }
 
-test "a forecast agrees with a search of the log, the roster and its bookings" (seed: u32) {
+test "a forecast agrees with a search of the log, the roster and its bookings" (
+  seed: u32,
+  has_late_sheets: Bool,
+) {
   var rng = random.new(seed)
   plan = random_plan(edit rng)
   var fleet = Fleet.new(plan), log = List<Event>(), sailed = List<Sailed>()
-  history = random_events(edit rng, day(0), 30)
+  history = random_events(edit rng, day(0), 30, has_late_sheets)
   for event in history {
     if not is_accepted(plan, log, event) { continue }
     _ = fleet.record(event)
@@ -573,9 +696,9 @@ test "a forecast agrees with a search of the log, the roster and its bookings" (
   start = history[29].at + 12h * rng.below(2)
   asked: Name? = vessels.get(rng.below(2 * vessels.size))
   var forecast = Forecast.new(fleet, start, asked), sailing_count = 0
-  for event in random_events(edit rng, start - 24h, 80) {
+  for event in random_events(edit rng, start - 24h, 80, has_late_sheets) {
     before = forecast
-    if event.at > start and not is_accepted(plan, log, event) {
+    if held_at(event) > event.at or (event.at > start and not is_accepted(plan, log, event)) {
       expect forecast.follow(event) fails _
       expect forecast == before
       continue
@@ -597,12 +720,15 @@ test "a forecast agrees with a search of the log, the roster and its bookings" (
 }
 
 // This uses no model. It gets the whole answer first, and then acts on it with a real fleet.
-test "each booking is needed, and with them every sailing that isn't stopped may go" (seed: u32) {
+test "each booking is needed, and with them every sailing that isn't stopped may go" (
+  seed: u32,
+  has_late_sheets: Bool,
+) {
   var rng = random.new(seed)
   var fleet = Fleet.new(random_plan(edit rng))
   asked: Name? = vessels.get(rng.below(2 * vessels.size))
   var forecast = Forecast.new(fleet, day(0), asked), roster = List<(Event, Bool)>()
-  for event in random_events(edit rng, day(1), 200) {
+  for event in random_events(edit rng, day(1), 200, has_late_sheets) {
     shown_so_far = forecast.sailings.size
     _ = forecast.follow(event) catch _ { continue }
     roster.push((event, forecast.sailings.size > shown_so_far))
