@@ -170,8 +170,10 @@ fn run_with_roster(roster: Str, arguments: Str = "Skua") -> CommandResult {
 }
 
 // A line of a log or a roster, at a time in January 2027. `fields` begins with the kind of event.
-fn line(at: Str, vessel: Str, fields: Str) -> Text {
-  "\{\"at\": \"2027-01-{at}Z\", \"vessel\": \"{vessel}\", \"event\": {fields}}\n"
+fn line(at: Str, vessel: Str, fields: Str) -> Text { line_in_2027("01-{at}", vessel, fields) }
+
+fn line_in_2027(at: Str, vessel: Str, fields: Str) -> Text {
+  "\{\"at\": \"2027-{at}Z\", \"vessel\": \"{vessel}\", \"event\": {fields}}\n"
 }
 
 fn sail(at: Str, vessel: Str = "Skua") -> Text { line(at, vessel, `"sail"`) }
@@ -434,5 +436,182 @@ test "a vessel that isn't asked about has no drills booked, but its lines count"
     expect run_with_roster(roster) == CommandResult { exit_code: 1, stdout: for_skua }
     expect run_with_roster(on_tern + sail("10T07:00:00") + on_skua)
       == refusal("roster line 4: Gus is still aboard Tern")
+  })
+}
+
+// A fire drill's sheet, entered and held at times in 2027. `attendees` is a list in JSON.
+fn late_sheet(at: Str, held: Str, attendees: Str, vessel: Str = "Skua") -> Text {
+  fields = `"drill", "drill": "fire", "held": "2027-` + held + `Z", "attendees": ` + attendees
+  line_in_2027(at, vessel, fields)
+}
+
+const all_four = `["Ann", "Bo", "Cy", "Di"]`
+
+// Skua's first crew joins, and has had only the boat drill.
+fn first_crew() -> Text {
+  line("02T07:00:00", "Skua", `"join", "person": "Ann", "duties": ["coxswain"]`)
+    + line("02T07:00:00", "Skua", `"join", "person": "Bo", "duties": ["hose"]`)
+    + joins("02T07:00:00", "Skua", ["Cy", "Di"])
+    + line("02T07:00:00", "Skua", `"drill", "drill": "rescue boat", "attendees": ["Ann"]`)
+}
+
+fn drilled_crew() -> Text { first_crew() + fire_drill("02T08:00:00", "Skua", all_four) }
+
+// The first fire drill's sheet comes in three days late, after two sailings.
+fn crew_with_late_sheet() -> Text {
+  first_crew()
+    + sail("02T09:00:00")
+    + sail("04T09:00:00")
+    + late_sheet("01-05T09:00:00", "01-02T08:00:00", all_four)
+}
+
+fn run_with_log(log: Str, arguments: Str) -> CommandResult {
+  run_command("plan - Skua {arguments}", input: log)
+}
+
+test "a late sheet's training runs from the drill, and it counts for turnover" with scenarios {
+  expected = """
+    Skua may sail at 2027-01-05T09:00:00Z.
+
+    Training
+      Ann  fire                     in date until 2027-02-01T08:00:00Z
+      Ann  rescue boat as coxswain  in date until 2027-04-02T07:00:00Z
+      Bo   fire                     in date until 2027-02-01T08:00:00Z
+      Bo   fire as hose             in date until 2027-02-01T08:00:00Z
+      Cy   fire                     in date until 2027-02-01T08:00:00Z
+      Di   fire                     in date until 2027-02-01T08:00:00Z
+
+    """
+  with_tool(() => {
+    expect run_with_log(crew_with_late_sheet(), "--at 2027-01-05T09:00:00Z --crew")
+      == CommandResult { stdout: expected }
+  })
+}
+
+test "a late sheet doesn't count before it's entered" with scenarios {
+  log = drilled_crew() + late_sheet("02-02T09:00:00", "01-30T08:00:00", all_four)
+  expected = """
+    Skua may not sail at 2027-02-02T08:59:59Z.
+
+    Due before departure: fire
+      Ann  now  training lapsed at 2027-02-01T08:00:00Z
+      Bo   now  training lapsed at 2027-02-01T08:00:00Z
+      Bo   now  training as hose lapsed at 2027-02-01T08:00:00Z
+      Cy   now  training lapsed at 2027-02-01T08:00:00Z
+      Di   now  training lapsed at 2027-02-01T08:00:00Z
+
+    """
+  with_tool(() => {
+    expect run_with_log(log, "--at 2027-02-02T08:59:59Z")
+      == CommandResult { exit_code: 1, stdout: expected }
+  })
+}
+
+test "training that lasts longer than a late sheet's is kept" with scenarios {
+  log = drilled_crew()
+    + late_sheet("01-20T08:00:00", "01-20T08:00:00", `["Ann", "Bo"]`)
+    + late_sheet("01-21T09:00:00", "01-10T08:00:00", `["Bo", "Cy"]`)
+  expected = """
+    Skua may sail at 2027-01-22T12:00:00Z.
+
+    Training
+      Ann  fire                     in date until 2027-02-19T08:00:00Z
+      Ann  rescue boat as coxswain  in date until 2027-04-02T07:00:00Z
+      Bo   fire                     in date until 2027-02-19T08:00:00Z
+      Bo   fire as hose             in date until 2027-02-19T08:00:00Z
+      Cy   fire                     in date until 2027-02-09T08:00:00Z
+      Di   fire                     in date until 2027-02-01T08:00:00Z
+
+    """
+  with_tool(() => {
+    expect run_with_log(log, "--at 2027-01-22T12:00:00Z --crew")
+      == CommandResult { stdout: expected }
+  })
+}
+
+test "a late sheet's training may have lapsed as it's entered" with scenarios {
+  log = drilled_crew()
+    + fire_drill("20T08:00:00", "Skua", `["Ann", "Bo", "Cy"]`)
+    + late_sheet("02-04T08:00:00", "01-05T08:00:00", `["Di"]`)
+  expected = """
+    Skua may not sail at 2027-02-04T08:00:00Z.
+
+    Due before departure: fire
+      Di  now  training lapsed at 2027-02-04T08:00:00Z
+
+    """
+  with_tool(() => {
+    expect run_with_log(log, "--at 2027-02-04T08:00:00Z")
+      == CommandResult { exit_code: 1, stdout: expected }
+  })
+}
+
+test "a late sheet's training runs from the drill on a sister ship too" with scenarios {
+  log = drilled_crew()
+    + joins("03T07:00:00", "Tern", ["Ed"])
+    + late_sheet("01-06T09:00:00", "01-03T08:00:00", `["Ed"]`, "Tern")
+    + leaves("07T07:00:00", "Tern", "Ed")
+    + fire_drill("20T08:00:00", "Skua", all_four)
+    + joins("21T07:00:00", "Skua", ["Ed"])
+  expected = """
+    Skua may sail at 2027-01-31T12:00:00Z.
+
+    Due soon after: fire
+      Ed  before 2027-02-02T08:00:00Z  training lapses then
+
+    """
+  with_tool(() => {
+    expect run_with_log(log, "--at 2027-01-31T12:00:00Z") == CommandResult { stdout: expected }
+  })
+}
+
+test "a roster's drills are booked by when late sheets' drills were held" with scenarios {
+  roster = late_sheet("01-12T09:00:00", "01-10T08:00:00", `["Ann", "Bo", "Cy"]`)
+    + line_in_2027("02-01T07:59:59", "Skua", `"sail"`)
+    + line_in_2027("02-01T08:00:00", "Skua", `"sail"`)
+    + line_in_2027("02-04T09:00:00", "Skua", `"sail"`)
+  expected = """
+    After 2027-01-08T12:00:00Z: sailings 3, drills to hold 1, stopped 0.
+
+    Hold before Skua sails at 2027-02-01T08:00:00Z: fire
+      Attend: Ann, Bo, Cy, Di
+      Di  training lapsed at 2027-02-01T08:00:00Z
+
+    """
+  with_tool(() => {
+    write_fleet(example_plan, crew_with_late_sheet())
+    expect run_with_roster(roster) == CommandResult { exit_code: 1, stdout: expected }
+  })
+}
+
+test "a drill that's held after it's entered is a bad line, even one that's skipped"
+    with scenarios {
+  message = "a drill can't be held after it's entered"
+  log = first_crew() + late_sheet("01-02T08:00:00", "01-02T08:00:01", all_four)
+  roster = late_sheet("01-05T09:00:00", "01-06T09:00:00", all_four) + sail("09T07:00:00")
+  with_tool(() => {
+    expect run_with_log(log, "--at 2027-01-08T12:00:00Z") == refusal("log line 6: {message}")
+    write_fleet(example_plan, drilled_crew())
+    expect run_with_roster(roster) == refusal("roster line 1: {message}")
+  })
+}
+
+test "a late sheet doesn't train someone who joined after the drill" with scenarios {
+  log = drilled_crew()
+    + joins("04T07:00:00", "Skua", ["Ed"])
+    + late_sheet("01-05T09:00:00", "01-03T08:00:00", `["Ann", "Ed"]`)
+  expected = """
+    Skua may not sail at 2027-01-05T09:00:00Z.
+
+    Due before departure: fire
+      Ed  now  no training that counts here
+
+    """
+  with_tool(() => {
+    expect run_with_log(log, "--at 2027-01-05T09:00:00Z") == CommandResult {
+      exit_code: 1,
+      stdout: expected,
+      stderr: "ferry-drills: log line 8: Ed wasn't aboard, so gets no credit\n",
+    }
   })
 }
