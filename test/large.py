@@ -1,8 +1,10 @@
 #!/usr/bin/env python3
 """Runs the built program on ten years of a fleet's log: 20 vessels, 40 aboard each, 8 sailings a day.
 
-Then it books the drills for a roster of 20,000 lines that carries on from there.
+It runs that log again with every drill's sheet entered two days late. Then it books the drills for a
+roster of 20,000 lines that carries on from there.
 """
+import collections
 import datetime
 import json
 import os
@@ -50,6 +52,22 @@ assert (result.returncode, result.stderr) == (1, ""), result
 # Only the two who were hired since the last drills are called.
 called = {line.split("  ")[1] for line in result.stdout.splitlines() if line.startswith("  ")}
 assert called == {f"{VESSELS[-1]} hand {DAYS + CREW_SIZE - back}" for back in (2, 3)}, result.stdout
+
+# Late sheets go by the crew at the drill, so those two are still called, and nobody is warned of.
+with open("log") as log, open("late log", "w") as late_log:
+    waiting = collections.deque()
+    for line in log:
+        while waiting and waiting[0]["at"] in line:
+            print(json.dumps(waiting.popleft()), file=late_log)
+        if '"drill"' in line:
+            event = json.loads(line)
+            entered = datetime.date.fromisoformat(event["at"][:10]) + datetime.timedelta(days=2)
+            waiting.append({**event, "at": f"{entered}T08:00:00Z", "held": event["at"]})
+        else:
+            late_log.write(line)
+
+late = subprocess.run([command[0], "plan", "late log", VESSELS[-1], "--at", start], capture_output=True, text=True)
+assert (late.returncode, late.stdout, late.stderr) == (1, result.stdout, ""), late
 
 result = subprocess.run(command + ["--roster", "roster"], capture_output=True, text=True)
 assert (result.returncode, result.stderr) == (1, ""), result.stderr
