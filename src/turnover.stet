@@ -358,10 +358,9 @@ fn Turnover.count_from(edit self, drill: Drill, crew: Crew) {
         and not @sailed_with.has(person))
   }
 
-  missed = Set.of(@tally(drill, crew).newcomers)
-  @crew_at_drill = Set.of(
-    crew.duties.keys().filter(person => not missed.has(person) and not @sailed_with.has(person))
-  )
+  @crew_at_drill = Set.of(crew.duties.keys().filter(person => {
+    @crew_at_drill.has(person) or not (crew.takes_part(drill, person) or @sailed_with.has(person))
+  }))
 }
 
 // Makes an absentee of everyone in this crew whom turnover is calling.
