@@ -4,7 +4,7 @@ pub module
 
 import ./crew { Crew }
 import ./events { Action, Attendance, Event, Posting, Refusal }
-import ./history { History, changes_by }
+import ./history { History, changes_by, duties_at }
 import ./plan { Flaw, Name, Plan }
 import ./readiness { Call, Due, Readiness, Standing, Tally, Vacancy }
 import ./training { Credit, Training, credits_needed, is_earned, is_needed }
@@ -26,6 +26,17 @@ pub type Fleet {
 
   claim every vessel, _ in @crews { @plan.vessels.has(vessel) }
 
+  // Nothing that it remembers is later than the last event. So a sheet that's entered on time is
+  // always for the last drill, and for today's crew.
+  claim every _, history in @history {
+    every change in history.changes { @latest is some(latest) and change.at <= latest }
+  }
+
+  claim every _, held_at in @training.latest { @latest is some(latest) and held_at <= latest }
+  claim every _, turnover in @turnover {
+    if turnover.roll.last_held is some(held_at) { @latest is some(latest) and held_at <= latest }
+  }
+
   // A person is aboard one vessel at most.
   claim every vessel, crew in @crews {
     every other, others_crew in @crews {
@@ -43,7 +54,8 @@ pub fn Fleet.new(take plan: Plan) -> Fleet fails Flaw {
     identical(result.plan, plan)
       and result.latest is none
       and result.training.latest.size == 0
-      and every _, crew in result.crews { crew.duties.size == 0 }
+      and (every _, crew in result.crews { crew.duties.size == 0 })
+      and every _, history in result.history { history.changes.size == 0 }
   }
 
   claim if succeeds {
@@ -52,6 +64,7 @@ pub fn Fleet.new(take plan: Plan) -> Fleet fails Flaw {
         and turnover.first_sailing is none
         and turnover.sailed_with.size == 0
         and turnover.absentees.size == 0
+        and turnover.roll.last_held is none
     }
   }
 
@@ -98,6 +111,25 @@ pub fn Fleet.record(edit self, event: Event) -> List<Name> fails Refusal {
     }
   }
 
+  // The past crews that late sheets go by are the real ones. An event changes none from before its
+  // time, and from then on they're today's.
+  claim if succeeds {
+    every vessel, _ in @plan.vessels {
+      every person: Name {
+        every at: Moment {
+          identical(
+            @duties_then(vessel, person, at),
+            if at < event.at {
+              (old self).duties_then(vessel, person, at)
+            } else {
+              @crews[vessel].duties.get(person)
+            },
+          )
+        }
+      }
+    }
+  }
+
   // Only a drill changes anyone's training, so a swap of duties never transfers it.
   claim if event.action is not :drill(_) { identical(@training, old @training) }
 
@@ -115,6 +147,29 @@ pub fn Fleet.record(edit self, event: Event) -> List<Name> fails Refusal {
     }
   }
 
+  // A sheet that's entered on time always counts from its entry, as the last drill.
+  claim if succeeds and event.action is :drill(sheet) and held_at == event.at {
+    (old @turnover)[(event.vessel, sheet.drill)].roll.is_last(event.at) and every credit: Credit {
+      if is_earned(credit, sheet, event.vessel, @crews[event.vessel]) {
+        @training.latest.get(credit) == event.at
+      }
+    }
+  }
+
+  // No sheet shortens anyone's training, on any vessel, or keeps them in date for more than one
+  // interval after its drill was held.
+  claim every _, drill in @plan.drills {
+    every wanted: Credit {
+      every at: Moment {
+        if (old @training).is_in_date(@plan, drill, wanted, at) {
+          @training.is_in_date(@plan, drill, wanted, at)
+        } else if @training.is_in_date(@plan, drill, wanted, at) {
+          at < held_at + 24h * drill.interval_days
+        }
+      }
+    }
+  }
+
   // Every attendee who got no credit is pointed out, and nobody else.
   claim if succeeds {
     every person: Name {
@@ -125,9 +180,9 @@ pub fn Fleet.record(edit self, event: Event) -> List<Name> fails Refusal {
     }
   }
 
-  // Only a vessel's own drill changes whom its turnover is counted against, and it makes that
-  // everyone aboard but the newcomers who still owe it. So someone who leaves and returns isn't
-  // new, and no port of call restarts a grace period.
+  // Only a vessel's own drill changes whom its turnover is counted against, and the last one makes
+  // that everyone then aboard but the newcomers who still owe it. So someone who leaves and returns
+  // isn't new, and no port of call restarts a grace period.
   claim every vessel, _ in @plan.vessels {
     every name, drill in @plan.drills {
       spec before = (old @turnover)[(vessel, name)]
@@ -139,23 +194,25 @@ pub fn Fleet.record(edit self, event: Event) -> List<Name> fails Refusal {
         every person: Name {
           after.crew_at_drill.has(person)
             == before.is_settled_by(person, drill, sheet, crew_then, event.at)
-        }
+        } and after.roll.follows_drill(before.roll, crew_then, held_at)
       } else {
         after.continues(before)
       }
     }
   }
 
-  // Someone who counts as a newcomer stops being one only by attending that vessel's drill.
+  // Someone stops being new only by being aboard when that vessel's drill is held, and attending it
+  // if it's for them.
   claim every vessel, _ in @plan.vessels {
     every name, drill in @plan.drills {
       every person: Name {
-        if (old @turnover)[(vessel, name)].is_newcomer(person, drill, (old @crews)[vessel])
+        if not (old @turnover)[(vessel, name)].crew_at_drill.has(person)
             and @turnover[(vessel, name)].crew_at_drill.has(person) {
           event.vessel == vessel
             and event.action is :drill(sheet)
             and sheet.drill == name
-            and sheet.attendees.has(person)
+            and crew_then.has(person)
+            and (sheet.attendees.has(person) or not crew_then.takes_part(drill, person))
         }
       }
     }
@@ -221,7 +278,8 @@ pub fn Fleet.record(edit self, event: Event) -> List<Name> fails Refusal {
       @crews[event.vessel],
       event.at,
     ) {
-      sheet.attendees.has(call.person) or @turnover[key].holds_to(call)
+      (sheet.attendees.has(call.person) and crew_then.has(call.person))
+        or @turnover[key].holds_to(call)
     }
   }
 
@@ -712,7 +770,15 @@ pub fn Fleet.vessel_of(self, person: Name) -> Name? {
 
 // A vessel's crew as it was after the events up to and including a time.
 fn Fleet.crew_at(self, vessel: Name, at: Moment) -> Crew {
+  claim every person: Name {
+    identical(result.duties.get(person), @duties_then(vessel, person, at))
+  }
+
   @history[vessel].rewind(@crews[vessel], at)
+}
+
+spec fn Fleet.duties_then(self, vessel: Name, person: Name, at: Moment) -> Set<Name>? {
+  duties_at(@history[vessel].changes, person, @crews[vessel].duties.get(person), at)
 }
 
 fn Fleet.check_vessel_and_time(self, vessel: Name, at: Moment) {
@@ -731,11 +797,14 @@ fn Fleet.post(edit self, vessel: Name, posting: Posting) {
 }
 
 fn Fleet.hold_drill(edit self, vessel: Name, at: Moment, sheet: Attendance) -> List<Name> {
+  proved require sheet.held_at(at) <= at and not (@latest is some(latest) and at < latest)
+
   if not @plan.drills.has(sheet.drill) { fail Refusal.unknown_drill(sheet.drill) }
   held_at = sheet.held_at(at)
   crew = if held_at < at { @crew_at(vessel, held_at) } else { @crews[vessel] }
   if not sheet.attendees.any(person => crew.has(person)) { fail Refusal.nobody_attended }
 
+  @latest = at
   @training.add_drill(sheet, vessel, crew, held_at)
   @turnover[(vessel, sheet.drill)].note_drill(
     @plan.drills[sheet.drill],

@@ -24,9 +24,35 @@ pub fn changes_by(event: Event, crew: Crew) -> List<Change> {
   people.map(person => Change { at: event.at, person, had: crew.duties.get(person) })
 }
 
+// The duties that a person had at a time, if these changes have left them with `now`.
+pub spec fn duties_at(changes: [Change], person: Name, now: Set<Name>?, at: Moment) -> Set<Name>? {
+  last = changes.last() else return now
+  if last.at <= at { return now }
+  duties_at(
+    changes[..changes.size - 1],
+    person,
+    if last.person == person { last.had } else { now },
+    at,
+  )
+}
+
 // Takes today's crew back to how it was after the events up to and including a time.
 pub fn History.rewind(self, take crew: Crew, at: Moment) -> Crew {
-  for change in reverse @changes {
+  claim every person: Name {
+    identical(
+      result.duties.get(person),
+      duties_at(@changes, person, (old crew).duties.get(person), at),
+    )
+  }
+
+  for index, change in reverse @changes {
+    invariant every person: Name {
+      identical(
+        duties_at(@changes[..index], person, crew.duties.get(person), at),
+        duties_at(@changes, person, (old crew).duties.get(person), at),
+      )
+    }
+
     if change.at <= at { break }
     crew.restore(change.person, change.had)
   }

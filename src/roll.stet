@@ -41,13 +41,11 @@ pub fn Roll.add_drill(edit self, crew: Crew, held_at: Moment) {
   if @is_last(held_at) {
     @ashore_for = Map.of(crew.duties.keys(), person => (person, @last_ashore_for(person)))
     @last_held = held_at
-    return
-  }
-
-  for person in @ashore_for.keys() {
-    if not crew.has(person) and not @was_ashore_after(person, held_at) {
-      @ashore_for[person] = held_at
-    }
+  } else {
+    @ashore_for = Map.of(@ashore_for.keys(), person => {
+      missed = @ashore_for[person]
+      (person, if crew.has(person) or is_after(missed, held_at) { missed } else { some(held_at) })
+    })
   }
 }
 

@@ -344,7 +344,15 @@ fn Turnover.clear(edit self, drill: Drill, sheet: Attendance, crew_then: Crew, a
   })
 
   @absentees.retain((person, _) => not cleared.has(person))
-  for person in cleared { @sailed_with.swap_remove(person) }
+  for person in cleared {
+    invariant every each: Name {
+      spec is_done = cleared.has(each) and not _rest.has(each)
+      @sailed_with.get(each) == if is_done { none } else { (old @sailed_with).get(each) }
+    }
+
+    @sailed_with.swap_remove(person)
+  }
+
   @crew_at_drill.add_all(cleared)
 }
 
