@@ -65,6 +65,8 @@
 - A late sheet makes absentees of those who missed the drill and whom turnover is calling at `at`.
   If it's for the last drill, that goes for the crew at `held` too, though they've since left.
   Their deadlines run from `at`, if the ferry hadn't sailed yet.
+- A late sheet ends the vessel's grace period as it's entered, even one that began after `held`.
+  Newcomers who were already called keep their deadlines, unless it shows that they attended.
 - A sheet for an older drill than the last makes nobody new. It counts for an attendee's turnover
   only if they were aboard for each later drill entered so far. Otherwise it only trains them.
 - A person has to leave one vessel before joining another.
@@ -79,6 +81,7 @@
   direction of text.
 - A plan is refused if a drill is for nobody, or names a duty that no vessel has. It may have no
   drills, and then any ferry with a crew and its duties filled may sail.
+- Times are kept to the microsecond. A `held` of `null` is the same as leaving it out.
 - A time after the year 9999 is printed as the end of that year.
 - A roster's sailing is judged by the lines above it. A line below it doesn't count for it, even at
   the same time, though `--at` that time would count it once it's in the log.

@@ -56,8 +56,21 @@ The log has one JSON object on each line, in order of time, as in
 | `leave` | `person` | Someone goes ashore. |
 | `assign` | `person`, `duties` (optional) | These duties replace the ones that they had. |
 | `swap` | `person`, `other` | Two people exchange all their duties. |
-| `drill` | `drill`, `attendees` | A drill is held. |
+| `drill` | `drill`, `attendees`, `held` (optional) | A drill is held, or its sheet is entered late. |
 | `sail` | | The ferry leaves a port. **Record these, or a grace period never starts to run out.** |
+
+### A late sheet
+
+If a drill's sheet comes in late, `at` is when it's entered, and `held` is when the drill was held.
+
+    {"at": "2027-01-05T09:00:00Z", "vessel": "Skua", "event": "drill", "drill": "fire", "held": "2027-01-02T08:00:00Z", "attendees": ["Ann", "Bo"]}
+
+- Its training lapses one interval after `held`, even if that has passed. Anyone whose training
+  lasts longer keeps that.
+- It counts for the attendees who were aboard at `held`, in the duties that they had then.
+- `at` keeps the line's place in the log, and an answer for an earlier time doesn't count it. It
+  counts for turnover, whose deadlines go by `at`.
+- A `held` later than `at` is a bad line, even among a roster's skipped lines.
 
 ### A roster
 
@@ -106,7 +119,7 @@ Start at [src/fleet.stet](src/fleet.stet), or copy
 | Call | What it does |
 |-|-|
 | `Fleet.new(plan)` | Starts with nobody aboard. Build the `Plan`, or read it with `Plan.parse`. |
-| `fleet.record(event)` | Takes the next `Event`, or fails with a `Refusal`. It returns any attendees who weren't aboard. |
+| `fleet.record(event)` | Takes the next `Event`, or fails with a `Refusal`. It returns any attendees who weren't aboard. For a late sheet, set the `Attendance`'s `held`. |
 | `fleet.readiness(vessel, departure)` | Returns a `Readiness`, with `may_sail()`, `due_before_departure()` and `due_soon_after()`. Each `Due` has `attendees()`, and `calls` with their reasons and deadlines. |
 | `fleet.obstacles(vessel, departure)` | Returns that `Readiness` with only the calls that would stop the ferry, and is much quicker. |
 | `fleet.standings(vessel)` | Says when each person's training lapses, by drill and duty. |
@@ -123,7 +136,7 @@ they hold after any log.
 
 - **Plans and events.** A plan makes a fleet unless a drill is for nobody or names a duty that no
   vessel has. An event is refused exactly when it doesn't fit the plan, the crews or the order of
-  time, and it then changes nothing.
+  time, or is a drill that's held after it's entered. It then changes nothing.
 - **Crews.** A join, a leave, an assignment or a swap does just what the log's table says, to the
   people that it names. No other event changes a crew. A person is aboard one vessel at most, and
   `vessel_of` finds it.
@@ -131,18 +144,24 @@ they hold after any log.
   held, and `record` returns the attendees who weren't aboard. No other event, such as a swap of
   duties, changes anyone's training. A drill on another vessel counts exactly when that is of the
   same class and the plan permits it.
+- **Late sheets.** A sheet goes by the crew and the duties as the events up to and including `held`
+  left them, and its training runs from `held`. It never shortens anyone's training, on any vessel,
+  and never keeps anyone in date beyond one interval after `held`. A sheet with no `held`, or one
+  equal to `at`, goes by today's crew, trains from `at`, and is for the last drill.
 - **Turnover.** Newcomers are exactly those aboard, whom the drill is for, who weren't in the crew
   when that vessel last held it. So someone who leaves and returns isn't new. That crew is everyone
   who was aboard, except newcomers who missed the drill and anyone who kept a deadline from a
-  sailing.
+  sailing. A sheet for an older drill makes nobody new. Here and below, attending that one counts
+  only for those who were aboard for each later drill that had been entered.
 - **Grace periods.** One begins at the vessel's first sailing with turnover above the threshold, at
-  that sailing's time. No later sailing moves it, and only that vessel holding that drill ends it.
+  that sailing's time. No later sailing moves it, and only that vessel's sheet for that drill ends it.
   Whoever turnover was calling as a newcomer at a sailing stays new and keeps that deadline, even
   while they're ashore or out of the duty, until they attend that vessel's drill while it's for
   them.
-- **Absentees.** Whoever turnover is calling when a drill is held, and who misses it, keeps their
-  deadline. Nothing removes it or puts it off, even while they're ashore or out of the duty, until
-  they attend that vessel's drill while it's for them. That does clear it.
+- **Absentees.** Whoever turnover is calling when a drill is entered, and who missed it, keeps their
+  deadline. For the last drill, so does anyone whom it would be calling in the crew at `held`.
+  Nothing removes it or puts it off, even while they're ashore or out of the duty, until they attend
+  that vessel's drill while it's for them. That does clear it.
 - **Sailing.** `may_sail()` is true exactly when the conditions at the top of this page hold.
 - **Who must attend.** `readiness` lists exactly these people under each drill, each with the right
   reason and deadline: the untrained, those whose training lapses by the end of the lookahead,
@@ -155,9 +174,9 @@ they hold after any log.
   whose deadlines have come.
 - **Following a roster.** A forecast judges by just what a real fleet would be after the roster's
   events since the start, with the bookings held. It refuses such an event exactly when that fleet
-  would, and an earlier one exactly when it's out of order. A refusal changes nothing. Only a
-  sailing after the start that's asked about is counted or shown, and it's shown exactly when it
-  couldn't leave as it stood.
+  would, and an earlier one exactly when it's out of order or held after it's entered. A refusal
+  changes nothing. Only a sailing after the start that's asked about is counted or shown, and it's
+  shown exactly when it couldn't leave as it stood.
 - **Bookings.** A drill is booked for a sailing exactly when, with the earlier bookings held, it
   would stop that sailing. Its attendees are exactly those aboard whom it's for. A sailing is shown
   as stopped exactly when nobody is aboard or a duty is unfilled. With its bookings held, any other
@@ -175,14 +194,18 @@ The proofs stop at these, which are only tested:
 - The order of a sailing's bookings, that none is listed twice, and the reasons and vacancies that a
   forecast gives. The same model checks these on random rosters. Another test acts on a whole
   forecast with a real fleet, and checks that each booking was needed and that they were enough.
+- That a fleet whose sheets came late ends with the training of one whose sheets didn't, on random
+  logs. The slow model checks logs and rosters with late sheets too.
 - A forecast's totals of bookings and stops, and the warnings that it returns, by examples.
 - Which reason a refusal gives, and which names are refused, by examples.
 - That another project can add the library and call it, by a script.
 - Reading JSON, and all of the command: which events of the log it counts for a departure or a
   roster, its text and its exit code. These are tested by examples.
 - Speed. A script runs ten years of 20 vessels (760,000 events), with and without a roster of 20,000
-  lines, and checks the answers. Measured by hand, the log takes the command about 6 seconds and
-  under 100 MB. The roster, with 6,000 bookings, adds about 1 second and 40 MB.
+  lines, and with every sheet two days late, and checks the answers. Measured by hand, the log takes
+  the command 6 to 9 seconds and about 120 MB, of which 35 MB is past crew changes, kept for late
+  sheets. The roster, with 6,000 bookings, adds about 1 second and 40 MB. A late sheet takes longer
+  the more the crew has changed since, and about 2 ms if it's ten years late.
 
 It isn't proved that no call panics. An index or a sum that the compiler can't show to be safe is
 checked at run time, as are the limits on a name or a number in the input. Time arithmetic, in the
