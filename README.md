@@ -154,12 +154,12 @@ they hold after any log.
   sailing. A sheet for an older drill makes nobody new. Here and below, attending that one counts
   only for those who were aboard for each later drill that had been entered.
 - **Grace periods.** One begins at the vessel's first sailing with turnover above the threshold, at
-  that sailing's time. No later sailing moves it, and only that vessel's sheet for that drill ends it.
-  Whoever turnover was calling as a newcomer at a sailing stays new and keeps that deadline, even
-  while they're ashore or out of the duty, until they attend that vessel's drill while it's for
+  that sailing's time. No later sailing moves it, and only that vessel's sheet for that drill ends
+  it. Whoever turnover was calling as a newcomer at a sailing stays new and keeps that deadline,
+  even while they're ashore or out of the duty, until they attend that vessel's drill while it's for
   them.
-- **Absentees.** Whoever turnover is calling when a drill is entered, and who missed it, keeps their
-  deadline. For the last drill, so does anyone whom it would be calling in the crew at `held`.
+- **Absentees.** Whoever turnover is calling when a drill is entered, and who missed it, keeps
+  their deadline. For the last drill, so does anyone whom it would be calling in the crew at `held`.
   Nothing removes it or puts it off, even while they're ashore or out of the duty, until they attend
   that vessel's drill while it's for them. That does clear it.
 - **Sailing.** `may_sail()` is true exactly when the conditions at the top of this page hold.
