@@ -144,31 +144,40 @@ they hold after any log.
   held, and `record` returns the attendees who weren't aboard. No other event, such as a swap of
   duties, changes anyone's training. A drill on another vessel counts exactly when that is of the
   same class and the plan permits it.
-- **Late sheets.** A sheet goes by the crew and the duties as the events up to and including `held`
-  left them, and its training runs from `held`. It never shortens anyone's training, on any vessel,
-  and never keeps anyone in date beyond one interval after `held`. A sheet with no `held`, or one
-  equal to `at`, goes by today's crew, trains from `at`, and is for the last drill.
+- **Late sheets.** A sheet goes by who was aboard at `held`, and their duties, after every event up
+  to and including that time. Its training runs from `held`. It never shortens anyone's training, on
+  any vessel, and never keeps anyone in date beyond one interval after `held`. With no `held`, or
+  one equal to `at`, the drill counts as held when it's entered.
 - **Turnover.** Newcomers are exactly those aboard, whom the drill is for, who weren't in the crew
-  when that vessel last held it. So someone who leaves and returns isn't new. That crew is everyone
-  who was aboard, except newcomers who missed the drill and anyone who kept a deadline from a
-  sailing. A sheet for an older drill makes nobody new. Here and below, attending that one counts
-  only for those who were aboard for each later drill that had been entered.
+  when that vessel last held it. So someone who leaves and returns isn't new, unless it was held
+  while they were away. That crew is everyone who was aboard, except newcomers who missed the drill
+  and anyone who kept a deadline from a sailing.
 - **Grace periods.** One begins at the vessel's first sailing with turnover above the threshold, at
   that sailing's time. No later sailing moves it, and only that vessel's sheet for that drill ends
   it. Whoever turnover was calling as a newcomer at a sailing stays new and keeps that deadline,
   even while they're ashore or out of the duty, until they attend that vessel's drill while it's for
   them.
-- **Absentees.** Whoever turnover is calling when a drill is entered, and who missed it, keeps
-  their deadline. For the last drill, so does anyone whom it would be calling in the crew at `held`.
-  Nothing removes it or puts it off, even while they're ashore or out of the duty, until they attend
-  that vessel's drill while it's for them. That does clear it.
+- **Absentees.** Whoever turnover is calling when a drill's sheet is entered, and who didn't attend,
+  becomes an absentee and keeps their deadline. Nothing removes it or puts it off, even while
+  they're ashore or out of the duty, until they attend that vessel's drill while it's for them. That
+  does clear it.
+- **Turnover with late sheets.** A late sheet can leave turnover stricter or looser than if it had
+  come on time. The three rules above are proved with these exceptions, and
+  [REVIEWS.md](REVIEWS.md) has examples.
+  - A late sheet ends a grace period even if that began after its drill. It doesn't start one for a
+    sailing that has already been made.
+  - Its absentees can include people who joined after the drill. If it's for the vessel's last
+    drill, they also include those whom turnover would be calling had the crew not changed since.
+  - If a later drill's sheet is already in, it makes nobody new. It also treats an attendee who was
+    ashore for that later drill as having missed this one. That can make them an absentee, which is
+    a known bug.
 - **Sailing.** `may_sail()` is true exactly when the conditions at the top of this page hold.
 - **Who must attend.** `readiness` lists exactly these people under each drill, each with the right
   reason and deadline: the untrained, those whose training lapses by the end of the lookahead,
   newcomers above the threshold, and absentees aboard whom the drill is for. `attendees()` names
   each once, in order. A listed drill is due before departure if any of its deadlines has come, and
-  soon after otherwise. If the crew stays the same, a drill that isn't listed won't stop the ferry
-  within the lookahead.
+  soon after otherwise. On the events so far, a drill that isn't listed won't stop the ferry within
+  the lookahead. A crew change or a late sheet can still make it due.
 - **The other answers.** `standings` has exactly the training that the crew needs, and when each
   lapses. The vacancies are exactly the duties that too few hold. `obstacles` has exactly the calls
   whose deadlines have come.
@@ -179,8 +188,8 @@ they hold after any log.
   shown exactly when it couldn't leave as it stood.
 - **Bookings.** A drill is booked for a sailing exactly when, with the earlier bookings held, it
   would stop that sailing. Its attendees are exactly those aboard whom it's for. A sailing is shown
-  as stopped exactly when nobody is aboard or a duty is unfilled. With its bookings held, any other
-  passes `may_sail()` as it leaves.
+  as stopped exactly when nobody is aboard or a duty is unfilled. With its bookings held, a sailing
+  that isn't stopped passes `may_sail()` as it leaves.
 
 A planned or booked drill can't count for the real fleet, since a forecast works on a private copy,
 which it never gives out. The compiler enforces that, and no claim is needed.
