@@ -255,6 +255,27 @@ test "a roster needs its file, a known vessel, a good log and no --crew" with sc
   })
 }
 
+test "a second --roster or --at is refused, so that the first isn't dropped" with scenarios {
+  (arguments, option) = each(
+    ("--at 2027-01-08T12:00:00Z --roster roster --roster empty", "--roster"),
+    ("--roster=roster Skua --roster roster", "--roster"),
+    ("Skua --at 2027-01-08T12:00:00Z --at 2027-01-03T00:00:00Z", "--at"),
+    ("--at 2027-01-08T12:00:00Z --roster roster --at=2027-01-08T12:00:00Z", "--at"),
+  )
+  with_tool(() => {
+    scenarios.write_file("roster", example_roster)
+    scenarios.write_file("empty", "")
+    expect run_command("plan log {arguments}") == refusal("{option} was given twice (see --help)")
+  })
+}
+
+test "a second --crew changes nothing" with scenarios {
+  with_tool(() => {
+    once = "plan log Skua --at 2027-01-08T12:00:00Z --crew"
+    expect run_command("{once} --crew") == run_command(once)
+  })
+}
+
 test "without a roster, the vessel is still needed" with scenarios {
   with_tool(() => {
     expect run_command("plan log")
