@@ -27,7 +27,7 @@ sailing.
 
 The departure is now if `--at` is left out. `--crew` also lists everyone's training, and a log
 named `-` is standard input. The exit code is 0 if the ferry may sail, 1 if it may not, and 2 if
-bad input leaves no answer.
+bad input, such as a second `--at` or `--roster`, leaves no answer.
 
 ### The plan
 

@@ -99,6 +99,6 @@ fn run(options: Options) -> u8 {
 }
 
 fn main() -> u8 {
-  options = cli.read<Options>("ferry-drills") catch e { return cli.report(e) }
+  options = cli.read<Options>("ferry-drills", reject_repeats: true) catch e { return cli.report(e) }
   run(options) catch e { io.report(2, "ferry-drills: {system.unquoted_line("{e}")}") }
 }
