@@ -636,3 +636,107 @@ test "a late sheet doesn't train someone who joined after the drill" with scenar
     }
   })
 }
+
+// Ann, Bo and Cy join Skua and drill on the 1st.
+fn three_drilled() -> Text {
+  joins("01T08:00:00", "Skua", ["Ann", "Bo", "Cy"])
+    + fire_drill("01T08:00:00", "Skua", `["Ann", "Bo", "Cy"]`)
+}
+
+// Each of them drills on Tern on the 1st and goes ashore, so only turnover can call them on Skua.
+fn reliefs(people: [Str]) -> Text {
+  joins("01T08:00:00", "Tern", people)
+    + fire_drill("01T08:00:00", "Tern", `["` + people.join(`", "`) + `"]`)
+    + people.map(person => leaves("01T08:00:00", "Tern", person)).join("")
+}
+
+fn expect_answer(plan: Str, log: Str, at: Str, expected: CommandResult) {
+  with_tool(() => {
+    write_fleet(plan, log)
+    expect run_command("plan log Skua --at 2027-01-{at}Z") == expected
+  })
+}
+
+// Cy is ashore for a drill on the 3rd, and Skua sails with him twice before its sheet is entered.
+fn sailings_before_sheet() -> Text {
+  leaves("02T08:00:00", "Skua", "Cy")
+    + joins("04T08:00:00", "Skua", ["Cy"])
+    + sail("04T09:00:00")
+    + sail("05T09:00:00")
+    + late_sheet("01-06T08:00:00", "01-03T08:00:00", `["Ann", "Bo"]`)
+}
+
+test "a sailing between a drill and its sheet starts the grace period" with scenarios {
+  stdout = """
+    Skua may not sail at 2027-01-08T08:00:00Z.
+
+    Due before departure: fire
+      Cy  now  turnover: 1 new out of 3
+
+    """
+  log = three_drilled() + sailings_before_sheet()
+  expect_answer(sisters_plan, log, "08T08:00:00", CommandResult { exit_code: 1, stdout })
+}
+
+test "a roster's late sheet counts as on time for the sailings below it, and not above"
+    with scenarios {
+  stdout = """
+    After 2027-01-01T12:00:00Z: sailings 3, drills to hold 1, stopped 0.
+
+    Hold before Skua sails at 2027-01-06T09:00:00Z: fire
+      Attend: Ann, Bo, Cy
+      Cy  turnover: 1 new out of 3
+
+    """
+  with_tool(() => {
+    write_fleet(sisters_plan, three_drilled())
+    scenarios.write_file("roster", sailings_before_sheet() + sail("06T09:00:00"))
+    expect run_command("plan log Skua --at 2027-01-01T12:00:00Z --roster roster")
+      == CommandResult { exit_code: 1, stdout }
+  })
+}
+
+test "a late sheet doesn't end a grace period that began after its drill" with scenarios {
+  log = three_drilled()
+    + reliefs(["Ed", "Flo", "Gus", "Hal"])
+    + joins("02T08:00:00", "Skua", ["Ed", "Flo"])
+    + sail("02T08:00:00")
+    + leaves("02T20:00:00", "Skua", "Ed")
+    + leaves("02T20:00:00", "Skua", "Flo")
+    + late_sheet("01-04T08:00:00", "01-01T15:00:00", `["Ann", "Bo", "Cy"]`)
+    + joins("05T08:00:00", "Skua", ["Gus", "Hal"])
+  stdout = """
+    Skua may not sail at 2027-01-05T08:00:00Z.
+
+    Due before departure: fire
+      Gus  now  turnover: 2 new out of 5
+      Hal  now  turnover: 2 new out of 5
+
+    """
+  expect_answer(sisters_plan, log, "05T08:00:00", CommandResult { exit_code: 1, stdout })
+}
+
+const all_five = `["Ann", "Bo", "Cy", "Ed", "Flo"]`
+
+test "two late sheets count in the order of their drills, whichever is entered first"
+    with scenarios {
+  older = late_sheet("01-05T20:00:00", "01-03T08:00:00", `["Ann", "Bo", "Cy"]`)
+  newer = late_sheet("01-05T20:00:00", "01-05T08:00:00", `["Ann", "Bo", "Cy"]`)
+  log = joins("01T08:00:00", "Skua", ["Ann", "Bo", "Cy", "Ed", "Flo"])
+    + fire_drill("01T08:00:00", "Skua", all_five)
+    + leaves("02T08:00:00", "Skua", "Ed")
+    + leaves("02T08:00:00", "Skua", "Flo")
+    + joins("04T08:00:00", "Skua", ["Ed", "Flo"])
+    + each(newer + older, older + newer)
+  stdout = """
+    Skua may not sail at 2027-01-06T08:00:00Z.
+
+    Due before departure: fire
+      Ed   now                          turnover: missed the drill that it called for
+      Flo  now                          turnover: missed the drill that it called for
+      Ed   before 2027-01-07T08:00:00Z  turnover: 2 new out of 5
+      Flo  before 2027-01-07T08:00:00Z  turnover: 2 new out of 5
+
+    """
+  expect_answer(sisters_plan, log, "06T08:00:00", CommandResult { exit_code: 1, stdout })
+}
