@@ -740,3 +740,43 @@ test "two late sheets count in the order of their drills, whichever is entered f
     """
   expect_answer(sisters_plan, log, "06T08:00:00", CommandResult { exit_code: 1, stdout })
 }
+
+const cleared_on_8th = CommandResult { stdout: "Skua may sail at 2027-01-08T08:00:00Z.\n" }
+
+test "someone who joins between a drill and its sheet hasn't missed it" with scenarios {
+  log = three_drilled()
+    + reliefs(["Ed", "Flo"])
+    + joins("02T08:00:00", "Skua", ["Ed"])
+    + joins("04T08:00:00", "Skua", ["Flo"])
+    + late_sheet("01-05T08:00:00", "01-03T08:00:00", `["Ann", "Bo", "Cy", "Ed"]`)
+  expect_answer(sisters_plan, log, "08T08:00:00", cleared_on_8th)
+}
+
+test "someone on an older drill's sheet hasn't missed it, though ashore for a later one"
+    with scenarios {
+  log = joins("01T08:00:00", "Skua", ["Ann", "Bo", "Cy", "Ed", "Flo"])
+    + leaves("03T08:00:00", "Skua", "Ed")
+    + leaves("03T08:00:00", "Skua", "Flo")
+    + fire_drill("04T08:00:00", "Skua", `["Ann", "Bo", "Cy"]`)
+    + joins("05T08:00:00", "Skua", ["Ed", "Flo"])
+    + late_sheet("01-06T08:00:00", "01-02T08:00:00", all_five)
+    + leaves("06T09:00:00", "Skua", "Flo")
+  expect_answer(sisters_plan, log, "08T08:00:00", cleared_on_8th)
+}
+
+test "someone on a late sheet hasn't missed its drill, though they've since taken the duty"
+    with scenarios {
+  plan = sisters_plan
+    .replace(`"Seabird"`, `"Seabird", "duties": {"coxswain": 1}`)
+    .replace(`"fire": {`, `"boat": {"all_hands": false, "duties": ["coxswain"],`)
+  boat = `"drill", "drill": "boat", "attendees": `
+  log = line("01T08:00:00", "Skua", `"join", "person": "Ann", "duties": ["coxswain"]`)
+    + line("01T08:00:00", "Skua", boat + `["Ann"]`)
+    + line("01T08:00:00", "Tern", `"join", "person": "Cy", "duties": ["coxswain"]`)
+    + line("01T08:00:00", "Tern", boat + `["Cy"]`)
+    + leaves("02T08:00:00", "Tern", "Cy")
+    + joins("02T08:00:00", "Skua", ["Cy"])
+    + line("04T08:00:00", "Skua", `"swap", "person": "Ann", "other": "Cy"`)
+    + line("05T08:00:00", "Skua", boat + `["Ann", "Cy"], "held": "2027-01-03T08:00:00Z"`)
+  expect_answer(plan, log, "08T08:00:00", cleared_on_8th)
+}
