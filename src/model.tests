@@ -1,5 +1,6 @@
 // Compares a Fleet with a slow model, which keeps the log and whom it called at each sailing, and
 // searches them for every answer. It reads the plan's fields, and calls none of the library's code.
+// Its log has no late sheets, since it files each where it would have been if entered on time.
 import random
 import ./crew { Role }
 import ./events { Action, Attendance, Event }
@@ -42,7 +43,7 @@ fn held_at(event: Event) -> Moment {
   if event.action is :drill(sheet) and sheet.held is some(held) { held } else { event.at }
 }
 
-// Of the events that were entered before this one, those up to the time when it took place.
+// The events up to and including the time when the next one took place.
 fn until_held(log: [Event], event: Event) -> [Event] {
   log[..log.find_where(each => each.at > held_at(event)) else log.size]
 }
@@ -77,28 +78,7 @@ fn attended(log: [Event], index: Int, name: Name, person: Name) -> Bool {
   log[index].action is :drill(sheet)
     and sheet.drill == name
     and sheet.attendees.has(person)
-    and is_aboard(until_held(log[..index], log[index]), log[index].vessel, person)
-}
-
-// The drills like the one at `index` that were held after it, but entered before it.
-fn overtaking(log: [Event], index: Int, name: Name) -> List<Int> {
-  var found = List<Int>()
-  for other, event in log[..index] {
-    if is_drill(event, log[index].vessel, name) and held_at(event) > held_at(log[index]) {
-      found.push(other)
-    }
-  }
-
-  found
-}
-
-// They attended the drill at `index` while it was for them, and were aboard for each later one.
-fn is_cleared(plan: Plan, log: [Event], index: Int, name: Name, person: Name) -> Bool {
-  vessel = log[index].vessel
-  attended(log, index, name, person)
-    and not roles(plan, until_held(log[..index], log[index]), vessel, name, person).is_empty()
-    and overtaking(log, index, name)
-      .all(other => is_aboard(until_held(log[..other], log[other]), vessel, person))
+    and is_aboard(log[..index], log[index].vessel, person)
 }
 
 fn lapses_at(
@@ -110,17 +90,15 @@ fn lapses_at(
   role: Role,
 ) -> Moment? {
   class = plan.vessels[vessel].class
-  var ends = List<Moment>()
-  for index, event in log {
+  for index, event in reverse log {
     if not attended(log, index, name, person) { continue }
     is_sister = class is not none and plan.vessels[event.vessel].class == class
     if event.vessel != vessel and not (is_sister and plan.drills[name].credits_sisters) { continue }
-    then = until_held(log[..index], event)
-    if role is :duty(duty) and not holds(then, event.vessel, person, duty) { continue }
-    ends.push(held_at(event) + 24h * plan.drills[name].interval_days)
+    if role is :duty(duty) and not holds(log[..index], event.vessel, person, duty) { continue }
+    return event.at + 24h * plan.drills[name].interval_days
   }
 
-  ends.max()
+  none
 }
 
 fn training_call(
@@ -142,7 +120,7 @@ fn is_drill(event: Event, vessel: Name, name: Name) -> Bool {
   event.vessel == vessel and event.action is :drill(sheet) and sheet.drill == name
 }
 
-// Where the vessel last entered the drill, or the start of the log, when nobody was aboard.
+// Where the vessel last held the drill, or the start of the log, when nobody was aboard.
 fn last_drill(log: [Event], vessel: Name, name: Name) -> Int {
   log.find_last_where(event => is_drill(event, vessel, name)) else 0
 }
@@ -178,7 +156,9 @@ fn has_drilled_since(
   person: Name,
 ) -> Bool {
   for index in start..log.size {
-    if is_drill(log[index], vessel, name) and is_cleared(plan, log, index, name, person) {
+    if is_drill(log[index], vessel, name)
+        and attended(log, index, name, person)
+        and not roles(plan, log[..index], vessel, name, person).is_empty() {
       return true
     }
   }
@@ -197,35 +177,20 @@ fn is_new(
 ) -> Bool {
   for index, event in reverse log {
     if not is_drill(event, vessel, name) { continue }
-    if is_cleared(plan, log, index, name, person) { return false }
-    if not overtaking(log, index, name).is_empty() { continue }
-
-    then = until_held(log[..index], event)
-    if not is_aboard(then, vessel, person) { return true }
+    if not is_aboard(log[..index], vessel, person) { return true }
     if sailed_deadline(plan, log[..index + 1], sailed, vessel, name, person) is not none {
       return true
     }
 
-    if roles(plan, then, vessel, name, person).is_empty() { return false }
+    was_for_them = not roles(plan, log[..index], vessel, name, person).is_empty()
+    if not was_for_them or attended(log, index, name, person) { return false }
   }
 
   true
 }
 
 fn tally(plan: Plan, log: [Event], sailed: [Sailed], vessel: Name, name: Name) -> Tally {
-  tally_of(log, plan, log, sailed, vessel, name)
-}
-
-// Counts the crew that `crew_log` leaves aboard.
-fn tally_of(
-  crew_log: [Event],
-  plan: Plan,
-  log: [Event],
-  sailed: [Sailed],
-  vessel: Name,
-  name: Name,
-) -> Tally {
-  all = people.filter(person => not roles(plan, crew_log, vessel, name, person).is_empty())
+  all = people.filter(person => not roles(plan, log, vessel, name, person).is_empty())
   Tally {
     newcomers: all.filter(person => is_new(plan, log, sailed, vessel, name, person)),
     out_of: all.size,
@@ -234,19 +199,8 @@ fn tally_of(
 
 // The newcomers, if there are too many.
 fn excess(plan: Plan, log: [Event], sailed: [Sailed], vessel: Name, name: Name) -> List<Name> {
-  excess_of(log, plan, log, sailed, vessel, name)
-}
-
-fn excess_of(
-  crew_log: [Event],
-  plan: Plan,
-  log: [Event],
-  sailed: [Sailed],
-  vessel: Name,
-  name: Name,
-) -> List<Name> {
   rule = plan.drills[name].turnover else return []
-  counted = tally_of(crew_log, plan, log, sailed, vessel, name)
+  counted = tally(plan, log, sailed, vessel, name)
   allowed = match rule.above {
     :percent(percent) => counted.out_of * percent / 100
     :people(count) => count
@@ -290,12 +244,9 @@ fn missed_deadline(
   var deadline: Moment? = none
   for index, event in reverse log {
     if not is_drill(event, vessel, name) { continue }
-    if is_cleared(plan, log, index, name, person) { break }
-    then = until_held(log[..index], event)
-    if excess(plan, log[..index], sailed, vessel, name).has(person)
-        or (then.size < index
-          and overtaking(log, index, name).is_empty()
-          and excess_of(then, plan, log[..index], sailed, vessel, name).has(person)) {
+    was_for_them = not roles(plan, log[..index], vessel, name, person).is_empty()
+    if was_for_them and attended(log, index, name, person) { break }
+    if excess(plan, log[..index], sailed, vessel, name).has(person) {
       deadline = newcomers_deadline(plan, log[..index], sailed, vessel, name, person, event.at)
     }
   }
@@ -490,7 +441,23 @@ fn with_random_held(edit rng: random.Rng, event: Event) -> Event {
   Event { ..event, action: :drill(Attendance { ..sheet, held: event.at - delay }) }
 }
 
+// The log as it would be if the next event had been entered on time.
+fn with_on_time(log: [Event], event: Event) -> List<Event> {
+  var timely = Event { ..event, at: held_at(event) }
+  if event.action is :drill(sheet) { timely.action = :drill(Attendance { ..sheet, held: none }) }
+  earlier = until_held(log, event)
+  earlier + [timely] + log[earlier.size..]
+}
+
 fn add_to_log(plan: Plan, edit log: List<Event>, edit sailed: List<Sailed>, event: Event) {
+  place = until_held(log, event).size
+  events = with_on_time(log, event)
+  log.truncate(place)
+  sailed.retain(each => each.index < place)
+  for each in events[place..] { add_at_end(plan, edit log, edit sailed, each) }
+}
+
+fn add_at_end(plan: Plan, edit log: List<Event>, edit sailed: List<Sailed>, event: Event) {
   vessel = event.vessel
   if event.action is :sail {
     for name in drills {
@@ -550,14 +517,12 @@ test "it agrees when sheets are entered late" (seed: u32) {
 }
 
 // This uses no model. Each event has its own time, so that `held` says just where a drill was.
-test "once its sheets are in, a fleet has the training that it would with none late" (
+test "once its sheets are in, a fleet has the answers that it would with none late" (
   seed: u32,
   is_in_order: Bool,
 ) {
   var rng = random.new(seed)
-  var plan = random_plan(edit rng)
-  for name in drills { plan.drills[name].turnover = none }
-
+  plan = random_plan(edit rng)
   var timely = Fleet.new(plan), late = Fleet.new(plan), waiting = List<(Event, List<Name>)>()
   for hour in 0..400 {
     at = day(0) + 1h * hour
@@ -578,14 +543,63 @@ test "once its sheets are in, a fleet has the training that it would with none l
     expect late.record(Event { at, vessel: held.vessel, action }) == uncredited
   }
 
+  expect_same_answers(late, timely, day(0) + 400h)
+}
+
+// Even the order of each list has to match, since the library's users can see it.
+fn expect_same_answers(late: Fleet, timely: Fleet, at: Moment) {
   expect late.training.latest == timely.training.latest
   for vessel in vessels {
+    expect late.readiness(vessel, at) == timely.readiness(vessel, at)
+    expect late.standings(vessel) == timely.standings(vessel)
     for name in drills {
-      if is_in_order {
-        expect late.tally(vessel, name) == timely.tally(vessel, name)
+      expect late.tally(vessel, name) == timely.tally(vessel, name)
+    }
+  }
+}
+
+// This uses no model of turnover. Many events share a time, so it covers the ties.
+test "after each late sheet, a fleet answers as if they had all been entered on time" (seed: u32) {
+  var rng = random.new(seed)
+  plan = random_plan(edit rng)
+  var late = Fleet.new(plan), log = List<Event>()
+  for event in random_events(edit rng, day(0), 200, has_late_sheets: true) {
+    _ = late.record(event) catch _ { continue }
+    log = with_on_time(log, event)
+    if held_at(event) == event.at { continue }
+
+    var timely = Fleet.new(plan)
+    for each in log { _ = timely.record(each) }
+    expect_same_answers(late, timely, event.at)
+  }
+}
+
+// This uses no model of turnover. It only looks for the drill that an absentee is said to have
+// missed.
+test "an absentee was aboard for a drill, and isn't on its sheet" (seed: u32) {
+  var rng = random.new(seed)
+  var fleet = Fleet.new(random_plan(edit rng)), log = List<Event>()
+  for event in random_events(edit rng, day(0), 200, has_late_sheets: true) {
+    _ = fleet.record(event) catch _ { continue }
+    log = with_on_time(log, event)
+    for due in fleet.readiness(event.vessel, event.at).due {
+      for call in due.calls.filter(each => each.reason is :absentee) {
+        expect has_missed(log, event.vessel, due.drill, call.person)
       }
     }
   }
+}
+
+fn has_missed(log: [Event], vessel: Name, name: Name, person: Name) -> Bool {
+  for index, event in log {
+    if is_drill(event, vessel, name)
+        and is_aboard(log[..index], vessel, person)
+        and not attended(log, index, name, person) {
+      return true
+    }
+  }
+
+  false
 }
 
 // This uses no model of turnover. It only holds a fleet to what it said when the ferry sailed.
