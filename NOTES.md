@@ -1,14 +1,11 @@
 # Notes
 
 ## Open questions about the spec
-1. Whom does a late sheet count for, if the crew changed between `held` and `at`? The ticket calls
-   it a drill line like any other, which would go by the crew at `at`. That would train someone who
-   joined or took a duty after the drill, against rules 1 to 3. So it goes by the crew at `held`.
-2. Should a late sheet make an absentee of a newcomer who joined after `held`? For now it does, if
-   turnover is calling them at `at`, as any drill line would. That's the stricter choice, but they
-   couldn't have attended.
+None.
 
 ## Rules that must always hold
+They all go by the log in the order that rule 14 gives it.
+
 1. A drill counts only for people who attended it while aboard, and only in the duties that they
    held then. It never lets off someone who missed it, if it was for them or if turnover had
    called them at a sailing.
@@ -30,6 +27,11 @@
 11. Training from a late sheet never lasts beyond one interval after the drill was held.
 12. A late sheet never shortens anyone's training.
 13. A log and a roster with no `held` give the same answers as before there were late sheets.
+14. Once a late sheet is in, every answer is what it would be had the sheet been entered at `held`,
+    after every line up to and including that time. Sheets with the same `held` go in order of
+    entry. But for those ties, neither how late sheets came nor their order changes an answer.
+15. Nobody is said to have missed a drill unless they were aboard when it was held and aren't on its
+    sheet.
 
 ## Other rules that a user would notice
 - A deadline is exclusive. At exactly one interval after a drill, or at the end of a grace period,
@@ -57,18 +59,8 @@
 - Every drill applies to every vessel. One person may hold several duties, and fills each of them.
 - An attendee who wasn't aboard gets no credit, and the command warns of it. A drill that nobody
   aboard attended is refused.
-- A late sheet goes by who was aboard at `held`, and their duties, after every line up to and
-  including that time. So an attendee who has since left or changed duties gets the training that
-  they had then. The warning and the refusal above go by that crew too.
-- For turnover, the last drill is the one that was held last, whatever the order of the sheets.
-  Whoever joined after it is new, even if that was before its sheet was entered.
-- A late sheet makes absentees of those who missed the drill and whom turnover is calling at `at`.
-  If it's for the last drill, that goes for the crew at `held` too, though they've since left.
-  Their deadlines run from `at`, if the ferry hadn't sailed yet.
-- A late sheet ends the vessel's grace period as it's entered, even one that began after `held`.
-  Newcomers who were already called keep their deadlines, unless it shows that they attended.
-- A sheet for an older drill than the last makes nobody new. It counts for an attendee's turnover
-  only if they were aboard for each later drill entered so far. Otherwise it only trains them.
+- For a late sheet, the warning and the refusal above go by the crew at `held`, and name the line
+  where it was entered.
 - A person has to leave one vessel before joining another.
 - A sailing is recorded even if the ferry wasn't ready.
 - Events are in order of time across the whole fleet, and those at the same time take effect in the

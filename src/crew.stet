@@ -3,7 +3,7 @@
 
 pub module
 
-import ./events { Refusal }
+import ./events { Action, Refusal }
 import ./plan { Drill, Name }
 
 // What a person drills as. Everyone aboard is a hand, whatever duties they hold as well.
@@ -51,17 +51,22 @@ pub fn Crew.count_holders(self, duty: Name) -> Int {
   @duties.count((_, held) => held.has(duty))
 }
 
+// Makes the change that an action asks for, if any. The fleet checks it against the plan first.
+internal fn Crew.apply(edit self, action: Action) fails Refusal {
+  match action {
+    :join(posting) | :assign(posting) => @post(posting.person, posting.duties)
+    :leave(leaving) => @remove(leaving.person)
+    :swap(pair) => @swap_duties(pair.person, pair.other)
+    :drill(_) | :sail => {}
+  }
+}
+
 // Gives a person these duties and no others, and puts them aboard if they weren't.
 pub fn Crew.post(edit self, person: Name, take duties: Set<Name>) { @duties[person] = duties }
 
 pub fn Crew.remove(edit self, person: Name) fails Refusal {
   if not @has(person) { fail Refusal.not_aboard(person) }
   @duties.swap_remove(person)
-}
-
-// Puts a person back as they were: aboard with these duties, or else ashore.
-internal fn Crew.restore(edit self, person: Name, had: Set<Name>?) {
-  if had is some(duties) { @duties[person] = duties } else { @duties.swap_remove(person) }
 }
 
 pub fn Crew.swap_duties(edit self, person: Name, other: Name) fails Refusal {

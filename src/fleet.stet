@@ -4,7 +4,7 @@ pub module
 
 import ./crew { Crew }
 import ./events { Action, Attendance, Event, Posting, Refusal }
-import ./history { History, changes_by, duties_at }
+import ./history { History }
 import ./plan { Flaw, Name, Plan }
 import ./readiness { Call, Due, Readiness, Standing, Tally, Vacancy }
 import ./training { Credit, Training, credits_needed, is_earned, is_needed }
@@ -26,16 +26,12 @@ pub type Fleet {
 
   claim every vessel, _ in @crews { @plan.vessels.has(vessel) }
 
-  // Nothing that it remembers is later than the last event. So a sheet that's entered on time is
-  // always for the last drill, and for today's crew.
+  // Nothing that it remembers is later than the last event.
   claim every _, history in @history {
-    every change in history.changes { @latest is some(latest) and change.at <= latest }
+    every entry in history.entries { @latest is some(latest) and entry.at <= latest }
   }
 
   claim every _, held_at in @training.latest { @latest is some(latest) and held_at <= latest }
-  claim every _, turnover in @turnover {
-    if turnover.roll.last_held is some(held_at) { @latest is some(latest) and held_at <= latest }
-  }
 
   // A person is aboard one vessel at most.
   claim every vessel, crew in @crews {
@@ -55,7 +51,7 @@ pub fn Fleet.new(take plan: Plan) -> Fleet fails Flaw {
       and result.latest is none
       and result.training.latest.size == 0
       and (every _, crew in result.crews { crew.duties.size == 0 })
-      and every _, history in result.history { history.changes.size == 0 }
+      and every _, history in result.history { history.entries.size == 0 }
   }
 
   claim if succeeds {
@@ -64,18 +60,18 @@ pub fn Fleet.new(take plan: Plan) -> Fleet fails Flaw {
         and turnover.first_sailing is none
         and turnover.sailed_with.size == 0
         and turnover.absentees.size == 0
-        and turnover.roll.last_held is none
     }
   }
 
   if plan.find_flaw() is some(flaw) { fail flaw }
   crews = Map.of(plan.vessels.keys(), vessel => (vessel, Crew.new()))
-  history = Map.of(plan.vessels.keys(), vessel => (vessel, History.new()))
+  history = Map.of(plan.vessels.keys(), vessel => (vessel, History.new(plan.drills)))
   pairs = plan.vessels.keys().flat_map(vessel => plan.drills.keys().map(drill => (vessel, drill)))
   Fleet { plan, crews, history, turnover: Map.of(pairs, pair => (pair, Turnover.new())) }
 }
 
-// Events at the same time take effect in the order that they're recorded.
+// Events at the same time take effect in the order that they're recorded. A late sheet takes effect
+// as if it had been recorded when its drill was held, after every event up to and including then.
 //
 // Returns the names on a drill's attendance that got no credit because they weren't aboard when
 // it was held.
@@ -83,6 +79,7 @@ pub fn Fleet.record(edit self, event: Event) -> List<Name> fails Refusal {
   // For a drill, these are when it was held and who was aboard then.
   spec held_at = if event.action is :drill(sheet) { sheet.held else event.at } else { event.at }
   spec crew_then = (old self).crew_at_event(event)
+  spec is_late = held_at < event.at
 
   // An event is refused exactly when it doesn't fit the plan, the crews or the order of time.
   claim succeeds == (old self).accepts(event)
@@ -147,9 +144,9 @@ pub fn Fleet.record(edit self, event: Event) -> List<Name> fails Refusal {
     }
   }
 
-  // A sheet that's entered on time always counts from its entry, as the last drill.
+  // A sheet that's entered on time always counts from its entry.
   claim if succeeds and event.action is :drill(sheet) and held_at == event.at {
-    (old @turnover)[(event.vessel, sheet.drill)].roll.is_last(event.at) and every credit: Credit {
+    every credit: Credit {
       if is_earned(credit, sheet, event.vessel, @crews[event.vessel]) {
         @training.latest.get(credit) == event.at
       }
@@ -180,9 +177,9 @@ pub fn Fleet.record(edit self, event: Event) -> List<Name> fails Refusal {
     }
   }
 
-  // Only a vessel's own drill changes whom its turnover is counted against, and the last one makes
-  // that everyone then aboard but the newcomers who still owe it. So someone who leaves and returns
-  // isn't new, and no port of call restarts a grace period.
+  // Only a vessel's own drill changes whom its turnover is counted against, and it makes that
+  // everyone aboard but the newcomers who still owe it. So someone who leaves and returns isn't
+  // new, and no port of call restarts a grace period.
   claim every vessel, _ in @plan.vessels {
     every name, drill in @plan.drills {
       spec before = (old @turnover)[(vessel, name)]
@@ -191,10 +188,10 @@ pub fn Fleet.record(edit self, event: Event) -> List<Name> fails Refusal {
           and event.vessel == vessel
           and event.action is :drill(sheet)
           and sheet.drill == name {
-        every person: Name {
+        is_late or every person: Name {
           after.crew_at_drill.has(person)
-            == before.is_settled_by(person, drill, sheet, crew_then, event.at)
-        } and after.roll.follows_drill(before.roll, crew_then, held_at)
+            == before.is_settled_by(person, drill, crew_then, sheet.attendees)
+        }
       } else {
         after.continues(before)
       }
@@ -211,8 +208,9 @@ pub fn Fleet.record(edit self, event: Event) -> List<Name> fails Refusal {
           event.vessel == vessel
             and event.action is :drill(sheet)
             and sheet.drill == name
-            and crew_then.has(person)
-            and (sheet.attendees.has(person) or not crew_then.takes_part(drill, person))
+            and (is_late
+              or (crew_then.has(person)
+                and (sheet.attendees.has(person) or not crew_then.takes_part(drill, person))))
         }
       }
     }
@@ -220,7 +218,7 @@ pub fn Fleet.record(edit self, event: Event) -> List<Name> fails Refusal {
 
   // A grace period begins at the vessel's first sailing above the threshold, at that sailing's
   // time, and lasts until it holds the drill.
-  claim if succeeds {
+  claim if succeeds and not is_late {
     every vessel, _ in @plan.vessels {
       every name, drill in @plan.drills {
         spec before = (old @turnover)[(vessel, name)]
@@ -236,7 +234,7 @@ pub fn Fleet.record(edit self, event: Event) -> List<Name> fails Refusal {
 
   // A newcomer whom turnover is calling when the ferry sails keeps that deadline, and so stays new,
   // until they attend that vessel's drill while it's for them. Nobody else is held to one.
-  claim if succeeds {
+  claim if succeeds and not is_late {
     every vessel, _ in @plan.vessels {
       every name, drill in @plan.drills {
         spec before = (old @turnover)[(vessel, name)]
@@ -247,7 +245,8 @@ pub fn Fleet.record(edit self, event: Event) -> List<Name> fails Refusal {
             :drill(sheet)
               if event.vessel == vessel
                 and sheet.drill == name
-                and before.is_cleared_by(person, drill, sheet, crew_then, event.at) => none
+                and sheet.attendees.has(person)
+                and crew_then.takes_part(drill, person) => none
             else => before.sailed_with.get(person)
           }
         }
@@ -271,7 +270,7 @@ pub fn Fleet.record(edit self, event: Event) -> List<Name> fails Refusal {
   }
 
   // A drill never lets off someone whom turnover called and who missed it, or gives them longer.
-  claim if succeeds and event.action is :drill(sheet) {
+  claim if succeeds and not is_late and event.action is :drill(sheet) {
     spec key = (event.vessel, sheet.drill)
     every call in (old @turnover)[key].calls(
       @plan.drills[sheet.drill],
@@ -293,22 +292,22 @@ pub fn Fleet.record(edit self, event: Event) -> List<Name> fails Refusal {
         or (succeeds
           and event.action is :drill(sheet)
           and key == (event.vessel, sheet.drill)
-          and sheet.attendees.has(person)
-          and crew_then.takes_part(@plan.drills[sheet.drill], person))
+          and (is_late
+            or (sheet.attendees.has(person)
+              and crew_then.takes_part(@plan.drills[sheet.drill], person))))
     }
   }
 
   // Attending does clear them, and the only new absentees are the newcomers who were called and
   // missed it.
-  claim if succeeds and event.action is :drill(sheet) {
+  claim if succeeds and not is_late and event.action is :drill(sheet) {
     spec key = (event.vessel, sheet.drill)
     every person: Name {
       @turnover[key].absentees.get(person) == (old @turnover)[key].deadline_after_drill(
         person,
         @plan.drills[sheet.drill],
-        sheet,
         crew_then,
-        @crews[event.vessel],
+        sheet.attendees,
         event.at,
       )
     }
@@ -348,31 +347,29 @@ pub fn Fleet.record(edit self, event: Event) -> List<Name> fails Refusal {
     }
   }
 
-  var uncredited = List<Name>()
   event.check_held()
   @check_vessel_and_time(event.vessel, event.at)
-  changes = changes_by(event, @crews[event.vessel])
   match event.action {
     :join(posting) => {
       if @vessel_of(posting.person) is some(vessel) {
         fail Refusal.already_aboard(posting.person, vessel)
       }
 
-      @post(event.vessel, posting)
+      @check_duties(event.vessel, posting)
     }
-    :leave(leaving) => @crews[event.vessel].remove(leaving.person)
     :assign(posting) => {
       if not @crews[event.vessel].has(posting.person) { fail Refusal.not_aboard(posting.person) }
-      @post(event.vessel, posting)
+      @check_duties(event.vessel, posting)
     }
-    :swap(pair) => @crews[event.vessel].swap_duties(pair.person, pair.other)
-    :drill(sheet) => uncredited = @hold_drill(event.vessel, event.at, sheet)
+    :leave(_) | :swap(_) => {}
+    :drill(sheet) => return @hold_drill(event.vessel, event.at, sheet)
     :sail => @sail(event.vessel, event.at)
   }
 
-  @history[event.vessel].add(changes)
+  @crews[event.vessel].apply(event.action)
+  @history[event.vessel].add(event.at, event.action)
   @latest = event.at
-  uncredited
+  []
 }
 
 pub spec fn Fleet.accepts(self, event: Event) -> Bool {
@@ -769,16 +766,10 @@ pub fn Fleet.vessel_of(self, person: Name) -> Name? {
 }
 
 // A vessel's crew as it was after the events up to and including a time.
-fn Fleet.crew_at(self, vessel: Name, at: Moment) -> Crew {
-  claim every person: Name {
-    identical(result.duties.get(person), @duties_then(vessel, person, at))
-  }
-
-  @history[vessel].rewind(@crews[vessel], at)
-}
+fn Fleet.crew_at(self, vessel: Name, at: Moment) -> Crew { @history[vessel].crew_at(at) }
 
 spec fn Fleet.duties_then(self, vessel: Name, person: Name, at: Moment) -> Set<Name>? {
-  duties_at(@history[vessel].changes, person, @crews[vessel].duties.get(person), at)
+  @crew_at(vessel, at).duties.get(person)
 }
 
 fn Fleet.check_vessel_and_time(self, vessel: Name, at: Moment) {
@@ -786,14 +777,10 @@ fn Fleet.check_vessel_and_time(self, vessel: Name, at: Moment) {
   if @latest is some(latest) and at < latest { fail Refusal.too_early(latest) }
 }
 
-fn Fleet.post(edit self, vessel: Name, posting: Posting) {
-  proved require every other, crew in @crews { other == vessel or not crew.has(posting.person) }
-
+fn Fleet.check_duties(self, vessel: Name, posting: Posting) {
   for duty in posting.duties {
     if not @plan.vessels[vessel].duties.has(duty) { fail Refusal.unknown_duty(duty) }
   }
-
-  @crews[vessel].post(posting.person, posting.duties)
 }
 
 fn Fleet.hold_drill(edit self, vessel: Name, at: Moment, sheet: Attendance) -> List<Name> {
@@ -806,13 +793,14 @@ fn Fleet.hold_drill(edit self, vessel: Name, at: Moment, sheet: Attendance) -> L
 
   @latest = at
   @training.add_drill(sheet, vessel, crew, held_at)
-  @turnover[(vessel, sheet.drill)].note_drill(
-    @plan.drills[sheet.drill],
-    sheet,
-    crew,
-    @crews[vessel],
-    at,
-  )
+  edit turnover = @turnover[(vessel, sheet.drill)]
+  if held_at < at {
+    turnover = @history[vessel].add_late(held_at, sheet)
+  } else {
+    turnover.note_drill(@plan.drills[sheet.drill], crew, sheet.attendees, at)
+    @history[vessel].add(at, :drill(sheet))
+  }
+
   sheet.attendees.keys().filter(person => not crew.has(person))
 }
 

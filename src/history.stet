@@ -1,61 +1,71 @@
-// How one vessel's crew came to be as it is, so that a late sheet can go by the crew at its drill.
+// One vessel's events in the order that they took place. A late sheet is filed where it would have
+// been on time, and the events are replayed, so no other rule has to know that it was late.
 import ./crew { Crew }
-import ./events { Event }
-import ./plan { Name }
+import ./events { Action, Attendance }
+import ./plan { Drill, Name }
+import ./turnover { Turnover }
 
-// The duties that a person had until this time, or none if they weren't aboard.
-pub data Change { at: Moment, person: Name, had: Set<Name>? }
+// For a drill, `at` is when it was held. Nothing here says when its sheet was entered.
+pub data Entry { at: Moment, step: Step }
 
-pub type History { pub readonly changes: List<Change> = [] }  // These are in order of time.
+// An action as it's kept. Most are sailings, which take little room this way, and a copy of a fleet
+// shares the rest.
+pub type Step = change(Frozen<Action>) | drill(Frozen<Attendance>) | sail
 
-pub fn History.new() -> History { History {} }
-
-pub fn History.add(edit self, take changes: List<Change>) { @changes.append(changes) }
-
-// What an event would change in its vessel's crew.
-pub fn changes_by(event: Event, crew: Crew) -> List<Change> {
-  people: List<Name> = match event.action {
-    :join(posting) | :assign(posting) => [posting.person]
-    :leave(leaving) => [leaving.person]
-    :swap(pair) => [pair.person, pair.other]
-    :drill(_) | :sail => []
+pub fn Entry.new(at: Moment, action: Action) -> Entry {
+  step: Step = match action {
+    :join(_) | :leave(_) | :assign(_) | :swap(_) => :change(Frozen.of(action))
+    :drill(sheet) => :drill(Frozen.of(Attendance { ..sheet, held: none }))
+    :sail => :sail
   }
 
-  people.map(person => Change { at: event.at, person, had: crew.duties.get(person) })
+  Entry { at, step }
 }
 
-// The duties that a person had at a time, if these changes have left them with `now`.
-pub spec fn duties_at(changes: [Change], person: Name, now: Set<Name>?, at: Moment) -> Set<Name>? {
-  last = changes.last() else return now
-  if last.at <= at { return now }
-  duties_at(
-    changes[..changes.size - 1],
-    person,
-    if last.person == person { last.had } else { now },
-    at,
-  )
+pub type History { pub readonly drills: Map<Name, Drill>, pub readonly entries: List<Entry> = [] }
+
+pub fn History.new(take drills: Map<Name, Drill>) -> History { History { drills } }
+
+// Takes an event that's entered on time.
+pub fn History.add(edit self, at: Moment, action: Action) { @entries.push(Entry.new(at, action)) }
+
+// Files a late sheet, and returns what its drill's turnover comes to after all the entries.
+pub fn History.add_late(edit self, held_at: Moment, sheet: Attendance) -> Turnover {
+  @entries.insert(@count_until(held_at), Entry.new(held_at, :drill(sheet)))
+
+  var crew = Crew.new(), turnover = Turnover.new()
+  for entry in @entries {
+    follow(edit turnover, entry, sheet.drill, @drills[sheet.drill], crew)
+    change(edit crew, entry)
+  }
+
+  turnover
 }
 
-// Takes today's crew back to how it was after the events up to and including a time.
-pub fn History.rewind(self, take crew: Crew, at: Moment) -> Crew {
-  claim every person: Name {
-    identical(
-      result.duties.get(person),
-      duties_at(@changes, person, (old crew).duties.get(person), at),
-    )
-  }
-
-  for index, change in reverse @changes {
-    invariant every person: Name {
-      identical(
-        duties_at(@changes[..index], person, crew.duties.get(person), at),
-        duties_at(@changes, person, (old crew).duties.get(person), at),
-      )
-    }
-
-    if change.at <= at { break }
-    crew.restore(change.person, change.had)
-  }
-
+// The crew as it was after the events up to and including a time.
+pub fn History.crew_at(self, at: Moment) -> Crew {
+  var crew = Crew.new()
+  for entry in @entries[..@count_until(at)] { change(edit crew, entry) }
   crew
+}
+
+fn History.count_until(self, at: Moment) -> Size {
+  @entries.partition_point(entry => entry.at <= at)
+}
+
+fn change(edit crew: Crew, entry: Entry) {
+  :change(action) = entry.step else return
+  crew.apply(action) catch e {
+    panic("no late sheet changes a crew, so this still fits: {e}")
+  }
+}
+
+// Brings one drill's turnover past an entry, with the crew that was aboard for it.
+fn follow(edit turnover: Turnover, entry: Entry, name: Name, drill: Drill, crew: Crew) {
+  match entry.step {
+    :sail => turnover.note_sailing(drill, crew, entry.at)
+    :drill(sheet) if sheet.drill == name =>
+      turnover.note_drill(drill, crew, sheet.attendees, entry.at)
+    :drill(_) | :change(_) => {}
+  }
 }

@@ -1,9 +1,7 @@
 // How far one vessel's crew has changed since it last held one kind of drill.
 import ./crew { Crew }
-import ./events { Attendance }
 import ./plan { Drill, Name, Threshold, TurnoverRule }
 import ./readiness { Call, Tally }
-import ./roll { Roll }
 
 pub type Turnover {
   // Everyone who was aboard at the last drill, but for newcomers who missed it or are still in
@@ -17,7 +15,6 @@ pub type Turnover {
   // Newcomers who missed a drill that turnover called for, and the deadline that they had. Without
   // this, they'd be let off once enough of the others had attended.
   pub readonly absentees: Map<Name, Moment> = Map(),
-  pub readonly roll: Roll = Roll.new(),
 }
   claim every person, _ in @sailed_with { not @crew_at_drill.has(person) }
 
@@ -144,7 +141,6 @@ fn Turnover.newcomer_calls(self, drill: Drill, crew: Crew, departure: Moment) ->
 pub spec fn Turnover.continues(self, before: Turnover) -> Bool {
   identical(@crew_at_drill, before.crew_at_drill)
     and identical(@absentees, before.absentees)
-    and identical(@roll, before.roll)
     and (before.first_sailing is none or @first_sailing == before.first_sailing)
     and every person, deadline in before.sailed_with { @sailed_with.get(person) == deadline }
 }
@@ -215,37 +211,17 @@ pub spec fn Turnover.holds_to(self, call: Call) -> Bool {
   @absentees.get(call.person) is some(deadline) and deadline <= call.deadline
 }
 
-// Whether a sheet shows that a person attended while the drill was for them, and they haven't been
-// ashore for a later one, which would have made them new again.
-pub spec fn Turnover.is_cleared_by(
-  self,
-  person: Name,
-  drill: Drill,
-  sheet: Attendance,
-  crew_then: Crew,
-  at: Moment,
-) -> Bool {
-  sheet.attendees.has(person)
-    and crew_then.takes_part(drill, person)
-    and not @roll.was_ashore_after(person, sheet.held else at)
-}
-
-// The deadline that a person still has after a drill's sheet, or none if they're no absentee.
+// The deadline that a person still has after a drill, or none if they're no absentee.
 pub spec fn Turnover.deadline_after_drill(
   self,
   person: Name,
   drill: Drill,
-  sheet: Attendance,
-  crew_then: Crew,
-  crew_now: Crew,
+  crew: Crew,
+  attendees: Set<Name>,
   at: Moment,
 ) -> Moment? {
-  if @is_cleared_by(person, drill, sheet, crew_then, at) { return none }
-  by_now = @earliest_deadline(person, drill, crew_now, at)
-  if not @roll.is_last(sheet.held else at) { return by_now }
-
-  by_then = @earliest_deadline(person, drill, crew_then, at) else return by_now
-  min(by_then, by_now else by_then)
+  if attendees.has(person) and crew.takes_part(drill, person) { return none }
+  @earliest_deadline(person, drill, crew, at)
 }
 
 // The earlier of a person's deadlines as an absentee and as a newcomer who is called at this time.
@@ -265,71 +241,49 @@ spec fn Turnover.earliest_deadline(
   min(deadline, had else deadline)
 }
 
-// Whether a drill's sheet leaves a person in the crew that turnover is counted against.
+// Whether a drill with these attendees leaves a person in the crew that turnover is counted
+// against.
 pub spec fn Turnover.is_settled_by(
   self,
   person: Name,
   drill: Drill,
-  sheet: Attendance,
-  crew_then: Crew,
-  at: Moment,
+  crew: Crew,
+  attendees: Set<Name>,
 ) -> Bool {
-  if @is_cleared_by(person, drill, sheet, crew_then, at) { return true }
-  if not @roll.is_last(sheet.held else at) { return @crew_at_drill.has(person) }
-  crew_then.has(person)
-    and not @is_newcomer(person, drill, crew_then)
-    and not @sailed_with.has(person)
+  if attendees.has(person) and crew.takes_part(drill, person) { return true }
+  crew.has(person) and not @is_newcomer(person, drill, crew) and not @sailed_with.has(person)
 }
 
-// Takes a sheet that's entered at `at`. It counts for the crew as it was at the drill.
-pub fn Turnover.note_drill(
-  edit self,
-  drill: Drill,
-  sheet: Attendance,
-  crew_then: Crew,
-  crew_now: Crew,
-  at: Moment,
-) {
-  proved require sheet.held_at(at) < at
-    or (sheet.held_at(at) == at and identical(crew_then, crew_now))
-
+pub fn Turnover.note_drill(edit self, drill: Drill, crew: Crew, attendees: Set<Name>, at: Moment) {
   claim every person: Name {
-    @crew_at_drill.has(person) == (old self).is_settled_by(person, drill, sheet, crew_then, at)
+    @crew_at_drill.has(person) == (old self).is_settled_by(person, drill, crew, attendees)
   }
 
   claim @first_sailing is none
-  claim @roll.follows_drill(old @roll, crew_then, sheet.held else at)
   claim every person: Name {
-    spec is_cleared = (old self).is_cleared_by(person, drill, sheet, crew_then, at)
-    @sailed_with.get(person) == if is_cleared { none } else { (old @sailed_with).get(person) }
+    spec is_drilled = attendees.has(person) and crew.takes_part(drill, person)
+    @sailed_with.get(person) == if is_drilled { none } else { (old @sailed_with).get(person) }
   }
 
   claim every person: Name {
-    @absentees.get(person)
-      == (old self).deadline_after_drill(person, drill, sheet, crew_then, crew_now, at)
+    @absentees.get(person) == (old self).deadline_after_drill(person, drill, crew, attendees, at)
   }
 
   // A drill never lets off someone who missed it, or gives them longer.
-  claim every call in (old self).calls(drill, crew_now, at) {
-    (sheet.attendees.has(call.person) and crew_then.has(call.person)) or @holds_to(call)
+  claim every call in (old self).calls(drill, crew, at) {
+    attendees.has(call.person) or @holds_to(call)
   }
 
-  held_at = sheet.held_at(at)
-  is_last = @roll.is_last(held_at)
-  @keep_called(drill, crew_now, at)
-  if is_last and held_at < at { @keep_called(drill, crew_then, at) }
-
-  @clear(drill, sheet, crew_then, at)
-  if is_last { @count_from(drill, crew_then) }
-  @roll.add_drill(crew_then, held_at)
+  @keep_called(drill, crew, at)
+  @clear(drill, crew, attendees)
+  @count_from(drill, crew)
   @first_sailing = none
 }
 
-// Those whom a sheet clears are no longer new, and lose their deadlines.
-fn Turnover.clear(edit self, drill: Drill, sheet: Attendance, crew_then: Crew, at: Moment) {
-  claim identical(@roll, old @roll)
+// Those who attend while the drill is for them are no longer new, and lose their deadlines.
+fn Turnover.clear(edit self, drill: Drill, crew: Crew, attendees: Set<Name>) {
   claim every person: Name {
-    if (old self).is_cleared_by(person, drill, sheet, crew_then, at) {
+    if attendees.has(person) and crew.takes_part(drill, person) {
       @crew_at_drill.has(person) and not @sailed_with.has(person) and not @absentees.has(person)
     } else {
       @crew_at_drill.has(person) == (old @crew_at_drill).has(person)
@@ -338,11 +292,8 @@ fn Turnover.clear(edit self, drill: Drill, sheet: Attendance, crew_then: Crew, a
     }
   }
 
-  var cleared = copy sheet.attendees
-  cleared.retain(person => {
-    crew_then.takes_part(drill, person) and not @roll.was_ashore_after(person, sheet.held_at(at))
-  })
-
+  var cleared = copy attendees
+  cleared.retain(person => crew.takes_part(drill, person))
   @absentees.retain((person, _) => not cleared.has(person))
   for person in cleared {
     invariant every each: Name {

@@ -230,11 +230,11 @@ test "an absentee isn't let off by attending without the duty that the drill is 
   expect fleet.readiness("Skua", day(2)).may_sail()
 }
 
-test "a late sheet counts for turnover, and an absentee's deadline runs from its entry" {
+test "a late sheet counts for turnover, and an absentee's deadline runs from the drill" {
   var fleet = relieved_fleet()
   record(edit fleet, day(5), "Skua", [late_sheet("fire", day(2), ["Ed"])])
   expect fleet.tally("Skua", "fire").newcomers == ["Flo"]
-  expect calls_on(fleet, day(5)) == [absentee("Flo", day(6))]
+  expect calls_on(fleet, day(5)) == [absentee("Flo", day(3))]
 }
 
 test "a late sheet clears those who attended, though the ferry has sailed with them since" {
@@ -256,12 +256,7 @@ test "a late sheet doesn't let off someone who joined after the drill, though it
   var fleet = relieved_fleet()
   record(edit fleet, day(1), "Skua", [Action.sail])
   record(edit fleet, day(3), "Skua", [late_sheet("fire", day(1) - 1s, ["Ann", "Ed", "Flo"])])
-  expect calls_on(fleet, day(3)) == [
-    newcomer("Ed", day(2)),
-    newcomer("Flo", day(2)),
-    absentee("Ed", day(2)),
-    absentee("Flo", day(2)),
-  ]
+  expect calls_on(fleet, day(3)) == [newcomer("Ed", day(2)), newcomer("Flo", day(2))]
 }
 
 test "a newcomer who missed a drill isn't let off by being ashore when its sheet is entered" {
@@ -271,7 +266,7 @@ test "a newcomer who missed a drill isn't let off by being ashore when its sheet
     late_sheet("fire", day(2), ["Ed"]),
     join("Flo"),
   ])
-  expect calls_on(fleet, day(3)) == [absentee("Flo", day(4))]
+  expect calls_on(fleet, day(3)) == [absentee("Flo", day(3))]
 }
 
 test "a sheet for an older drill leaves the count against the crew at the last one" {
@@ -288,15 +283,15 @@ test "an older drill's sheet clears an attendee who has been aboard for each dri
   var fleet = relieved_fleet()
   record(edit fleet, day(3), "Skua", [drill("fire", ["Ann"]), leave("Ed"), join("Ed")])
   record(edit fleet, day(4), "Skua", [late_sheet("fire", day(2), ["Ed"])])
-  expect calls_on(fleet, day(4)) == [absentee("Flo", day(4))]
+  expect calls_on(fleet, day(4)) == [absentee("Flo", day(3))]
 }
 
-test "an older drill's sheet doesn't let off an attendee who was ashore for a later one" {
+test "an older drill's attendee is new if ashore for a later one, but is no absentee" {
   var fleet = relieved_fleet()
   record(edit fleet, day(3), "Skua", [leave("Ed")])
   record(edit fleet, day(4), "Skua", [join("Ed"), drill("fire", ["Ann"])])
   sheets = [late_sheet("fire", day(3), ["Flo"]), late_sheet("fire", day(2), ["Ed"])]
   record(edit fleet, day(5), "Skua", sheets)
   expect fleet.tally("Skua", "fire").newcomers == ["Ed"]
-  expect calls_on(fleet, day(5)) == [absentee("Ed", day(5))]
+  expect calls_on(fleet, day(5)).is_empty()
 }
