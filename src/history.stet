@@ -22,7 +22,21 @@ pub fn Entry.new(at: Moment, action: Action) -> Entry {
   Entry { at, step }
 }
 
-pub type History { pub readonly drills: Map<Name, Drill>, pub readonly entries: List<Entry> = [] }
+// The crew, and one drill's turnover, after the first `count` entries.
+data Checkpoint {
+  drill: Name,
+  count: Size = 0,
+  crew: Crew = Crew.new(),
+  turnover: Turnover = Turnover.new(),
+}
+
+pub type History {
+  pub readonly drills: Map<Name, Drill>,
+  pub readonly entries: List<Entry> = [],
+  // Where some earlier late sheets were filed, in order, so that a replay needn't go back to the
+  // first entry. A log with no late sheets has none.
+  checkpoints: List<Checkpoint> = [],
+}
 
 pub fn History.new(take drills: Map<Name, Drill>) -> History { History { drills } }
 
@@ -31,21 +45,43 @@ pub fn History.add(edit self, at: Moment, action: Action) { @entries.push(Entry.
 
 // Files a late sheet, and returns what its drill's turnover comes to after all the entries.
 pub fn History.add_late(edit self, held_at: Moment, sheet: Attendance) -> Turnover {
-  @entries.insert(@count_until(held_at), Entry.new(held_at, :drill(sheet)))
+  place = @count_until(held_at)
+  @checkpoints.retain(each => each.count <= place)
+  @entries.insert(place, Entry.new(held_at, :drill(sheet)))
 
-  var crew = Crew.new(), turnover = Turnover.new()
-  for entry in @entries {
-    follow(edit turnover, entry, sheet.drill, @drills[sheet.drill], crew)
-    change(edit crew, entry)
+  name = sheet.drill
+  start = @checkpoints.last_where(each => each.drill == name) else Checkpoint { drill: name }
+  checkpoint = @replay(start, place)
+  @checkpoints.push(checkpoint)
+  @thin_checkpoints()
+  @replay(checkpoint, @entries.size).turnover
+}
+
+// Carries on from a checkpoint, to the end of the first `count` entries.
+fn History.replay(self, take start: Checkpoint, count: Size) -> Checkpoint {
+  drill = @drills[start.drill]
+  for entry in @entries[start.count..count] {
+    follow(edit start.turnover, entry, start.drill, drill, start.crew)
+    change(edit start.crew, entry)
   }
 
-  turnover
+  start.count = count
+  start
+}
+
+// Keeps one checkpoint of each drill for each doubling of age. So there are few, and they're
+// closest together where most late sheets fall.
+fn History.thin_checkpoints(edit self) {
+  var seen = Set<(Name, Int)>()
+  @checkpoints.retain(each => seen.add((each.drill, (@entries.size - each.count).bit_width())))
 }
 
 // The crew as it was after the events up to and including a time.
 pub fn History.crew_at(self, at: Moment) -> Crew {
-  var crew = Crew.new()
-  for entry in @entries[..@count_until(at)] { change(edit crew, entry) }
+  count = @count_until(at)
+  start = @checkpoints.last_where(each => each.count <= count)
+  var crew = start?.crew else Crew.new()
+  for entry in @entries[(start?.count else 0)..count] { change(edit crew, entry) }
   crew
 }
 
