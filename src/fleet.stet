@@ -4,7 +4,9 @@ pub module
 
 import ./crew { Crew }
 import ./events { Action, Attendance, Event, Posting, Refusal }
-import ./history { History }
+import ./history {
+  Entry, History, crew_after, crew_until, crew_until_is_latest, followed, turnover_after,
+}
 import ./plan { Flaw, Name, Plan }
 import ./readiness { Call, Due, Readiness, Standing, Tally, Vacancy }
 import ./training { Credit, Training, credits_needed, is_earned, is_needed }
@@ -25,6 +27,19 @@ pub type Fleet {
   }
 
   claim every vessel, _ in @crews { @plan.vessels.has(vessel) }
+
+  // Each crew and each turnover is just what its vessel's events leave, taken in the order that
+  // they took place. So neither can depend on when a sheet was entered.
+  claim every vessel, _ in @plan.vessels { identical(@history[vessel].drills, @plan.drills) }
+  claim every vessel, _ in @plan.vessels {
+    identical(@crews[vessel], crew_after(@history[vessel].entries))
+  }
+
+  claim every vessel, _ in @plan.vessels {
+    every name, drill in @plan.drills {
+      identical(@turnover[(vessel, name)], turnover_after(@history[vessel].entries, name, drill))
+    }
+  }
 
   // Nothing that it remembers is later than the last event.
   claim every _, history in @history {
@@ -67,6 +82,10 @@ pub fn Fleet.new(take plan: Plan) -> Fleet fails Flaw {
   crews = Map.of(plan.vessels.keys(), vessel => (vessel, Crew.new()))
   history = Map.of(plan.vessels.keys(), vessel => (vessel, History.new(plan.drills)))
   pairs = plan.vessels.keys().flat_map(vessel => plan.drills.keys().map(drill => (vessel, drill)))
+  prove every vessel, _ in plan.vessels {
+    every drill, _ in plan.drills { pairs.has((vessel, drill)) }
+  }
+
   Fleet { plan, crews, history, turnover: Map.of(pairs, pair => (pair, Turnover.new())) }
 }
 
@@ -92,40 +111,18 @@ pub fn Fleet.record(edit self, event: Event) -> List<Name> fails Refusal {
 
   // A join, a leave, an assignment or a swap changes just the people that it names, on its own
   // vessel. Nothing else changes who is aboard, or with which duties.
+  claim if succeeds { @has_crews_after(old self, event.vessel, event.action) }
+
+  // An event is filed in its own vessel's history, at the time when it took place, after all those
+  // up to and including that time. So a late sheet is just where it would have been on time. The
+  // claims below that leave it out apply to it there, since a replay takes the same steps.
   claim if succeeds {
-    every vessel, _ in @plan.vessels {
-      spec before = (old @crews)[vessel]
-      every person: Name {
-        identical(
-          @crews[vessel].duties.get(person),
-          if vessel == event.vessel {
-            duties_after(event.action, before, person)
-          } else {
-            before.duties.get(person)
-          },
-        )
-      }
-    }
+    @files(old self, event.vessel, Entry.new(held_at, event.action))
   }
 
   // The past crews that late sheets go by are the real ones. An event changes none from before its
   // time, and from then on they're today's.
-  claim if succeeds {
-    every vessel, _ in @plan.vessels {
-      every person: Name {
-        every at: Moment {
-          identical(
-            @duties_then(vessel, person, at),
-            if at < event.at {
-              (old self).duties_then(vessel, person, at)
-            } else {
-              @crews[vessel].duties.get(person)
-            },
-          )
-        }
-      }
-    }
-  }
+  claim if succeeds { @keeps_past_crews(old self, event.at) }
 
   // Only a drill changes anyone's training, so a swap of duties never transfers it.
   claim if event.action is not :drill(_) { identical(@training, old @training) }
@@ -350,25 +347,12 @@ pub fn Fleet.record(edit self, event: Event) -> List<Name> fails Refusal {
   event.check_held()
   @check_vessel_and_time(event.vessel, event.at)
   match event.action {
-    :join(posting) => {
-      if @vessel_of(posting.person) is some(vessel) {
-        fail Refusal.already_aboard(posting.person, vessel)
-      }
-
-      @check_duties(event.vessel, posting)
-    }
-    :assign(posting) => {
-      if not @crews[event.vessel].has(posting.person) { fail Refusal.not_aboard(posting.person) }
-      @check_duties(event.vessel, posting)
-    }
-    :leave(_) | :swap(_) => {}
+    :join(_) | :leave(_) | :assign(_) | :swap(_) =>
+      @change_crew(event.vessel, event.at, event.action)
     :drill(sheet) => return @hold_drill(event.vessel, event.at, sheet)
     :sail => @sail(event.vessel, event.at)
   }
 
-  @crews[event.vessel].apply(event.action)
-  @history[event.vessel].add(event.at, event.action)
-  @latest = event.at
   []
 }
 
@@ -395,10 +379,45 @@ pub spec fn Fleet.accepts(self, event: Event) -> Bool {
 spec fn Fleet.crew_at_event(self, event: Event) -> Crew {
   crew = @crews.get(event.vessel) else return Crew.new()
   if event.action is :drill(sheet) and sheet.held is some(held) and held < event.at {
-    return @crew_at(event.vessel, held)
+    return crew_until(@history[event.vessel].entries, held) else Crew.new()
   }
 
   crew
+}
+
+spec fn Fleet.files(self, before: Fleet, vessel: Name, entry: Entry) -> Bool {
+  opaque
+  every other, _ in @plan.vessels {
+    if other == vessel {
+      @history[other].files(before.history[other], entry)
+    } else {
+      identical(@history[other], before.history[other])
+    }
+  }
+}
+
+spec fn Fleet.keeps_past_crews(self, before: Fleet, now: Moment) -> Bool {
+  opaque
+  every vessel, _ in @plan.vessels {
+    every at: Moment {
+      identical(
+        crew_until(@history[vessel].entries, at),
+        if at < now { crew_until(before.history[vessel].entries, at) } else { @crews[vessel] },
+      )
+    }
+  }
+}
+
+spec fn Fleet.has_crews_after(self, before: Fleet, vessel: Name, action: Action) -> Bool {
+  every other, _ in @plan.vessels {
+    spec crew = before.crews[other]
+    every person: Name {
+      identical(
+        @crews[other].duties.get(person),
+        if other == vessel { duties_after(action, crew, person) } else { crew.duties.get(person) },
+      )
+    }
+  }
 }
 
 // The duties that a person holds after an action on this crew's vessel, or none if not aboard it.
@@ -768,13 +787,70 @@ pub fn Fleet.vessel_of(self, person: Name) -> Name? {
 // A vessel's crew as it was after the events up to and including a time.
 fn Fleet.crew_at(self, vessel: Name, at: Moment) -> Crew { @history[vessel].crew_at(at) }
 
-spec fn Fleet.duties_then(self, vessel: Name, person: Name, at: Moment) -> Set<Name>? {
-  @crew_at(vessel, at).duties.get(person)
+proof fn Fleet.has_latest_crews(self, now: Moment) {
+  require not (@latest is some(latest) and now < latest)
+
+  claim every vessel, _ in @plan.vessels {
+    every at: Moment {
+      if now <= at {
+        identical(crew_until(@history[vessel].entries, at), @crews[vessel])
+      }
+    }
+  }
+
+  prove every vessel, _ in @plan.vessels {
+    every at: Moment {
+      if now <= at {
+        identical(crew_until(@history[vessel].entries, at), @crews[vessel])
+      }
+    }
+  } by {
+    crew_until_is_latest(@history[vessel].entries, now)
+  }
 }
 
 fn Fleet.check_vessel_and_time(self, vessel: Name, at: Moment) {
   if not @plan.vessels.has(vessel) { fail Refusal.unknown_vessel(vessel) }
   if @latest is some(latest) and at < latest { fail Refusal.too_early(latest) }
+}
+
+fn Fleet.change_crew(edit self, vessel: Name, at: Moment, action: Action) {
+  proved require @plan.vessels.has(vessel) and not (@latest is some(latest) and at < latest)
+  proved require action is not :drill(_) | :sail
+
+  claim succeeds == (old self).accepts(Event { at, vessel, action })
+  claim if fails { identical(self, old self) } else { @latest == at }
+  claim identical(@plan, old @plan)
+    and identical(@training, old @training)
+    and identical(@turnover, old @turnover)
+  claim if succeeds { @has_crews_after(old self, vessel, action) }
+  claim if succeeds { @files(old self, vessel, Entry.new(at, action)) }
+  claim if succeeds { @keeps_past_crews(old self, at) }
+
+  proof @has_latest_crews(at)
+  if action is :join(posting) and @vessel_of(posting.person) is some(other) {
+    fail Refusal.already_aboard(posting.person, other)
+  }
+
+  if action is :assign(posting) and not @crews[vessel].has(posting.person) {
+    fail Refusal.not_aboard(posting.person)
+  }
+
+  if action is :join(posting) | :assign(posting) { @check_duties(vessel, posting) }
+  @crews[vessel].apply(action)
+  @history[vessel].add(at, action)
+  prove every name, drill in @plan.drills {
+    identical(@turnover[(vessel, name)], turnover_after(@history[vessel].entries, name, drill))
+  } by {
+    spec before = (old @turnover)[(vessel, name)]
+    prove identical(turnover_after((old @history)[vessel].entries, name, drill), before)
+    prove identical(
+      before,
+      followed(before, Entry.new(at, action), name, drill, (old @crews)[vessel]),
+    )
+  }
+
+  @latest = at
 }
 
 fn Fleet.check_duties(self, vessel: Name, posting: Posting) {
@@ -784,8 +860,18 @@ fn Fleet.check_duties(self, vessel: Name, posting: Posting) {
 }
 
 fn Fleet.hold_drill(edit self, vessel: Name, at: Moment, sheet: Attendance) -> List<Name> {
+  proved require @plan.vessels.has(vessel)
   proved require sheet.held_at(at) <= at and not (@latest is some(latest) and at < latest)
 
+  spec event = Event { at, vessel, action: :drill(sheet) }
+  spec entry = Entry.new(sheet.held else at, event.action)
+  claim succeeds == (old self).accepts(event)
+  claim if fails { identical(self, old self) } else { @latest == at }
+  claim identical(@plan, old @plan) and identical(@crews, old @crews)
+  claim if succeeds { @files(old self, vessel, entry) }
+  claim if succeeds { @keeps_past_crews(old self, at) }
+
+  proof @has_latest_crews(at)
   if not @plan.drills.has(sheet.drill) { fail Refusal.unknown_drill(sheet.drill) }
   held_at = sheet.held_at(at)
   crew = if held_at < at { @crew_at(vessel, held_at) } else { @crews[vessel] }
@@ -793,18 +879,36 @@ fn Fleet.hold_drill(edit self, vessel: Name, at: Moment, sheet: Attendance) -> L
 
   @latest = at
   @training.add_drill(sheet, vessel, crew, held_at)
-  edit turnover = @turnover[(vessel, sheet.drill)]
+  key = (vessel, sheet.drill)
   if held_at < at {
-    turnover = @history[vessel].add_late(held_at, sheet)
+    @turnover[key] = @history[vessel].add_late(held_at, sheet)
   } else {
-    turnover.note_drill(@plan.drills[sheet.drill], crew, sheet.attendees, at)
+    @turnover[key].note_drill(@plan.drills[sheet.drill], crew, sheet.attendees, at)
     @history[vessel].add(at, :drill(sheet))
+    prove every name, drill in @plan.drills {
+      identical(@turnover[(vessel, name)], turnover_after(@history[vessel].entries, name, drill))
+    } by {
+      spec before = (old @turnover)[(vessel, name)]
+      prove identical(turnover_after((old @history)[vessel].entries, name, drill), before)
+      prove identical(
+        @turnover[(vessel, name)],
+        followed(before, Entry.new(at, :drill(sheet)), name, drill, @crews[vessel]),
+      )
+    }
   }
 
   sheet.attendees.keys().filter(person => not crew.has(person))
 }
 
 fn Fleet.sail(edit self, vessel: Name, at: Moment) {
+  proved require @plan.vessels.has(vessel) and not (@latest is some(latest) and at < latest)
+
+  claim @latest == at
+  claim identical(@plan, old @plan)
+    and identical(@crews, old @crews)
+    and identical(@training, old @training)
+  claim @files(old self, vessel, Entry.new(at, :sail))
+  claim @keeps_past_crews(old self, at)
   claim every key, before in old @turnover {
     @turnover.get(key) is some(after) and after.continues(before)
   }
@@ -821,6 +925,7 @@ fn Fleet.sail(edit self, vessel: Name, at: Moment) {
     }
   }
 
+  proof @has_latest_crews(at)
   for name, drill in @plan.drills {
     invariant every other, _ in @plan.vessels {
       every each_name, each_drill in @plan.drills {
@@ -828,6 +933,10 @@ fn Fleet.sail(edit self, vessel: Name, at: Moment) {
         spec after = @turnover[(other, each_name)]
         if other == vessel and not _rest.has(each_name) {
           after.follows_sailing(before, each_drill, @crews[vessel], at)
+            and identical(
+              after,
+              followed(before, Entry.new(at, :sail), each_name, each_drill, @crews[vessel]),
+            )
         } else {
           identical(after, before)
         }
@@ -840,4 +949,19 @@ fn Fleet.sail(edit self, vessel: Name, at: Moment) {
 
     @turnover[(vessel, name)].note_sailing(drill, @crews[vessel], at)
   }
+
+  @history[vessel].add(at, :sail)
+  prove identical(crew_after((old @history)[vessel].entries), @crews[vessel])
+  prove every name, drill in @plan.drills {
+    identical(@turnover[(vessel, name)], turnover_after(@history[vessel].entries, name, drill))
+  } by {
+    spec before = (old @turnover)[(vessel, name)]
+    prove identical(turnover_after((old @history)[vessel].entries, name, drill), before)
+    prove identical(
+      @turnover[(vessel, name)],
+      followed(before, Entry.new(at, :sail), name, drill, @crews[vessel]),
+    )
+  }
+
+  @latest = at
 }

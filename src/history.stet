@@ -37,17 +37,141 @@ pub type History {
   // first entry. A log with no late sheets has none.
   checkpoints: List<Checkpoint> = [],
 }
+  claim is_in_order(@entries)
+  claim every checkpoint in @checkpoints { checkpoint.is_true_of(@entries, @drills) }
+
+spec fn is_in_order(entries: [Entry]) -> Bool {
+  opaque
+  every later in 0..entries.size {
+    every earlier in 0..later { entries[earlier].at <= entries[later].at }
+  }
+}
+
+spec fn Checkpoint.is_true_of(self, entries: [Entry], drills: Map<Name, Drill>) -> Bool {
+  opaque
+  @count <= entries.size
+    and drills.has(@drill)
+    and identical(@crew, crew_after(entries[..@count]))
+    and identical(@turnover, turnover_after(entries[..@count], @drill, drills[@drill]))
+}
+
+// What some entries leave, if they're taken in order. Each of these is none if a step can't be
+// taken.
+pub spec fn crew_after(entries: [Entry]) -> Crew? {
+  last = entries.last() else return Crew.new()
+  changed(try crew_after(entries[..entries.size - 1]), last)
+}
+
+// This takes just the entries up to and including a time.
+pub spec fn crew_until(entries: [Entry], at: Moment) -> Crew? {
+  last = entries.last() else return Crew.new()
+  before = try crew_until(entries[..entries.size - 1], at)
+  if last.at <= at { changed(before, last) } else { before }
+}
+
+pub spec fn turnover_after(entries: [Entry], name: Name, drill: Drill) -> Turnover? {
+  last = entries.last() else return Turnover.new()
+  earlier = entries[..entries.size - 1]
+  followed(try turnover_after(earlier, name, drill), last, name, drill, try crew_after(earlier))
+}
+
+// These two are for claims, which can't edit a value.
+fn changed(take crew: Crew, entry: Entry) -> Crew? {
+  if entry.step is :change(action) {
+    crew.apply(action) catch _ { return none }
+  }
+
+  crew
+}
+
+pub fn followed(
+  take turnover: Turnover,
+  entry: Entry,
+  name: Name,
+  drill: Drill,
+  crew: Crew,
+) -> Turnover? {
+  follow(edit turnover, entry, name, drill, crew)
+  turnover
+}
+
+// The entries are as they were, with one more after all those up to and including its time.
+pub spec fn History.files(self, before: History, entry: Entry) -> Bool {
+  opaque
+  place = before.count_until(entry.at)
+  identical(@entries, before.entries[..place] + [entry] + before.entries[place..])
+}
 
 pub fn History.new(take drills: Map<Name, Drill>) -> History { History { drills } }
 
 // Takes an event that's entered on time.
-pub fn History.add(edit self, at: Moment, action: Action) { @entries.push(Entry.new(at, action)) }
+pub fn History.add(edit self, at: Moment, action: Action) {
+  proved require every entry in @entries { entry.at <= at }
+
+  spec entry = Entry.new(at, action)
+  claim @files(old self, entry) and identical(@entries, old @entries + [entry])
+  claim identical(@drills, old @drills)
+  claim if crew_after(old @entries) is some(crew) {
+    identical(crew_after(@entries), changed(crew, entry)) and every name, drill in @drills {
+      if turnover_after(old @entries, name, drill) is some(turnover) {
+        identical(
+          turnover_after(@entries, name, drill),
+          followed(turnover, entry, name, drill, crew),
+        )
+      }
+    }
+  }
+
+  claim every then: Moment {
+    identical(
+      crew_until(@entries, then),
+      if then < at { crew_until(old @entries, then) } else { crew_after(@entries) },
+    )
+  }
+
+  @entries.push(Entry.new(at, action))
+  prove identical(@entries[..@entries.size - 1], old @entries)
+  proof crew_until_is_latest(@entries, at)
+}
 
 // Files a late sheet, and returns what its drill's turnover comes to after all the entries.
 pub fn History.add_late(edit self, held_at: Moment, sheet: Attendance) -> Turnover {
+  proved require @drills.has(sheet.drill) and crew_after(@entries) is not none
+
+  claim @files(old self, Entry.new(held_at, :drill(sheet))) and identical(@drills, old @drills)
+  claim every entry in @entries {
+    entry.at == held_at or any had in old @entries { had.at == entry.at }
+  }
+
+  claim identical(result, turnover_after(@entries, sheet.drill, @drills[sheet.drill]))
+
+  // It changes no crew, at any time, and no other drill's turnover.
+  claim identical(crew_after(@entries), crew_after(old @entries))
+  claim every at: Moment {
+    identical(crew_until(@entries, at), crew_until(old @entries, at))
+  }
+
+  claim every name, drill in @drills {
+    if name != sheet.drill {
+      identical(turnover_after(@entries, name, drill), turnover_after(old @entries, name, drill))
+    }
+  }
+
   place = @count_until(held_at)
   @checkpoints.retain(each => each.count <= place)
   @entries.insert(place, Entry.new(held_at, :drill(sheet)))
+  proof sheet_changes_no_crew(old @entries, @entries, place)
+  prove every name, drill in @drills {
+    if name != sheet.drill {
+      identical(turnover_after(@entries, name, drill), turnover_after(old @entries, name, drill))
+    }
+  } by {
+    sheet_changes_no_other_drill(old @entries, @entries, place, name, drill)
+  }
+
+  prove every each in @checkpoints {
+    identical(@entries[..each.count], (old @entries)[..each.count])
+  }
 
   name = sheet.drill
   start = @checkpoints.last_where(each => each.drill == name) else Checkpoint { drill: name }
@@ -59,8 +183,18 @@ pub fn History.add_late(edit self, held_at: Moment, sheet: Attendance) -> Turnov
 
 // Carries on from a checkpoint, to the end of the first `count` entries.
 fn History.replay(self, take start: Checkpoint, count: Size) -> Checkpoint {
+  proved require start.is_true_of(@entries, @drills) and start.count <= count <= @entries.size
+
+  claim result.is_true_of(@entries, @drills)
+  claim result.drill == old start.drill and result.count == count
+
   drill = @drills[start.drill]
-  for entry in @entries[start.count..count] {
+  for index in start.count..count {
+    invariant identical(start.crew, crew_after(@entries[..index]))
+    invariant identical(start.turnover, turnover_after(@entries[..index], start.drill, drill))
+
+    entry = @entries[index]
+    prove identical(@entries[..index + 1][..index], @entries[..index])
     follow(edit start.turnover, entry, start.drill, drill, start.crew)
     change(edit start.crew, entry)
   }
@@ -78,14 +212,25 @@ fn History.thin_checkpoints(edit self) {
 
 // The crew as it was after the events up to and including a time.
 pub fn History.crew_at(self, at: Moment) -> Crew {
+  claim identical(result, crew_until(@entries, at))
+
   count = @count_until(at)
+  proof crew_until_is_prefix(@entries, at, count)
   start = @checkpoints.last_where(each => each.count <= count)
   var crew = start?.crew else Crew.new()
-  for entry in @entries[(start?.count else 0)..count] { change(edit crew, entry) }
+  for index in (start?.count else 0)..count {
+    invariant identical(crew, crew_after(@entries[..index]))
+
+    change(edit crew, @entries[index])
+  }
+
   crew
 }
 
 fn History.count_until(self, at: Moment) -> Size {
+  claim result <= @entries.size
+  claim every index in 0..@entries.size { (index < result) == (@entries[index].at <= at) }
+
   @entries.partition_point(entry => entry.at <= at)
 }
 
@@ -103,5 +248,78 @@ fn follow(edit turnover: Turnover, entry: Entry, name: Name, drill: Drill, crew:
     :drill(sheet) if sheet.drill == name =>
       turnover.note_drill(drill, crew, sheet.attendees, entry.at)
     :drill(_) | :change(_) => {}
+  }
+}
+
+pub proof fn crew_until_is_latest(entries: [Entry], now: Moment) {
+  require every entry in entries { entry.at <= now }
+
+  claim every at: Moment {
+    if now <= at { identical(crew_until(entries, at), crew_after(entries)) }
+  }
+
+  prove every at: Moment {
+    if now <= at { identical(crew_until(entries, at), crew_after(entries)) }
+  } by {
+    crew_until_is_prefix(entries, at, entries.size)
+  }
+}
+
+proof fn crew_until_is_prefix(entries: [Entry], at: Moment, count: Int) {
+  require 0 <= count <= entries.size
+  require every index in 0..entries.size { (index < count) == (entries[index].at <= at) }
+
+  claim identical(crew_until(entries, at), crew_after(entries[..count]))
+
+  if entries.size > 0 {
+    crew_until_is_prefix(entries[..entries.size - 1], at, min(count, entries.size - 1))
+  }
+}
+
+// `after` is `before` with a drill's sheet put in at `place`.
+spec fn has_sheet_added(before: [Entry], after: [Entry], place: Int) -> Bool {
+  0 <= place <= before.size
+    and after.size == before.size + 1
+    and after[place].step is :drill(_)
+    and identical(after, before[..place] + [after[place]] + before[place..])
+}
+
+proof fn sheet_changes_no_crew(before: [Entry], after: [Entry], place: Int) {
+  require has_sheet_added(before, after, place)
+
+  claim identical(crew_after(after), crew_after(before))
+  claim every at: Moment { identical(crew_until(after, at), crew_until(before, at)) }
+
+  if place < before.size {
+    sheet_changes_no_crew(before[..before.size - 1], after[..before.size], place)
+  } else {
+    prove identical(after[..before.size], before)
+  }
+}
+
+proof fn sheet_changes_no_other_drill(
+  before: [Entry],
+  after: [Entry],
+  place: Int,
+  name: Name,
+  drill: Drill,
+) {
+  require has_sheet_added(before, after, place)
+  require crew_after(before) is not none
+  require after[place].step is :drill(sheet) and sheet.drill != name
+
+  claim identical(turnover_after(after, name, drill), turnover_after(before, name, drill))
+
+  if place < before.size {
+    sheet_changes_no_crew(before[..before.size - 1], after[..before.size], place)
+    sheet_changes_no_other_drill(
+      before[..before.size - 1],
+      after[..before.size],
+      place,
+      name,
+      drill,
+    )
+  } else {
+    prove identical(after[..before.size], before)
   }
 }
