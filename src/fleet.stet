@@ -5,7 +5,8 @@ pub module
 import ./crew { Crew }
 import ./events { Action, Attendance, Event, Posting, Refusal }
 import ./history {
-  Entry, History, crew_after, crew_until, crew_until_is_latest, followed, turnover_after,
+  Entry, History, absentee_has_missed, has_missed, crew_after, crew_until, crew_until_is_latest,
+  followed, turnover_after,
 }
 import ./plan { Flaw, Name, Plan }
 import ./readiness { Call, Due, Readiness, Standing, Tally, Vacancy }
@@ -603,6 +604,23 @@ spec fn Fleet.makes(self, call: Call, vessel: Name, name: Name, departure: Momen
     }
     :newcomer | :absentee => @turnover[(vessel, name)].makes(call, drill, crew, departure)
   }
+}
+
+// Nobody is said to have missed a drill unless they were aboard when it was held, and aren't on its
+// sheet. `readiness` and `obstacles` give no call that the rules don't make.
+pub proof fn absentees_have_missed_a_drill(
+  fleet: Fleet,
+  call: Call,
+  vessel: Name,
+  name: Name,
+  departure: Moment,
+) {
+  require fleet.plan.vessels.has(vessel) and fleet.plan.drills.has(name)
+  require fleet.makes(call, vessel, name, departure) and call.reason is :absentee
+
+  claim has_missed(fleet.history[vessel].entries, name, call.person)
+
+  absentee_has_missed(fleet.history[vessel].entries, name, fleet.plan.drills[name], call.person)
 }
 
 // Missing training is due at the departure. Training that lapses by the end of the lookahead is due

@@ -95,6 +95,17 @@ pub fn followed(
   turnover
 }
 
+// A person was aboard for one of these drills, and isn't on its sheet.
+pub spec fn has_missed(entries: [Entry], name: Name, person: Name) -> Bool {
+  any index in 0..entries.size {
+    entries[index].step is :drill(sheet)
+      and sheet.drill == name
+      and not sheet.attendees.has(person)
+      and crew_after(entries[..index]) is some(crew)
+      and crew.has(person)
+  }
+}
+
 // The entries are as they were, with one more after all those up to and including its time.
 pub spec fn History.files(self, before: History, entry: Entry) -> Bool {
   opaque
@@ -321,5 +332,19 @@ proof fn sheet_changes_no_other_drill(
     )
   } else {
     prove identical(after[..before.size], before)
+  }
+}
+
+pub proof fn absentee_has_missed(entries: [Entry], name: Name, drill: Drill, person: Name) {
+  require turnover_after(entries, name, drill) is some(turnover) and turnover.absentees.has(person)
+
+  claim has_missed(entries, name, person)
+
+  if entries.size > 0 {
+    earlier = entries[..entries.size - 1]
+    if turnover_after(earlier, name, drill) is some(before) and before.absentees.has(person) {
+      absentee_has_missed(earlier, name, drill, person)
+      prove every index in 0..earlier.size { identical(earlier[..index], entries[..index]) }
+    }
   }
 }
