@@ -861,7 +861,6 @@ fn Fleet.change_crew(edit self, vessel: Name, at: Moment, action: Action) {
     identical(@turnover[(vessel, name)], turnover_after(@history[vessel].entries, name, drill))
   } by {
     spec before = (old @turnover)[(vessel, name)]
-    prove identical(turnover_after((old @history)[vessel].entries, name, drill), before)
     prove identical(
       before,
       followed(before, Entry.new(at, action), name, drill, (old @crews)[vessel]),

@@ -141,7 +141,6 @@ pub fn History.add(edit self, at: Moment, action: Action) {
   }
 
   @entries.push(Entry.new(at, action))
-  prove identical(@entries[..@entries.size - 1], old @entries)
   proof crew_until_is_latest(@entries, at)
 }
 
@@ -268,12 +267,6 @@ pub proof fn crew_until_is_latest(entries: [Entry], now: Moment) {
   claim every at: Moment {
     if now <= at { identical(crew_until(entries, at), crew_after(entries)) }
   }
-
-  prove every at: Moment {
-    if now <= at { identical(crew_until(entries, at), crew_after(entries)) }
-  } by {
-    crew_until_is_prefix(entries, at, entries.size)
-  }
 }
 
 proof fn crew_until_is_prefix(entries: [Entry], at: Moment, count: Int) {
@@ -303,8 +296,6 @@ proof fn sheet_changes_no_crew(before: [Entry], after: [Entry], place: Int) {
 
   if place < before.size {
     sheet_changes_no_crew(before[..before.size - 1], after[..before.size], place)
-  } else {
-    prove identical(after[..before.size], before)
   }
 }
 
@@ -330,8 +321,6 @@ proof fn sheet_changes_no_other_drill(
       name,
       drill,
     )
-  } else {
-    prove identical(after[..before.size], before)
   }
 }
 
