@@ -1,8 +1,8 @@
 #!/usr/bin/env python3
 """Runs the built program on ten years of a fleet's log: 20 vessels, 40 aboard each, 8 sailings a day.
 
-It runs that log again with every drill's sheet entered two days late. Then it books the drills for a
-roster of 20,000 lines that carries on from there.
+It runs that log again with every drill's sheet entered two days late, and a copy of the first one
+ten years late. Then it books the drills for a roster of 20,000 lines that carries on from there.
 """
 import collections
 import datetime
@@ -65,6 +65,10 @@ with open("log") as log, open("late log", "w") as late_log:
             waiting.append({**event, "at": f"{entered}T08:00:00Z", "held": event["at"]})
         else:
             late_log.write(line)
+
+    crew = [f"{VESSELS[-1]} hand {number}" for number in range(CREW_SIZE)]
+    first = {"event": "drill", "drill": DRILLS[0], "held": "2017-01-01T08:00:00Z", "attendees": crew}
+    print(json.dumps({"at": start, "vessel": VESSELS[-1], **first}), file=late_log)
 
 late = subprocess.run([command[0], "plan", "late log", VESSELS[-1], "--at", start], capture_output=True, text=True)
 assert (late.returncode, late.stdout, late.stderr) == (1, result.stdout, ""), late
