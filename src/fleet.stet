@@ -5,8 +5,8 @@ pub module
 import ./crew { Crew }
 import ./events { Action, Attendance, Event, Posting, Refusal }
 import ./history {
-  Entry, History, absentee_has_missed, has_missed, crew_after, crew_until, crew_until_is_latest,
-  followed, turnover_after,
+  Entry, History, absentee_has_missed, crew_after, crew_until, crew_until_is_latest, followed,
+  has_missed, turnover_after,
 }
 import ./plan { Flaw, Name, Plan }
 import ./readiness { Call, Due, Readiness, Standing, Tally, Vacancy }
@@ -116,7 +116,7 @@ pub fn Fleet.record(edit self, event: Event) -> List<Name> fails Refusal {
 
   // An event is filed in its own vessel's history, at the time when it took place, after all those
   // up to and including that time. So a late sheet is just where it would have been on time. The
-  // claims below that leave it out apply to it there, since a replay takes the same steps.
+  // claims below that leave out late sheets hold of one there, since a replay takes the same steps.
   claim if succeeds {
     @files(old self, event.vessel, Entry.new(held_at, event.action))
   }
@@ -386,6 +386,7 @@ spec fn Fleet.crew_at_event(self, event: Event) -> Crew {
   crew
 }
 
+// The entry has gone into this vessel's history, and no other has changed.
 spec fn Fleet.files(self, before: Fleet, vessel: Name, entry: Entry) -> Bool {
   opaque
   every other, _ in @plan.vessels {
@@ -805,6 +806,7 @@ pub fn Fleet.vessel_of(self, person: Name) -> Name? {
 // A vessel's crew as it was after the events up to and including a time.
 fn Fleet.crew_at(self, vessel: Name, at: Moment) -> Crew { @history[vessel].crew_at(at) }
 
+// From the last event on, each vessel's crew is today's.
 proof fn Fleet.has_latest_crews(self, now: Moment) {
   require not (@latest is some(latest) and now < latest)
 

@@ -261,6 +261,8 @@ fn follow(edit turnover: Turnover, entry: Entry, name: Name, drill: Drill, crew:
   }
 }
 
+// The rest of this file is lemmas, each by induction on the entries.
+
 pub proof fn crew_until_is_latest(entries: [Entry], now: Moment) {
   require every entry in entries { entry.at <= now }
 
