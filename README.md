@@ -65,11 +65,21 @@ If a drill's sheet comes in late, `at` is when it's entered, and `held` is when 
 
     {"at": "2027-01-05T09:00:00Z", "vessel": "Skua", "event": "drill", "drill": "fire", "held": "2027-01-02T08:00:00Z", "attendees": ["Ann", "Bo"]}
 
+- Once it's in, every answer is what it would be had the sheet been entered on time: at `held`, after
+  every line up to and including that time. Sheets with the same `held` go in order of entry. So it
+  can bring a deadline forward, even into the past, or lift one that arose only for want of it.
 - Its training lapses one interval after `held`, even if that has passed. Anyone whose training
   lasts longer keeps that.
 - It counts for the attendees who were aboard at `held`, in the duties that they had then.
-- `at` keeps the line's place in the log, and an answer for an earlier time doesn't count it. It
-  counts for turnover, whose deadlines go by `at`.
+- **A crew change or a sailing at exactly `held` counts as before the drill,** since the log can't
+  say which came first. If the drill came first, give an earlier `held`.
+- `at` keeps the line's place in the log, and an answer for an earlier time doesn't count it. In a
+  roster, the sailings above it keep their verdicts and bookings.
+- The later it is, the longer it takes, since its vessel's events are replayed from `held` or
+  somewhat before. For a crew of 40 and 8 sailings a day, that's about 0.1 ms if it's two days late,
+  0.7 ms for a month, 6 ms for a year and 40 to 80 ms for ten years. So a ten-year log of 20
+  vessels, with 31,000 sheets, takes 7 seconds if each is two days late, 26 if each is a month late,
+  and about 20 minutes if they're all entered on the last day.
 - A `held` later than `at` is a bad line, even among a roster's skipped lines.
 
 ### A roster
@@ -148,29 +158,23 @@ they hold after any log.
   to and including that time. Its training runs from `held`. It never shortens anyone's training, on
   any vessel, and never keeps anyone in date beyond one interval after `held`. With no `held`, or
   one equal to `at`, the drill counts as held when it's entered.
+- **The order of events.** Each vessel's crew and turnover are exactly what its events leave, with
+  each late sheet moved to `held`, after every event up to and including that time. Sheets with the
+  same `held` stay in order of entry. The next three rules hold of the events in that order.
 - **Turnover.** Newcomers are exactly those aboard, whom the drill is for, who weren't in the crew
   when that vessel last held it. So someone who leaves and returns isn't new, unless it was held
   while they were away. That crew is everyone who was aboard, except newcomers who missed the drill
   and anyone who kept a deadline from a sailing.
 - **Grace periods.** One begins at the vessel's first sailing with turnover above the threshold, at
-  that sailing's time. No later sailing moves it, and only that vessel's sheet for that drill ends
-  it. Whoever turnover was calling as a newcomer at a sailing stays new and keeps that deadline,
+  that sailing's time. No later sailing moves it, and it ends only when that vessel holds that
+  drill. Whoever turnover was calling as a newcomer at a sailing stays new and keeps that deadline,
   even while they're ashore or out of the duty, until they attend that vessel's drill while it's for
   them.
-- **Absentees.** Whoever turnover is calling when a drill's sheet is entered, and who didn't attend,
-  becomes an absentee and keeps their deadline. Nothing removes it or puts it off, even while
-  they're ashore or out of the duty, until they attend that vessel's drill while it's for them. That
-  does clear it.
-- **Turnover with late sheets.** A late sheet can leave turnover stricter or looser than if it had
-  come on time. The three rules above are proved with these exceptions, and
-  [REVIEWS.md](REVIEWS.md) has examples.
-  - A late sheet ends a grace period even if that began after its drill. It doesn't start one for a
-    sailing that has already been made.
-  - Its absentees can include people who joined after the drill. If it's for the vessel's last
-    drill, they also include those whom turnover would be calling had the crew not changed since.
-  - If a later drill's sheet is already in, it makes nobody new. It also treats an attendee who was
-    ashore for that later drill as having missed this one. That can make them an absentee, which is
-    a known bug.
+- **Absentees.** Whoever turnover is calling when a drill is held, and who doesn't attend, becomes
+  an absentee and keeps their deadline. Nothing removes it or puts it off, even while they're ashore
+  or out of the duty, until they attend that vessel's drill while it's for them. That does clear it.
+  Nobody is called as an absentee unless they were aboard for one of that vessel's drills of that
+  kind, and aren't on its sheet.
 - **Sailing.** `may_sail()` is true exactly when the conditions at the top of this page hold.
 - **Who must attend.** `readiness` lists exactly these people under each drill, each with the right
   reason and deadline: the untrained, those whose training lapses by the end of the lookahead,
@@ -203,8 +207,8 @@ The proofs stop at these, which are only tested:
 - The order of a sailing's bookings, that none is listed twice, and the reasons and vacancies that a
   forecast gives. The same model checks these on random rosters. Another test acts on a whole
   forecast with a real fleet, and checks that each booking was needed and that they were enough.
-- That a fleet whose sheets came late ends with the training of one whose sheets didn't, on random
-  logs. The slow model checks logs and rosters with late sheets too.
+- That a fleet whose sheets came late gives the whole of each answer, in the same order, as one
+  whose sheets didn't, on random logs. The slow model checks logs and rosters with late sheets too.
 - A forecast's totals of bookings and stops, and the warnings that it returns, by examples.
 - Which reason a refusal gives, and which names are refused, by examples.
 - That another project can add the library and call it, by a script.
@@ -212,9 +216,9 @@ The proofs stop at these, which are only tested:
   roster, its text and its exit code. These are tested by examples.
 - Speed. A script runs ten years of 20 vessels (760,000 events), with and without a roster of 20,000
   lines, and with every sheet two days late, and checks the answers. Measured by hand, the log takes
-  the command 6 to 9 seconds and about 120 MB, of which 35 MB is past crew changes, kept for late
-  sheets. The roster, with 6,000 bookings, adds about 1 second and 40 MB. A late sheet takes longer
-  the more the crew has changed since, and about 2 ms if it's ten years late.
+  the command about 3.5 seconds and 250 MB, of which 165 MB is past events, kept for late sheets.
+  The roster, with 6,000 bookings, adds under a second and 60 MB. The cost of late sheets is
+  [above](#a-late-sheet).
 
 It isn't proved that no call panics. An index or a sum that the compiler can't show to be safe is
 checked at run time, as are the limits on a name or a number in the input. Time arithmetic, in the

@@ -1,5 +1,9 @@
 # Reviews
 
+Each review describes the program as it was then. Both bugs have since been fixed, and questions 1,
+2, 5, 6, 7 and 8 settled: a late sheet counts as if entered on time, and a second `--roster` or
+`--at` is refused. README.md gives question 3's limit.
+
 ## 2027-01-08, at cbc43af, after late sheets
 
 There's one bug, which stops a ferry that may sail. The program wasn't changed.
