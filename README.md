@@ -65,9 +65,10 @@ If a drill's sheet comes in late, `at` is when it's entered, and `held` is when 
 
     {"at": "2027-01-05T09:00:00Z", "vessel": "Skua", "event": "drill", "drill": "fire", "held": "2027-01-02T08:00:00Z", "attendees": ["Ann", "Bo"]}
 
-- Once it's in, every answer is what it would be had the sheet been entered on time: at `held`, after
-  every line up to and including that time. Sheets with the same `held` go in order of entry. So it
-  can bring a deadline forward, even into the past, or lift one that arose only for want of it.
+- Once it's in, every answer is what it would be had the sheet been entered on time: at `held`,
+  after every line up to and including that time. Sheets with the same `held` go in order of entry.
+  So it can bring a deadline forward, even into the past, or lift one that arose only for want of
+  it.
 - Its training lapses one interval after `held`, even if that has passed. Anyone whose training
   lasts longer keeps that.
 - It counts for the attendees who were aboard at `held`, in the duties that they had then.
