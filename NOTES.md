@@ -4,34 +4,30 @@
 None.
 
 ## Rules that must always hold
-They all go by the log in the order that rule 14 gives it.
+They all go by the log in the order that rule 7 gives it.
 
 1. A drill counts only for people who attended it while aboard, and only in the duties that they
-   held then. It never lets off someone who missed it, if it was for them or if turnover had
-   called them at a sailing.
-2. Swapping duties, or any other crew change, never gives anyone training or takes it away.
+   held then. It counts on another vessel only if that is a sister ship and the plan permits it.
+   Swapping duties, or any other crew change, never gives anyone training or takes it away.
+2. A drill never lets off someone who missed it, if it was for them or if turnover had called them
+   at a sailing. Nobody is said to have missed one unless they were aboard when it was held and
+   aren't on its sheet.
 3. Turnover is an exact count against the crew at the last drill, so someone who leaves and returns
    isn't new. That crew is everyone who was aboard, except newcomers who still owe the drill.
 4. A ferry is never cleared to sail with anyone aboard whose training is missing or has lapsed,
    with an overdue drill, or with an emergency duty unfilled. Otherwise, if it has a crew, it is
    cleared.
-5. A drill on another vessel counts only if that is a sister ship and the plan permits it.
-6. Calling at another port never puts a drill's deadline off.
-7. An event that is refused changes nothing.
-8. If a roster is followed and its drills are held as booked, every sailing asked about that isn't
-   shown as stopped passes the ordinary check as it leaves.
-9. No drill is booked for a sailing unless, with the earlier bookings held, that drill would stop
-   it.
-10. Looking ahead changes nothing: a planned or booked drill never counts in any answer about the
-    real fleet.
-11. Training from a late sheet never lasts beyond one interval after the drill was held.
-12. A late sheet never shortens anyone's training.
-13. A log and a roster with no `held` give the same answers as before there were late sheets.
-14. Once a late sheet is in, every answer is what it would be had the sheet been entered at `held`,
-    after every line up to and including that time. Sheets with the same `held` go in order of
-    entry. But for those ties, neither how late sheets came nor their order changes an answer.
-15. Nobody is said to have missed a drill unless they were aboard when it was held and aren't on its
-    sheet.
+5. Calling at another port never puts a drill's deadline off.
+6. An event that is refused changes nothing.
+7. Once a late sheet is in, every answer is what it would be had the sheet been entered at `held`,
+   after every line up to and including that time. Sheets with the same `held` go in order of
+   entry. So a late sheet never shortens anyone's training, and the training that it gives never
+   lasts beyond one interval after the drill was held.
+8. A roster's bookings are enough, and each is needed. If the roster is followed and they're held,
+   every sailing asked about that isn't shown as stopped passes the ordinary check as it leaves. No
+   drill is booked for a sailing unless, with the earlier bookings held, that drill would stop it.
+9. Looking ahead changes nothing: a planned or booked drill never counts in any answer about the
+   real fleet.
 
 ## Other rules that a user would notice
 - A deadline is exclusive. At exactly one interval after a drill, or at the end of a grace period,
