@@ -48,6 +48,24 @@ internal fn Event.check_held(self) fails Refusal {
   if @action is :drill(sheet) and sheet.held_at(@at) > @at { fail Refusal.held_after_entry }
 }
 
+// When an event took place, which for a late sheet is when its drill was held. Claims use this, and
+// the code uses `held_at`, so that a slip in one can't change both.
+internal spec fn Event.took_place_at(self) -> Moment {
+  if @action is :drill(sheet) and sheet.held is some(held) { held } else { @at }
+}
+
+internal spec fn Event.is_late(self) -> Bool { @took_place_at() < @at }
+internal spec fn Event.is_held_after_entry(self) -> Bool { @took_place_at() > @at }
+
+// A time is before the last event, if there has been one.
+internal spec fn is_too_early(at: Moment, latest: Moment?) -> Bool {
+  latest is some(last) and at < last
+}
+
+// Time arithmetic stops about 18,000 years from 1970, and at that last moment, adding a day changes
+// nothing. So a drill that's held then lapses at once, and no claim can say that it clears a ferry.
+internal spec fn is_before_end_of_time(at: Moment) -> Bool { at < at + 24h }
+
 pub type Refusal =
   | too_early(latest: Moment)
   | unknown_vessel(Name)

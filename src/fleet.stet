@@ -7,7 +7,7 @@ pub module
 part fleet/recording, fleet/answers
 
 import ./crew { Crew }
-import ./events { Action, Attendance, Event, Posting, Refusal }
+import ./events { Action, Attendance, Event, Posting, Refusal, is_before_end_of_time, is_too_early }
 import ./history {
   Entry, History, absentee_has_missed, crew_after, crew_until, crew_until_is_latest, followed,
   has_missed, turnover_after,

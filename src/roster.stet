@@ -2,7 +2,7 @@
 
 pub module
 
-import ./events { Attendance, Event, Refusal }
+import ./events { Attendance, Event, Refusal, is_before_end_of_time, is_too_early }
 import ./fleet { Fleet }
 import ./plan { Name }
 import ./readiness { Due, Readiness }
@@ -32,7 +32,7 @@ pub fn Forecast.new(take fleet: Fleet, start: Moment, vessel: Name? = none) -> F
     fails Refusal {
   claim fails
     == ((vessel is some(name) and not fleet.plan.vessels.has(name))
-      or (fleet.latest is some(latest) and start < latest))
+      or is_too_early(start, fleet.latest))
 
   // A forecast starts from the fleet as it is, with nothing counted or booked.
   claim if succeeds { identical(result, Forecast { fleet, start, vessel }) }
@@ -57,8 +57,7 @@ pub fn Forecast.follow(edit self, event: Event) -> List<Name> fails Refusal {
     == if is_counted {
       (old @fleet).accepts(event)
     } else {
-      not (old @latest is some(latest) and event.at < latest)
-        and not (event.action is :drill(sheet) and sheet.held is some(held) and held > event.at)
+      not is_too_early(event.at, old @latest) and not event.is_held_after_entry()
     }
 
   claim if fails { identical(self, old self) } else { @latest == event.at }
@@ -81,7 +80,7 @@ pub fn Forecast.follow(edit self, event: Event) -> List<Name> fails Refusal {
 
   // With its bookings held, it passes the ordinary check as it leaves, unless it's shown as
   // stopped.
-  claim if succeeds and is_judged and event.at < event.at + 24h {
+  claim if succeeds and is_judged and is_before_end_of_time(event.at) {
     @fleet.readiness(event.vessel, event.at).may_sail()
       == not @sailings[old @sailings.size..].any(sailing => sailing.is_stopped())
   }
@@ -179,7 +178,7 @@ fn Forecast.book(edit self, vessel: Name, at: Moment) {
       and identical(@fleet.crews, old @fleet.crews)
   }
 
-  claim if succeeds and at < at + 24h {
+  claim if succeeds and is_before_end_of_time(at) {
     every name, _ in @fleet.plan.drills { not @fleet.is_stopped_by(vessel, name, at) }
   }
 
@@ -204,7 +203,7 @@ fn hold(edit fleet: Fleet, bookings: [Booking], vessel: Name, at: Moment) {
   claim identical(fleet, after_drills(old fleet, bookings, vessel, at))
   claim identical(fleet.plan, old fleet.plan) and identical(fleet.crews, old fleet.crews)
   claim every name, _ in fleet.plan.drills {
-    if at < at + 24h {
+    if is_before_end_of_time(at) {
       fleet.is_stopped_by(vessel, name, at)
         == ((old fleet).is_stopped_by(vessel, name, at)
           and not bookings.any(booking => booking.due.drill == name))
@@ -216,7 +215,7 @@ fn hold(edit fleet: Fleet, bookings: [Booking], vessel: Name, at: Moment) {
     invariant identical(fleet, after_drills(old fleet, bookings[..index], vessel, at))
     invariant identical(fleet.plan, old fleet.plan) and identical(fleet.crews, old fleet.crews)
     invariant every name, _ in fleet.plan.drills {
-      if at < at + 24h {
+      if is_before_end_of_time(at) {
         fleet.is_stopped_by(vessel, name, at)
           == ((old fleet).is_stopped_by(vessel, name, at)
             and not bookings[..index].any(each => each.due.drill == name))

@@ -3,7 +3,7 @@ part of fleet
 
 // Judges a departure by the events so far, none of which may be later than it.
 pub fn Fleet.readiness(self, vessel: Name, departure: Moment) -> Readiness fails Refusal {
-  claim fails == (not @plan.vessels.has(vessel) or (@latest is some(latest) and departure < latest))
+  claim fails == (not @plan.vessels.has(vessel) or is_too_early(departure, @latest))
   claim if succeeds {
     result.may_sail()
       == (@is_manned(vessel) and every name, _ in @plan.drills {
@@ -72,7 +72,7 @@ pub fn Fleet.readiness(self, vessel: Name, departure: Moment) -> Readiness fails
 // What `readiness` says, less the calls that can wait until after the departure. It's much quicker,
 // since it doesn't work out when training that's in date will lapse.
 pub fn Fleet.obstacles(self, vessel: Name, departure: Moment) -> Readiness fails Refusal {
-  claim fails == (not @plan.vessels.has(vessel) or (@latest is some(latest) and departure < latest))
+  claim fails == (not @plan.vessels.has(vessel) or is_too_early(departure, @latest))
   claim if succeeds {
     result.vessel == vessel
       and result.departure == departure

@@ -8,9 +8,9 @@ part of fleet
 // it was held.
 pub fn Fleet.record(edit self, event: Event) -> List<Name> fails Refusal {
   // For a drill, these are when it was held and who was aboard then.
-  spec held_at = if event.action is :drill(sheet) { sheet.held else event.at } else { event.at }
+  spec held_at = event.took_place_at()
   spec crew_then = (old self).crew_at_event(event)
-  spec is_late = held_at < event.at
+  spec is_late = event.is_late()
 
   // An event is refused exactly when it doesn't fit the plan, the crews or the order of time.
   claim succeeds == (old self).accepts(event)
@@ -54,7 +54,7 @@ pub fn Fleet.record(edit self, event: Event) -> List<Name> fails Refusal {
   }
 
   // A sheet that's entered on time always counts from its entry.
-  claim if succeeds and event.action is :drill(sheet) and held_at == event.at {
+  claim if succeeds and event.action is :drill(sheet) and not is_late {
     every credit: Credit {
       if is_earned(credit, sheet, event.vessel, @crews[event.vessel]) {
         @training.latest.get(credit) == event.at
@@ -226,8 +226,8 @@ pub fn Fleet.record(edit self, event: Event) -> List<Name> fails Refusal {
   // ferry, short of the end of time.
   claim if succeeds
       and event.action is :drill(sheet)
-      and held_at == event.at
-      and event.at < event.at + 24h {
+      and not is_late
+      and is_before_end_of_time(event.at) {
     spec crew = @crews[event.vessel]
     if every person: Name {
       not crew.takes_part(@plan.drills[sheet.drill], person) or sheet.attendees.has(person)
@@ -270,7 +270,7 @@ pub fn Fleet.record(edit self, event: Event) -> List<Name> fails Refusal {
 
 pub spec fn Fleet.accepts(self, event: Event) -> Bool {
   vessel = @plan.vessels.get(event.vessel) else return false
-  if @latest is some(latest) and event.at < latest { return false }
+  if is_too_early(event.at, @latest) { return false }
 
   aboard = @crews[event.vessel].duties
   match event.action {
@@ -281,7 +281,7 @@ pub spec fn Fleet.accepts(self, event: Event) -> Bool {
     :leave(leaving) => aboard.has(leaving.person)
     :swap(pair) => aboard.has(pair.person) and aboard.has(pair.other)
     :drill(sheet) => @plan.drills.has(sheet.drill)
-      and not (sheet.held is some(held) and held > event.at)
+      and not event.is_held_after_entry()
       and any person in sheet.attendees { @crew_at_event(event).duties.has(person) }
     :sail => true
   }
@@ -290,11 +290,8 @@ pub spec fn Fleet.accepts(self, event: Event) -> Bool {
 // The crew when the next event took place, which is today's unless that's a late sheet.
 spec fn Fleet.crew_at_event(self, event: Event) -> Crew {
   crew = @crews.get(event.vessel) else return Crew.new()
-  if event.action is :drill(sheet) and sheet.held is some(held) and held < event.at {
-    return crew_until(@history[event.vessel].entries, held) else Crew.new()
-  }
-
-  crew
+  if not event.is_late() { return crew }
+  crew_until(@history[event.vessel].entries, event.took_place_at()) else Crew.new()
 }
 
 // The entry has gone into this vessel's history, and no other has changed.
@@ -349,7 +346,7 @@ fn Fleet.crew_at(self, vessel: Name, at: Moment) -> Crew { @history[vessel].crew
 
 // From the last event on, each vessel's crew is today's.
 proof fn Fleet.has_latest_crews(self, now: Moment) {
-  require not (@latest is some(latest) and now < latest)
+  require not is_too_early(now, @latest)
 
   claim every vessel, _ in @plan.vessels {
     every at: Moment {
@@ -371,7 +368,7 @@ proof fn Fleet.has_latest_crews(self, now: Moment) {
 }
 
 fn Fleet.change_crew(edit self, vessel: Name, at: Moment, action: Action) {
-  proved require @plan.vessels.has(vessel) and not (@latest is some(latest) and at < latest)
+  proved require @plan.vessels.has(vessel) and not is_too_early(at, @latest)
   proved require action is not :drill(_) | :sail
 
   claim succeeds == (old self).accepts(Event { at, vessel, action })
@@ -415,11 +412,11 @@ fn Fleet.check_duties(self, vessel: Name, posting: Posting) {
 }
 
 fn Fleet.hold_drill(edit self, vessel: Name, at: Moment, sheet: Attendance) -> List<Name> {
-  proved require @plan.vessels.has(vessel)
-  proved require sheet.held_at(at) <= at and not (@latest is some(latest) and at < latest)
-
   spec event = Event { at, vessel, action: :drill(sheet) }
-  spec entry = Entry.new(sheet.held else at, event.action)
+  proved require @plan.vessels.has(vessel) and not is_too_early(at, @latest)
+  proved require not event.is_held_after_entry()
+
+  spec entry = Entry.new(event.took_place_at(), event.action)
   claim succeeds == (old self).accepts(event)
   claim if fails { identical(self, old self) } else { @latest == at }
   claim identical(@plan, old @plan) and identical(@crews, old @crews)
@@ -456,7 +453,7 @@ fn Fleet.hold_drill(edit self, vessel: Name, at: Moment, sheet: Attendance) -> L
 }
 
 fn Fleet.sail(edit self, vessel: Name, at: Moment) {
-  proved require @plan.vessels.has(vessel) and not (@latest is some(latest) and at < latest)
+  proved require @plan.vessels.has(vessel) and not is_too_early(at, @latest)
 
   claim @latest == at
   claim identical(@plan, old @plan)
