@@ -1,10 +1,11 @@
 // The library's entry point. A Fleet folds events, in order of time, into the state of each vessel.
 //
-// fleet/recording.stet takes the events, and fleet/answers.stet answers questions about them.
+// fleet/recording.stet takes the events, and fleet/recording_rules.stet spells out the rules that
+// it's proved to keep. fleet/answers.stet answers questions about the vessels.
 
 pub module
 
-part fleet/recording, fleet/answers
+part fleet/recording, fleet/recording_rules, fleet/answers
 
 import ./crew { Crew }
 import ./events { Action, Attendance, Event, Posting, Refusal, is_before_end_of_time, is_too_early }

@@ -146,13 +146,13 @@ pub spec fn Turnover.continues(self, before: Turnover) -> Bool {
 }
 
 // When the grace period runs from, once the ferry has sailed with this crew at this time.
-pub spec fn Turnover.start_after_sailing(self, drill: Drill, crew: Crew, at: Moment) -> Moment? {
+spec fn Turnover.start_after_sailing(self, drill: Drill, crew: Crew, at: Moment) -> Moment? {
   if @first_sailing is none and @is_above_threshold(drill, crew) { at } else { @first_sailing }
 }
 
 // The deadline that a person keeps as a newcomer, once the ferry has sailed with this crew at this
 // time.
-pub spec fn Turnover.deadline_after_sailing(
+spec fn Turnover.deadline_after_sailing(
   self,
   person: Name,
   drill: Drill,
@@ -212,7 +212,7 @@ pub spec fn Turnover.holds_to(self, call: Call) -> Bool {
 }
 
 // The deadline that a person still has after a drill, or none if they're no absentee.
-pub spec fn Turnover.deadline_after_drill(
+spec fn Turnover.deadline_after_drill(
   self,
   person: Name,
   drill: Drill,
@@ -243,7 +243,7 @@ spec fn Turnover.earliest_deadline(
 
 // Whether a drill with these attendees leaves a person in the crew that turnover is counted
 // against.
-pub spec fn Turnover.is_settled_by(
+spec fn Turnover.is_settled_by(
   self,
   person: Name,
   drill: Drill,
@@ -254,19 +254,30 @@ pub spec fn Turnover.is_settled_by(
   crew.has(person) and not @is_newcomer(person, drill, crew) and not @sailed_with.has(person)
 }
 
-pub fn Turnover.note_drill(edit self, drill: Drill, crew: Crew, attendees: Set<Name>, at: Moment) {
-  claim every person: Name {
-    @crew_at_drill.has(person) == (old self).is_settled_by(person, drill, crew, attendees)
-  }
-
-  claim @first_sailing is none
-  claim every person: Name {
+pub spec fn Turnover.follows_drill(
+  self,
+  before: Turnover,
+  drill: Drill,
+  crew: Crew,
+  attendees: Set<Name>,
+  at: Moment,
+) -> Bool {
+  @first_sailing is none and every person: Name {
     spec is_drilled = attendees.has(person) and crew.takes_part(drill, person)
-    @sailed_with.get(person) == if is_drilled { none } else { (old @sailed_with).get(person) }
+    @crew_at_drill.has(person) == before.is_settled_by(person, drill, crew, attendees)
+      and @sailed_with.get(person)
+        == (if is_drilled { none } else { before.sailed_with.get(person) })
+      and @absentees.get(person) == before.deadline_after_drill(person, drill, crew, attendees, at)
   }
+}
 
-  claim every person: Name {
-    @absentees.get(person) == (old self).deadline_after_drill(person, drill, crew, attendees, at)
+pub fn Turnover.note_drill(edit self, drill: Drill, crew: Crew, attendees: Set<Name>, at: Moment) {
+  claim @follows_drill(old self, drill, crew, attendees, at)
+
+  // Someone stops being new only by being aboard for the drill, and attending it if it's for them.
+  claim every person in @crew_at_drill {
+    (old @crew_at_drill).has(person)
+      or (crew.has(person) and (attendees.has(person) or not crew.takes_part(drill, person)))
   }
 
   // A drill never lets off someone who missed it, or gives them longer.
