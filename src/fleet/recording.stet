@@ -58,29 +58,6 @@ pub fn Fleet.record(edit self, event: Event) -> List<Name> fails Refusal {
 // A vessel's crew as it was after the events up to and including a time.
 fn Fleet.crew_at(self, vessel: Name, at: Moment) -> Crew { @history[vessel].crew_at(at) }
 
-// From the last event on, each vessel's crew is today's.
-proof fn Fleet.has_latest_crews(self, now: Moment) {
-  require not is_too_early(now, @latest)
-
-  claim every vessel, _ in @plan.vessels {
-    every at: Moment {
-      if now <= at {
-        identical(crew_until(@history[vessel].entries, at), @crews[vessel])
-      }
-    }
-  }
-
-  prove every vessel, _ in @plan.vessels {
-    every at: Moment {
-      if now <= at {
-        identical(crew_until(@history[vessel].entries, at), @crews[vessel])
-      }
-    }
-  } by {
-    crew_until_is_latest(@history[vessel].entries, now)
-  }
-}
-
 fn Fleet.change_crew(edit self, vessel: Name, at: Moment, action: Action) {
   proved require @plan.vessels.has(vessel) and not is_too_early(at, @latest)
   proved require action is not :drill(_) | :sail
@@ -95,6 +72,7 @@ fn Fleet.change_crew(edit self, vessel: Name, at: Moment, action: Action) {
   claim if succeeds { @keeps_past_crews(old self, at) }
 
   proof @has_latest_crews(at)
+  proof @replays_one_more(vessel, Entry.new(at, action))
   if action is :join(posting) and @vessel_of(posting.person) is some(other) {
     fail Refusal.already_aboard(posting.person, other)
   }
@@ -106,16 +84,6 @@ fn Fleet.change_crew(edit self, vessel: Name, at: Moment, action: Action) {
   if action is :join(posting) | :assign(posting) { @check_duties(vessel, posting) }
   @crews[vessel].apply(action)
   @history[vessel].add(at, action)
-  prove every name, drill in @plan.drills {
-    identical(@turnover[(vessel, name)], turnover_after(@history[vessel].entries, name, drill))
-  } by {
-    spec before = (old @turnover)[(vessel, name)]
-    prove identical(
-      before,
-      followed(before, Entry.new(at, action), name, drill, (old @crews)[vessel]),
-    )
-  }
-
   @latest = at
 }
 
@@ -143,6 +111,7 @@ fn Fleet.hold_drill(edit self, vessel: Name, at: Moment, sheet: Attendance) -> L
   claim if succeeds and not event.is_late() { @holds_to_missed_calls(old self, event) }
 
   proof @has_latest_crews(at)
+  proof @replays_one_more(vessel, entry)
   if not @plan.drills.has(sheet.drill) { fail Refusal.unknown_drill(sheet.drill) }
   held_at = sheet.held_at(at)
   crew = if held_at < at { @crew_at(vessel, held_at) } else { @crews[vessel] }
@@ -157,16 +126,6 @@ fn Fleet.hold_drill(edit self, vessel: Name, at: Moment, sheet: Attendance) -> L
   } else {
     @turnover[key].note_drill(@plan.drills[sheet.drill], crew, sheet.attendees, at)
     @history[vessel].add(at, :drill(sheet))
-    prove every name, drill in @plan.drills {
-      identical(@turnover[(vessel, name)], turnover_after(@history[vessel].entries, name, drill))
-    } by {
-      spec before = (old @turnover)[(vessel, name)]
-      prove identical(turnover_after((old @history)[vessel].entries, name, drill), before)
-      prove identical(
-        @turnover[(vessel, name)],
-        followed(before, Entry.new(at, :drill(sheet)), name, drill, @crews[vessel]),
-      )
-    }
   }
 
   sheet.attendees.keys().filter(person => not crew.has(person))
@@ -175,45 +134,30 @@ fn Fleet.hold_drill(edit self, vessel: Name, at: Moment, sheet: Attendance) -> L
 fn Fleet.sail(edit self, vessel: Name, at: Moment) {
   proved require @plan.vessels.has(vessel) and not is_too_early(at, @latest)
 
+  spec event = Event { at, vessel, action: :sail }
+  spec entry = Entry.new(at, :sail)
   claim @latest == at
   claim identical(@plan, old @plan)
     and identical(@crews, old @crews)
     and identical(@training, old @training)
-  claim @files(old self, vessel, Entry.new(at, :sail))
+  claim @files(old self, vessel, entry)
   claim @keeps_past_crews(old self, at)
-  claim every key, before in old @turnover {
-    @turnover.get(key) is some(after)
-      and after.continues(before)
-      and (key.0 == vessel or identical(after, before))
-  }
-
-  claim every other, _ in @plan.vessels {
-    every name, drill in @plan.drills {
-      spec before = (old @turnover)[(other, name)]
-      spec after = @turnover[(other, name)]
-      if other == vessel {
-        after.follows_sailing(before, drill, @crews[vessel], at)
-      } else {
-        identical(after, before)
-      }
-    }
-  }
+  claim @keeps_other_turnover(old self, event)
+  claim @starts_grace_on_sailing(old self, event)
+  claim @keeps_absentees(old self, event)
 
   proof @has_latest_crews(at)
+  proof @replays_one_more(vessel, entry)
+  spec entries = @history[vessel].entries + [entry]
   for name, drill in @plan.drills {
-    invariant every other, _ in @plan.vessels {
-      every each_name, each_drill in @plan.drills {
-        spec before = (old @turnover)[(other, each_name)]
-        spec after = @turnover[(other, each_name)]
-        if other == vessel and not _rest.has(each_name) {
-          after.follows_sailing(before, each_drill, @crews[vessel], at)
-            and identical(
-              after,
-              followed(before, Entry.new(at, :sail), each_name, each_drill, @crews[vessel]),
-            )
-        } else {
-          identical(after, before)
-        }
+    invariant every each_name, each_drill in @plan.drills {
+      spec before = (old @turnover)[(vessel, each_name)]
+      spec after = @turnover[(vessel, each_name)]
+      if _rest.has(each_name) {
+        identical(after, before)
+      } else {
+        after.follows_sailing(before, each_drill, @crews[vessel], at)
+          and identical(after, turnover_after(entries, each_name, each_drill))
       }
     }
 
@@ -227,17 +171,41 @@ fn Fleet.sail(edit self, vessel: Name, at: Moment) {
   }
 
   @history[vessel].add(at, :sail)
-  prove identical(crew_after((old @history)[vessel].entries), @crews[vessel])
-  prove every name, drill in @plan.drills {
-    identical(@turnover[(vessel, name)], turnover_after(@history[vessel].entries, name, drill))
-  } by {
-    spec before = (old @turnover)[(vessel, name)]
-    prove identical(turnover_after((old @history)[vessel].entries, name, drill), before)
-    prove identical(
-      @turnover[(vessel, name)],
-      followed(before, Entry.new(at, :sail), name, drill, @crews[vessel]),
-    )
+  @latest = at
+}
+
+// From the last event on, each vessel's crew is today's.
+proof fn Fleet.has_latest_crews(self, now: Moment) {
+  require not is_too_early(now, @latest)
+
+  claim every vessel, _ in @plan.vessels {
+    every at: Moment {
+      if now <= at {
+        identical(crew_until(@history[vessel].entries, at), @crews[vessel])
+      }
+    }
   }
 
-  @latest = at
+  prove every vessel, _ in @plan.vessels {
+    every at: Moment {
+      if now <= at {
+        identical(crew_until(@history[vessel].entries, at), @crews[vessel])
+      }
+    }
+  } by {
+    crew_until_is_latest(@history[vessel].entries, now)
+  }
+}
+
+// To replay a vessel's history with one more entry at its end is to bring today's turnover past
+// that entry. So an event that's entered on time needs no replay.
+proof fn Fleet.replays_one_more(self, vessel: Name, entry: Entry) {
+  require @plan.vessels.has(vessel)
+
+  claim every name, drill in @plan.drills {
+    identical(
+      turnover_after(@history[vessel].entries + [entry], name, drill),
+      followed(@turnover[(vessel, name)], entry, name, drill, @crews[vessel]),
+    )
+  }
 }
