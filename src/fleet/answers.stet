@@ -1,15 +1,17 @@
 // What a fleet says of a vessel: whether it may sail, which drills are due, and who is trained.
 part of fleet
 
+// Which calls an answer lists: all that the rules make, or only those that stop the ferry because
+// their deadlines have come.
+type Listing = all_calls | stopping_calls
+
 // Judges a departure by the events so far, none of which may be later than it.
 pub fn Fleet.readiness(self, vessel: Name, departure: Moment) -> Readiness fails Refusal {
   claim fails == (not @plan.vessels.has(vessel) or is_too_early(departure, @latest))
   claim if succeeds {
     result.may_sail()
-      == (@is_manned(vessel) and every name, _ in @plan.drills {
-        @is_drilled(vessel, name, departure)
-          and not @is_overdue_by_turnover(vessel, name, departure)
-      })
+      == (@is_manned(vessel)
+        and every name, _ in @plan.drills { not @is_stopped_by(vessel, name, departure) })
   }
 
   // The answer is for this departure. It lists every call that the rules make, and no other, under
@@ -52,21 +54,13 @@ pub fn Fleet.readiness(self, vessel: Name, departure: Moment) -> Readiness fails
       every later: Moment {
         if departure <= later <= departure + 1h * @plan.lookahead_hours
             and every due in result.due { due.drill != name } {
-          @is_drilled(vessel, name, later) and not @is_overdue_by_turnover(vessel, name, later)
+          not @is_stopped_by(vessel, name, later)
         }
       }
     }
   }
 
-  @check_vessel_and_time(vessel, departure)
-  due = @plan.drills.keys().map(name => @due(vessel, name, departure))
-  Readiness {
-    vessel,
-    departure,
-    crew_size: @crews[vessel].duties.size,
-    vacancies: @vacancies(vessel),
-    due: due.filter(each => not each.calls.is_empty()),
-  }
+  @judge(vessel, departure, :all_calls)
 }
 
 // What `readiness` says, less the calls that can wait until after the departure. It's much quicker,
@@ -111,129 +105,24 @@ pub fn Fleet.obstacles(self, vessel: Name, departure: Moment) -> Readiness fails
     }
   }
 
+  @judge(vessel, departure, :stopping_calls)
+}
+
+fn Fleet.judge(self, vessel: Name, departure: Moment, listing: Listing) -> Readiness {
+  claim if succeeds {
+    every name, _ in @plan.drills {
+      if @due(vessel, name, departure, listing) is some(due) { result.due.has(due) }
+    }
+  }
+
   @check_vessel_and_time(vessel, departure)
   Readiness {
     vessel,
     departure,
     crew_size: @crews[vessel].duties.size,
     vacancies: @vacancies(vessel),
-    due: @plan.drills.keys().filter_map(name => @due_now(vessel, name, departure)),
+    due: @plan.drills.keys().filter_map(name => @due(vessel, name, departure, listing)),
   }
-}
-
-fn Fleet.due_now(self, vessel: Name, name: Name, departure: Moment) -> Due? {
-  proved require @plan.vessels.has(vessel) and @plan.drills.has(name)
-
-  claim (result is not none) == @is_stopped_by(vessel, name, departure)
-  claim if result is some(due) {
-    due.drill == name
-      and due.is_due_by(departure)
-      and due.turnover == @turnover[(vessel, name)].tally(@plan.drills[name], @crews[vessel])
-      and every call: Call {
-        due.calls.has(call)
-          == (@makes(call, vessel, name, departure) and call.deadline <= departure)
-      }
-  }
-
-  turnover = @turnover[(vessel, name)]
-  drill = @plan.drills[name]
-  crew = @crews[vessel]
-  calls = @training_calls_now(vessel, name, departure)
-    + turnover.calls(drill, crew, departure).filter(call => call.deadline <= departure)
-  if calls.is_empty() { return none }
-  Due { drill: name, calls, turnover: turnover.tally(drill, crew) }
-}
-
-fn Fleet.training_calls_now(self, vessel: Name, name: Name, departure: Moment) -> List<Call> {
-  proved require @plan.vessels.has(vessel)
-
-  claim result.is_empty() == @is_drilled(vessel, name, departure)
-  claim every call: Call {
-    result.has(call)
-      == (call.reason is :untrained(_) | :lapse(_)
-        and @makes(call, vessel, name, departure)
-        and call.deadline <= departure)
-  }
-
-  drill = @plan.drills[name]
-  credits_needed(name, drill, vessel, @crews[vessel]).filter_map(wanted => {
-    if @training.covers(@plan, drill, wanted, departure) { return none }
-    @training_call(wanted, departure)
-  })
-}
-
-// Whether the rules make this call to a drill, for a departure at this time.
-spec fn Fleet.makes(self, call: Call, vessel: Name, name: Name, departure: Moment) -> Bool {
-  drill = @plan.drills[name]
-  crew = @crews[vessel]
-  match call.reason {
-    :untrained(role) | :lapse(role) => {
-      wanted = Credit { person: call.person, drill: name, role, vessel }
-      is_needed(wanted, name, drill, vessel, crew) and @makes_for_training(call, wanted, departure)
-    }
-    :newcomer | :absentee => @turnover[(vessel, name)].makes(call, drill, crew, departure)
-  }
-}
-
-// Nobody is said to have missed a drill unless they were aboard when it was held, and aren't on its
-// sheet. `readiness` and `obstacles` give no call that the rules don't make.
-pub proof fn absentees_have_missed_a_drill(
-  fleet: Fleet,
-  call: Call,
-  vessel: Name,
-  name: Name,
-  departure: Moment,
-) {
-  require fleet.plan.vessels.has(vessel) and fleet.plan.drills.has(name)
-  require fleet.makes(call, vessel, name, departure) and call.reason is :absentee
-
-  claim has_missed(fleet.history[vessel].entries, name, call.person)
-
-  absentee_has_missed(fleet.history[vessel].entries, name, fleet.plan.drills[name], call.person)
-}
-
-// Missing training is due at the departure. Training that lapses by the end of the lookahead is due
-// when it lapses.
-spec fn Fleet.makes_for_training(self, call: Call, wanted: Credit, departure: Moment) -> Bool {
-  drill = @plan.drills[wanted.drill]
-  call.person == wanted.person and match call.reason {
-    :untrained(role) => role == wanted.role
-      and not @training.is_trained(@plan, drill, wanted)
-      and call.deadline == departure
-    :lapse(role) => role == wanted.role
-      and @training.ends_at(@plan, drill, wanted, call.deadline)
-      and call.deadline <= departure + 1h * @plan.lookahead_hours
-    :newcomer | :absentee => false
-  }
-}
-
-// The vessel has a crew, and enough of them hold each emergency duty.
-pub spec fn Fleet.is_manned(self, vessel: Name) -> Bool {
-  crew = @crews[vessel]
-  crew.duties.size > 0
-    and every duty, needed in @plan.vessels[vessel].duties { crew.count_holders(duty) >= needed }
-}
-
-// The ordinary check wouldn't let the vessel leave at this time, on account of this drill.
-pub spec fn Fleet.is_stopped_by(self, vessel: Name, name: Name, at: Moment) -> Bool {
-  not @is_drilled(vessel, name, at) or @is_overdue_by_turnover(vessel, name, at)
-}
-
-// Everyone aboard is in date for a drill, in each role that it asks of them.
-spec fn Fleet.is_drilled(self, vessel: Name, name: Name, at: Moment) -> Bool {
-  drill = @plan.drills[name]
-  every wanted: Credit {
-    if is_needed(wanted, name, drill, vessel, @crews[vessel]) {
-      @training.is_in_date(@plan, drill, wanted, at)
-    }
-  }
-}
-
-spec fn Fleet.is_vacancy(self, vacancy: Vacancy, vessel: Name) -> Bool {
-  @plan.vessels[vessel].duties.get(vacancy.duty) is some(needed)
-    and vacancy.needed == needed
-    and vacancy.holders == @crews[vessel].count_holders(vacancy.duty)
-    and vacancy.holders < needed
 }
 
 fn Fleet.vacancies(self, vessel: Name) -> List<Vacancy> {
@@ -245,48 +134,70 @@ fn Fleet.vacancies(self, vessel: Name) -> List<Vacancy> {
   })
 }
 
-spec fn Fleet.is_overdue_by_turnover(self, vessel: Name, name: Name, at: Moment) -> Bool {
-  @turnover[(vessel, name)].is_overdue(@plan.drills[name], @crews[vessel], at)
-}
+// Returns none if the drill has no call to list.
+fn Fleet.due(self, vessel: Name, name: Name, departure: Moment, listing: Listing) -> Due? {
+  proved require @plan.vessels.has(vessel) and @plan.drills.has(name)
 
-fn Fleet.due(self, vessel: Name, name: Name, departure: Moment) -> Due {
-  claim result.is_due_by(departure)
-    == (not @is_drilled(vessel, name, departure)
-      or @is_overdue_by_turnover(vessel, name, departure))
-  claim result.drill == name
-  claim result.turnover == @turnover[(vessel, name)].tally(@plan.drills[name], @crews[vessel])
-  claim every later: Moment {
-    if result.calls.is_empty() and later <= departure + 1h * @plan.lookahead_hours {
-      @is_drilled(vessel, name, later) and not @is_overdue_by_turnover(vessel, name, later)
-    }
+  claim (result is some(due) and due.is_due_by(departure))
+    == @is_stopped_by(vessel, name, departure)
+  claim every call: Call {
+    (result is some(due) and due.calls.has(call)) == @lists(call, vessel, name, departure, listing)
   }
 
-  claim every call: Call {
-    result.calls.has(call) == @makes(call, vessel, name, departure)
+  claim if result is some(due) {
+    due.drill == name
+      and due.calls.size > 0
+      and due.turnover == @turnover[(vessel, name)].tally(@plan.drills[name], @crews[vessel])
+      and (listing is :all_calls or due.is_due_by(departure))
+  }
+
+  claim if listing is :all_calls and result is none {
+    every later: Moment {
+      if later <= departure + 1h * @plan.lookahead_hours { not @is_stopped_by(vessel, name, later) }
+    }
   }
 
   turnover = @turnover[(vessel, name)]
   drill = @plan.drills[name]
   crew = @crews[vessel]
-  calls = @training_calls(vessel, name, departure) + turnover.calls(drill, crew, departure)
+  var turnover_calls = turnover.calls(drill, crew, departure)
+  if listing is :stopping_calls { turnover_calls.retain(call => call.deadline <= departure) }
+  calls = @training_calls(vessel, name, departure, listing) + turnover_calls
+  if calls.is_empty() { return none }
   Due { drill: name, calls, turnover: turnover.tally(drill, crew) }
 }
 
-fn Fleet.training_calls(self, vessel: Name, name: Name, departure: Moment) -> List<Call> {
+fn Fleet.training_calls(
+  self,
+  vessel: Name,
+  name: Name,
+  departure: Moment,
+  listing: Listing,
+) -> List<Call> {
+  proved require @plan.vessels.has(vessel)
+
   claim result.all(call => call.deadline > departure) == @is_drilled(vessel, name, departure)
   claim every call: Call {
     result.has(call)
-      == (call.reason is :untrained(_) | :lapse(_) and @makes(call, vessel, name, departure))
+      == (call.reason is :untrained(_) | :lapse(_)
+        and @lists(call, vessel, name, departure, listing))
   }
 
-  claim every later: Moment {
-    if result.is_empty() and later <= departure + 1h * @plan.lookahead_hours {
-      @is_drilled(vessel, name, later)
+  claim if listing is :all_calls and result.is_empty() {
+    every later: Moment {
+      if later <= departure + 1h * @plan.lookahead_hours { @is_drilled(vessel, name, later) }
     }
   }
 
-  needed = credits_needed(name, @plan.drills[name], vessel, @crews[vessel])
-  needed.filter_map(wanted => @training_call(wanted, departure))
+  drill = @plan.drills[name]
+  credits_needed(name, drill, vessel, @crews[vessel]).filter_map(wanted => {
+    // Someone who is in date can't stop the ferry, and `covers` is the quick way to tell.
+    if listing is :stopping_calls and @training.covers(@plan, drill, wanted, departure) {
+      return none
+    }
+
+    @training_call(wanted, departure)
+  })
 }
 
 fn Fleet.training_call(self, wanted: Credit, departure: Moment) -> Call? {
@@ -336,16 +247,6 @@ fn Fleet.drill_standings(self, vessel: Name, name: Name) -> List<Standing> {
   })
 }
 
-// Someone aboard needs this training, and it lapses when the standing says, or they've had none.
-spec fn Fleet.is_standing(self, standing: Standing, vessel: Name) -> Bool {
-  drill = @plan.drills.get(standing.drill) else return false
-  wanted = Credit { person: standing.person, drill: standing.drill, role: standing.role, vessel }
-  is_needed(wanted, standing.drill, drill, vessel, @crews[vessel]) and match standing.lapses_at {
-    none => not @training.is_trained(@plan, drill, wanted)
-    some(end) => @training.ends_at(@plan, drill, wanted, end)
-  }
-}
-
 // Who is new to a vessel since it last held a drill, whether or not that makes the drill due.
 pub fn Fleet.tally(self, vessel: Name, drill: Name) -> Tally fails Refusal {
   claim succeeds == (@plan.vessels.has(vessel) and @plan.drills.has(drill))
@@ -356,4 +257,106 @@ pub fn Fleet.tally(self, vessel: Name, drill: Name) -> Tally fails Refusal {
   if not @plan.vessels.has(vessel) { fail Refusal.unknown_vessel(vessel) }
   if not @plan.drills.has(drill) { fail Refusal.unknown_drill(drill) }
   @turnover[(vessel, drill)].tally(@plan.drills[drill], @crews[vessel])
+}
+
+// Nobody is said to have missed a drill unless they were aboard when it was held, and aren't on its
+// sheet. `readiness` and `obstacles` give no call that the rules don't make.
+pub proof fn absentees_have_missed_a_drill(
+  fleet: Fleet,
+  call: Call,
+  vessel: Name,
+  name: Name,
+  departure: Moment,
+) {
+  require fleet.plan.vessels.has(vessel) and fleet.plan.drills.has(name)
+  require fleet.makes(call, vessel, name, departure) and call.reason is :absentee
+
+  claim has_missed(fleet.history[vessel].entries, name, call.person)
+
+  absentee_has_missed(fleet.history[vessel].entries, name, fleet.plan.drills[name], call.person)
+}
+
+// The rest of this file is the words that the claims above use.
+
+// Whether this call is one that the rules make, and of the kind that's being listed.
+spec fn Fleet.lists(
+  self,
+  call: Call,
+  vessel: Name,
+  name: Name,
+  departure: Moment,
+  listing: Listing,
+) -> Bool {
+  @makes(call, vessel, name, departure) and (listing is :all_calls or call.deadline <= departure)
+}
+
+// Whether the rules make this call to a drill, for a departure at this time.
+spec fn Fleet.makes(self, call: Call, vessel: Name, name: Name, departure: Moment) -> Bool {
+  drill = @plan.drills[name]
+  crew = @crews[vessel]
+  match call.reason {
+    :untrained(role) | :lapse(role) => {
+      wanted = Credit { person: call.person, drill: name, role, vessel }
+      is_needed(wanted, name, drill, vessel, crew) and @makes_for_training(call, wanted, departure)
+    }
+    :newcomer | :absentee => @turnover[(vessel, name)].makes(call, drill, crew, departure)
+  }
+}
+
+// Missing training is due at the departure. Training that lapses by the end of the lookahead is due
+// when it lapses.
+spec fn Fleet.makes_for_training(self, call: Call, wanted: Credit, departure: Moment) -> Bool {
+  drill = @plan.drills[wanted.drill]
+  call.person == wanted.person and match call.reason {
+    :untrained(role) => role == wanted.role
+      and not @training.is_trained(@plan, drill, wanted)
+      and call.deadline == departure
+    :lapse(role) => role == wanted.role
+      and @training.ends_at(@plan, drill, wanted, call.deadline)
+      and call.deadline <= departure + 1h * @plan.lookahead_hours
+    :newcomer | :absentee => false
+  }
+}
+
+// The vessel has a crew, and enough of them hold each emergency duty.
+pub spec fn Fleet.is_manned(self, vessel: Name) -> Bool {
+  crew = @crews[vessel]
+  crew.duties.size > 0
+    and every duty, needed in @plan.vessels[vessel].duties { crew.count_holders(duty) >= needed }
+}
+
+// The ordinary check wouldn't let the vessel leave at this time, on account of this drill.
+pub spec fn Fleet.is_stopped_by(self, vessel: Name, name: Name, at: Moment) -> Bool {
+  not @is_drilled(vessel, name, at) or @is_overdue_by_turnover(vessel, name, at)
+}
+
+// Everyone aboard is in date for a drill, in each role that it asks of them.
+spec fn Fleet.is_drilled(self, vessel: Name, name: Name, at: Moment) -> Bool {
+  drill = @plan.drills[name]
+  every wanted: Credit {
+    if is_needed(wanted, name, drill, vessel, @crews[vessel]) {
+      @training.is_in_date(@plan, drill, wanted, at)
+    }
+  }
+}
+
+spec fn Fleet.is_vacancy(self, vacancy: Vacancy, vessel: Name) -> Bool {
+  @plan.vessels[vessel].duties.get(vacancy.duty) is some(needed)
+    and vacancy.needed == needed
+    and vacancy.holders == @crews[vessel].count_holders(vacancy.duty)
+    and vacancy.holders < needed
+}
+
+spec fn Fleet.is_overdue_by_turnover(self, vessel: Name, name: Name, at: Moment) -> Bool {
+  @turnover[(vessel, name)].is_overdue(@plan.drills[name], @crews[vessel], at)
+}
+
+// Someone aboard needs this training, and it lapses when the standing says, or they've had none.
+spec fn Fleet.is_standing(self, standing: Standing, vessel: Name) -> Bool {
+  drill = @plan.drills.get(standing.drill) else return false
+  wanted = Credit { person: standing.person, drill: standing.drill, role: standing.role, vessel }
+  is_needed(wanted, standing.drill, drill, vessel, @crews[vessel]) and match standing.lapses_at {
+    none => not @training.is_trained(@plan, drill, wanted)
+    some(end) => @training.ends_at(@plan, drill, wanted, end)
+  }
 }
