@@ -16,7 +16,7 @@ import ./history {
 import ./plan { Flaw, Name, Plan }
 import ./readiness { Call, Due, Readiness, Standing, Tally, Vacancy }
 import ./training { Credit, Training, credits_needed, is_earned, is_needed }
-import ./turnover { Turnover }
+import ./turnover { Turnover, attends_in_role }
 
 pub type Fleet {
   pub readonly plan: Plan,

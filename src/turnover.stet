@@ -20,20 +20,25 @@ pub type Turnover {
 
 pub fn Turnover.new() -> Turnover { Turnover {} }
 
+// A newcomer is someone aboard now, whom the drill is for, who wasn't in the last one's crew.
 pub spec fn Turnover.is_newcomer(self, person: Name, drill: Drill, crew: Crew) -> Bool {
   crew.takes_part(drill, person) and not @crew_at_drill.has(person)
 }
 
+// A person is on a drill's sheet while they're aboard and it's for them. Only that clears a
+// newcomer or an absentee.
+pub spec fn attends_in_role(person: Name, drill: Drill, crew: Crew, attendees: Set<Name>) -> Bool {
+  attendees.has(person) and crew.takes_part(drill, person)
+}
+
 pub fn Turnover.tally(self, drill: Drill, crew: Crew) -> Tally {
-  // A newcomer is someone aboard now, whom the drill is for, who wasn't in the last one's crew.
   claim every person: Name {
-    result.newcomers.has(person)
-      == (crew.takes_part(drill, person) and not @crew_at_drill.has(person))
+    result.newcomers.has(person) == @is_newcomer(person, drill, crew)
   }
 
+  claim result.newcomers.size
+    == crew.duties.keys().count(person => @is_newcomer(person, drill, crew))
   claim result.out_of == crew.duties.keys().count(person => crew.takes_part(drill, person))
-  claim result.newcomers.size == crew.duties.keys()
-    .count(person => crew.takes_part(drill, person) and not @crew_at_drill.has(person))
 
   aboard = crew.duties.keys()
   Tally {
@@ -75,21 +80,25 @@ spec fn Turnover.is_above_threshold(self, drill: Drill, crew: Crew) -> Bool {
   rule = drill.turnover else return false
   aboard = crew.duties.keys()
   all = aboard.count(person => crew.takes_part(drill, person))
-  new = aboard.count(person => crew.takes_part(drill, person) and not @crew_at_drill.has(person))
+  new = aboard.count(person => @is_newcomer(person, drill, crew))
   match rule.above {
     :percent(percent) => new * 100 > percent * all
     :people(people) => new > people
   }
 }
 
+spec fn Turnover.is_called_as_newcomer(self, person: Name, drill: Drill, crew: Crew) -> Bool {
+  @is_newcomer(person, drill, crew) and @is_above_threshold(drill, crew)
+}
+
 // Whether turnover makes this call for a departure at this time.
 pub spec fn Turnover.makes(self, call: Call, drill: Drill, crew: Crew, departure: Moment) -> Bool {
-  crew.takes_part(drill, call.person) and match call.reason {
-    :newcomer => not @crew_at_drill.has(call.person)
-      and @is_above_threshold(drill, crew)
+  match call.reason {
+    :newcomer => @is_called_as_newcomer(call.person, drill, crew)
       and drill.turnover is some(rule)
       and call.deadline == @end_of_grace(call.person, rule, departure)
-    :absentee => @absentees.get(call.person) == call.deadline
+    :absentee =>
+      crew.takes_part(drill, call.person) and @absentees.get(call.person) == call.deadline
     :untrained(_) | :lapse(_) => false
   }
 }
@@ -161,8 +170,7 @@ spec fn Turnover.deadline_after_sailing(
 ) -> Moment? {
   had = @sailed_with.get(person)
   rule = drill.turnover else return had
-  is_called = @is_newcomer(person, drill, crew) and @is_above_threshold(drill, crew)
-  if is_called { @end_of_grace(person, rule, at) } else { had }
+  if @is_called_as_newcomer(person, drill, crew) { @end_of_grace(person, rule, at) } else { had }
 }
 
 pub spec fn Turnover.follows_sailing(
@@ -220,7 +228,7 @@ spec fn Turnover.deadline_after_drill(
   attendees: Set<Name>,
   at: Moment,
 ) -> Moment? {
-  if attendees.has(person) and crew.takes_part(drill, person) { return none }
+  if attends_in_role(person, drill, crew, attendees) { return none }
   @earliest_deadline(person, drill, crew, at)
 }
 
@@ -233,8 +241,7 @@ spec fn Turnover.earliest_deadline(
   at: Moment,
 ) -> Moment? {
   had = @absentees.get(person)
-  is_new = crew.takes_part(drill, person) and not @crew_at_drill.has(person)
-  if not is_new or not @is_above_threshold(drill, crew) { return had }
+  if not @is_called_as_newcomer(person, drill, crew) { return had }
 
   rule = drill.turnover else return had
   deadline = @end_of_grace(person, rule, at)
@@ -250,7 +257,7 @@ spec fn Turnover.is_settled_by(
   crew: Crew,
   attendees: Set<Name>,
 ) -> Bool {
-  if attendees.has(person) and crew.takes_part(drill, person) { return true }
+  if attends_in_role(person, drill, crew, attendees) { return true }
   crew.has(person) and not @is_newcomer(person, drill, crew) and not @sailed_with.has(person)
 }
 
@@ -263,10 +270,10 @@ pub spec fn Turnover.follows_drill(
   at: Moment,
 ) -> Bool {
   @first_sailing is none and every person: Name {
-    spec is_drilled = attendees.has(person) and crew.takes_part(drill, person)
+    spec is_cleared = attends_in_role(person, drill, crew, attendees)
     @crew_at_drill.has(person) == before.is_settled_by(person, drill, crew, attendees)
       and @sailed_with.get(person)
-        == (if is_drilled { none } else { before.sailed_with.get(person) })
+        == (if is_cleared { none } else { before.sailed_with.get(person) })
       and @absentees.get(person) == before.deadline_after_drill(person, drill, crew, attendees, at)
   }
 }
@@ -294,7 +301,7 @@ pub fn Turnover.note_drill(edit self, drill: Drill, crew: Crew, attendees: Set<N
 // Those who attend while the drill is for them are no longer new, and lose their deadlines.
 fn Turnover.clear(edit self, drill: Drill, crew: Crew, attendees: Set<Name>) {
   claim every person: Name {
-    if attendees.has(person) and crew.takes_part(drill, person) {
+    if attends_in_role(person, drill, crew, attendees) {
       @crew_at_drill.has(person) and not @sailed_with.has(person) and not @absentees.has(person)
     } else {
       @crew_at_drill.has(person) == (old @crew_at_drill).has(person)

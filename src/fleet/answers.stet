@@ -109,6 +109,13 @@ pub fn Fleet.obstacles(self, vessel: Name, departure: Moment) -> Readiness fails
 }
 
 fn Fleet.judge(self, vessel: Name, departure: Moment, listing: Listing) -> Readiness {
+  // It lists just what `due` gives for each drill.
+  claim if succeeds {
+    every due in result.due {
+      @plan.drills.has(due.drill) and identical(@due(vessel, due.drill, departure, listing), due)
+    }
+  }
+
   claim if succeeds {
     every name, _ in @plan.drills {
       if @due(vessel, name, departure, listing) is some(due) { result.due.has(due) }

@@ -208,8 +208,12 @@ spec fn Fleet.keeps_absentees(self, before: Fleet, event: Event) -> Bool {
           and deadline <= had)
         or (event.action is :drill(sheet)
           and key == (event.vessel, sheet.drill)
-          and sheet.attendees.has(person)
-          and @crews[event.vessel].takes_part(@plan.drills[sheet.drill], person))
+          and attends_in_role(
+            person,
+            @plan.drills[sheet.drill],
+            @crews[event.vessel],
+            sheet.attendees,
+          ))
     }
   }
 }
