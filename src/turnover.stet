@@ -292,14 +292,56 @@ pub fn Turnover.note_drill(edit self, drill: Drill, crew: Crew, attendees: Set<N
     attendees.has(call.person) or @holds_to(call)
   }
 
-  @keep_called(drill, crew, at)
-  @clear(drill, crew, attendees)
-  @count_from(drill, crew)
+  // Absentees come first, since clearing the attendees may bring turnover back within its
+  // threshold, and then nobody would be called. The count restarts last, since it leaves out
+  // whoever is still new once the attendees are cleared.
+  @mark_absentees(drill, crew, attendees, at)
+  @clear_attendees(drill, crew, attendees)
+  @restart_count(drill, crew)
   @first_sailing = none
 }
 
+// Makes an absentee of each newcomer who is called to a drill and isn't on its sheet. One who is an
+// absentee already keeps the earlier of their two deadlines.
+fn Turnover.mark_absentees(edit self, drill: Drill, crew: Crew, attendees: Set<Name>, at: Moment) {
+  claim identical(self, Turnover { ..old self, absentees: @absentees })
+  claim every person: Name {
+    @absentees.get(person)
+      == if attendees.has(person) {
+        (old @absentees).get(person)
+      } else {
+        (old self).earliest_deadline(person, drill, crew, at)
+      }
+  }
+
+  calls = @newcomer_calls(drill, crew, at)
+  for index, call in calls {
+    invariant every person: Name {
+      @absentees.get(person)
+        == if not attendees.has(person) and calls[..index].any(each => each.person == person) {
+          (old self).earliest_deadline(person, drill, crew, at)
+        } else {
+          (old @absentees).get(person)
+        }
+    }
+
+    if attendees.has(call.person) { continue }
+    @absentees[call.person] = min(call.deadline, @absentees.get(call.person) else call.deadline)
+  }
+
+  prove every person: Name {
+    attendees.has(person)
+      or @absentees.get(person) == (old self).earliest_deadline(person, drill, crew, at)
+  } by {
+    if drill.turnover is some(rule) {
+      call = Call { person, reason: :newcomer, deadline: (old self).end_of_grace(person, rule, at) }
+      prove if (old self).makes(call, drill, crew, at) { calls.has(call) }
+    }
+  }
+}
+
 // Those who attend while the drill is for them are no longer new, and lose their deadlines.
-fn Turnover.clear(edit self, drill: Drill, crew: Crew, attendees: Set<Name>) {
+fn Turnover.clear_attendees(edit self, drill: Drill, crew: Crew, attendees: Set<Name>) {
   claim every person: Name {
     if attends_in_role(person, drill, crew, attendees) {
       @crew_at_drill.has(person) and not @sailed_with.has(person) and not @absentees.has(person)
@@ -326,7 +368,7 @@ fn Turnover.clear(edit self, drill: Drill, crew: Crew, attendees: Set<Name>) {
 }
 
 // From now on, turnover is counted against this crew, but for those of it who still owe the drill.
-fn Turnover.count_from(edit self, drill: Drill, crew: Crew) {
+fn Turnover.restart_count(edit self, drill: Drill, crew: Crew) {
   claim identical(self, Turnover { ..old self, crew_at_drill: @crew_at_drill })
   claim every person: Name {
     @crew_at_drill.has(person)
@@ -338,41 +380,4 @@ fn Turnover.count_from(edit self, drill: Drill, crew: Crew) {
   @crew_at_drill = Set.of(crew.duties.keys().filter(person => {
     @crew_at_drill.has(person) or not (crew.takes_part(drill, person) or @sailed_with.has(person))
   }))
-}
-
-// Makes an absentee of everyone in this crew whom turnover is calling.
-fn Turnover.keep_called(edit self, drill: Drill, crew: Crew, at: Moment) {
-  claim identical(self, Turnover { ..old self, absentees: @absentees })
-  claim every person: Name {
-    @absentees.get(person) == (old self).earliest_deadline(person, drill, crew, at)
-  }
-
-  spec before = self
-  calls = @calls(drill, crew, at)
-  @keep_deadlines(calls)
-  prove every person: Name {
-    @absentees.get(person) == before.earliest_deadline(person, drill, crew, at)
-  } by {
-    if drill.turnover is some(rule) {
-      call = Call { person, reason: :newcomer, deadline: before.end_of_grace(person, rule, at) }
-      prove if before.makes(call, drill, crew, at) { calls.has(call) and @holds_to(call) }
-    }
-  }
-}
-
-// Keeps the earliest deadline of each person who is called.
-fn Turnover.keep_deadlines(edit self, calls: [Call]) {
-  claim every call in calls { @holds_to(call) }
-  claim every person, had in old @absentees {
-    @absentees.get(person) is some(deadline) and deadline <= had
-  }
-
-  claim every person, deadline in @absentees {
-    (old @absentees).get(person) == deadline
-      or any call in calls { call.person == person and call.deadline == deadline }
-  }
-
-  for call in calls {
-    @absentees[call.person] = min(call.deadline, @absentees.get(call.person) else call.deadline)
-  }
 }
