@@ -10,8 +10,8 @@ part fleet/recording, fleet/recording_rules, fleet/answers
 import ./crew { Crew }
 import ./events { Action, Attendance, Event, Posting, Refusal, is_before_end_of_time, is_too_early }
 import ./history {
-  Entry, History, absentee_has_missed, crew_after, crew_until, crew_until_is_latest, followed,
-  has_missed, turnover_after,
+  Entry, History, absentee_has_missed, crew_after, crew_until, crew_until_is_latest,
+  turnover_after_entry, has_missed, turnover_after,
 }
 import ./plan { Flaw, Name, Plan }
 import ./readiness { Call, Due, Readiness, Standing, Tally, Vacancy }

@@ -1,5 +1,8 @@
 // One vessel's events in the order that they took place. A late sheet is filed where it would have
 // been on time, and the events are replayed, so no other rule has to know that it was late.
+
+part history/lemmas
+
 import ./crew { Crew }
 import ./events { Action, Attendance }
 import ./plan { Drill, Name }
@@ -40,79 +43,6 @@ pub type History {
   claim is_in_order(@entries)
   claim every checkpoint in @checkpoints { checkpoint.is_true_of(@entries, @drills) }
 
-spec fn is_in_order(entries: [Entry]) -> Bool {
-  opaque
-  every later in 0..entries.size {
-    every earlier in 0..later { entries[earlier].at <= entries[later].at }
-  }
-}
-
-spec fn Checkpoint.is_true_of(self, entries: [Entry], drills: Map<Name, Drill>) -> Bool {
-  opaque
-  @count <= entries.size
-    and drills.has(@drill)
-    and identical(@crew, crew_after(entries[..@count]))
-    and identical(@turnover, turnover_after(entries[..@count], @drill, drills[@drill]))
-}
-
-// What some entries leave, if they're taken in order. Each of these is none if a step can't be
-// taken.
-pub spec fn crew_after(entries: [Entry]) -> Crew? {
-  last = entries.last() else return Crew.new()
-  changed(try crew_after(entries[..entries.size - 1]), last)
-}
-
-// This takes just the entries up to and including a time.
-pub spec fn crew_until(entries: [Entry], at: Moment) -> Crew? {
-  last = entries.last() else return Crew.new()
-  before = try crew_until(entries[..entries.size - 1], at)
-  if last.at <= at { changed(before, last) } else { before }
-}
-
-pub spec fn turnover_after(entries: [Entry], name: Name, drill: Drill) -> Turnover? {
-  last = entries.last() else return Turnover.new()
-  earlier = entries[..entries.size - 1]
-  followed(try turnover_after(earlier, name, drill), last, name, drill, try crew_after(earlier))
-}
-
-// These two are for claims, which can't edit a value.
-fn changed(take crew: Crew, entry: Entry) -> Crew? {
-  if entry.step is :change(action) {
-    crew.apply(action) catch _ { return none }
-  }
-
-  crew
-}
-
-pub fn followed(
-  take turnover: Turnover,
-  entry: Entry,
-  name: Name,
-  drill: Drill,
-  crew: Crew,
-) -> Turnover? {
-  follow(edit turnover, entry, name, drill, crew)
-  turnover
-}
-
-// A person was aboard for one of these drills, and isn't on its sheet.
-pub spec fn has_missed(entries: [Entry], name: Name, person: Name) -> Bool {
-  any index in 0..entries.size {
-    entries[index].step is :drill(sheet)
-      and sheet.drill == name
-      and not sheet.attendees.has(person)
-      and crew_after(entries[..index]) is some(crew)
-      and crew.has(person)
-  }
-}
-
-// The entries are as they were, with one more after all those up to and including its time.
-pub spec fn History.files(self, before: History, entry: Entry) -> Bool {
-  opaque
-  place = before.count_until(entry.at)
-  identical(@entries, before.entries[..place] + [entry] + before.entries[place..])
-}
-
 pub fn History.new(take drills: Map<Name, Drill>) -> History { History { drills } }
 
 // Takes an event that's entered on time.
@@ -123,14 +53,15 @@ pub fn History.add(edit self, at: Moment, action: Action) {
   claim @files(old self, entry) and identical(@entries, old @entries + [entry])
   claim identical(@drills, old @drills)
   claim if crew_after(old @entries) is some(crew) {
-    identical(crew_after(@entries), changed(crew, entry)) and every name, drill in @drills {
-      if turnover_after(old @entries, name, drill) is some(turnover) {
-        identical(
-          turnover_after(@entries, name, drill),
-          followed(turnover, entry, name, drill, crew),
-        )
+    identical(crew_after(@entries), crew_after_entry(crew, entry))
+      and every name, drill in @drills {
+        if turnover_after(old @entries, name, drill) is some(turnover) {
+          identical(
+            turnover_after(@entries, name, drill),
+            turnover_after_entry(turnover, entry, name, drill, crew),
+          )
+        }
       }
-    }
   }
 
   claim every then: Moment {
@@ -205,8 +136,8 @@ fn History.replay(self, take start: Checkpoint, count: Size) -> Checkpoint {
 
     entry = @entries[index]
     prove identical(@entries[..index + 1][..index], @entries[..index])
-    follow(edit start.turnover, entry, start.drill, drill, start.crew)
-    change(edit start.crew, entry)
+    apply_to_turnover(edit start.turnover, entry, start.drill, drill, start.crew)
+    apply_to_crew(edit start.crew, entry)
   }
 
   start.count = count
@@ -231,7 +162,7 @@ pub fn History.crew_at(self, at: Moment) -> Crew {
   for index in (start?.count else 0)..count {
     invariant identical(crew, crew_after(@entries[..index]))
 
-    change(edit crew, @entries[index])
+    apply_to_crew(edit crew, @entries[index])
   }
 
   crew
@@ -244,7 +175,7 @@ fn History.count_until(self, at: Moment) -> Size {
   @entries.partition_point(entry => entry.at <= at)
 }
 
-fn change(edit crew: Crew, entry: Entry) {
+fn apply_to_crew(edit crew: Crew, entry: Entry) {
   :change(action) = entry.step else return
   crew.apply(action) catch e {
     panic("no late sheet changes a crew, so this still fits: {e}")
@@ -252,7 +183,7 @@ fn change(edit crew: Crew, entry: Entry) {
 }
 
 // Brings one drill's turnover past an entry, with the crew that was aboard for it.
-fn follow(edit turnover: Turnover, entry: Entry, name: Name, drill: Drill, crew: Crew) {
+fn apply_to_turnover(edit turnover: Turnover, entry: Entry, name: Name, drill: Drill, crew: Crew) {
   match entry.step {
     :sail => turnover.note_sailing(drill, crew, entry.at)
     :drill(sheet) if sheet.drill == name =>
@@ -261,81 +192,86 @@ fn follow(edit turnover: Turnover, entry: Entry, name: Name, drill: Drill, crew:
   }
 }
 
-// The rest of this file is lemmas, each by induction on the entries.
+// The rest of this file is only for claims.
 
-pub proof fn crew_until_is_latest(entries: [Entry], now: Moment) {
-  require every entry in entries { entry.at <= now }
-
-  claim every at: Moment {
-    if now <= at { identical(crew_until(entries, at), crew_after(entries)) }
+spec fn is_in_order(entries: [Entry]) -> Bool {
+  opaque
+  every later in 0..entries.size {
+    every earlier in 0..later { entries[earlier].at <= entries[later].at }
   }
 }
 
-proof fn crew_until_is_prefix(entries: [Entry], at: Moment, count: Int) {
-  require 0 <= count <= entries.size
-  require every index in 0..entries.size { (index < count) == (entries[index].at <= at) }
+spec fn Checkpoint.is_true_of(self, entries: [Entry], drills: Map<Name, Drill>) -> Bool {
+  opaque
+  @count <= entries.size
+    and drills.has(@drill)
+    and identical(@crew, crew_after(entries[..@count]))
+    and identical(@turnover, turnover_after(entries[..@count], @drill, drills[@drill]))
+}
 
-  claim identical(crew_until(entries, at), crew_after(entries[..count]))
+// What some entries leave, if they're taken in order. Each of these is none if a step can't be
+// taken.
+pub spec fn crew_after(entries: [Entry]) -> Crew? {
+  last = entries.last() else return Crew.new()
+  crew_after_entry(try crew_after(entries[..entries.size - 1]), last)
+}
 
-  if entries.size > 0 {
-    crew_until_is_prefix(entries[..entries.size - 1], at, min(count, entries.size - 1))
+// This takes just the entries up to and including a time.
+pub spec fn crew_until(entries: [Entry], at: Moment) -> Crew? {
+  last = entries.last() else return Crew.new()
+  before = try crew_until(entries[..entries.size - 1], at)
+  if last.at <= at { crew_after_entry(before, last) } else { before }
+}
+
+pub spec fn turnover_after(entries: [Entry], name: Name, drill: Drill) -> Turnover? {
+  last = entries.last() else return Turnover.new()
+  earlier = entries[..entries.size - 1]
+  turnover_after_entry(
+    try turnover_after(earlier, name, drill),
+    last,
+    name,
+    drill,
+    try crew_after(earlier),
+  )
+}
+
+// Claims can't edit a value, so these two give them `apply_to_crew` and `apply_to_turnover` on a
+// copy. No other code calls them.
+fn crew_after_entry(take crew: Crew, entry: Entry) -> Crew? {
+  if entry.step is :change(action) {
+    crew.apply(action) catch _ { return none }
   }
+
+  crew
 }
 
-// `after` is `before` with a drill's sheet put in at `place`.
-spec fn has_sheet_added(before: [Entry], after: [Entry], place: Int) -> Bool {
-  0 <= place <= before.size
-    and after.size == before.size + 1
-    and after[place].step is :drill(_)
-    and identical(after, before[..place] + [after[place]] + before[place..])
-}
-
-proof fn sheet_changes_no_crew(before: [Entry], after: [Entry], place: Int) {
-  require has_sheet_added(before, after, place)
-
-  claim identical(crew_after(after), crew_after(before))
-  claim every at: Moment { identical(crew_until(after, at), crew_until(before, at)) }
-
-  if place < before.size {
-    sheet_changes_no_crew(before[..before.size - 1], after[..before.size], place)
-  }
-}
-
-proof fn sheet_changes_no_other_drill(
-  before: [Entry],
-  after: [Entry],
-  place: Int,
+// As code, this never returns none. To a proof, none stands for a call that doesn't return, as when
+// memory runs out. Without that, the recursive `turnover_after` couldn't use its result.
+pub fn turnover_after_entry(
+  take turnover: Turnover,
+  entry: Entry,
   name: Name,
   drill: Drill,
-) {
-  require has_sheet_added(before, after, place)
-  require crew_after(before) is not none
-  require after[place].step is :drill(sheet) and sheet.drill != name
+  crew: Crew,
+) -> Turnover? {
+  apply_to_turnover(edit turnover, entry, name, drill, crew)
+  turnover
+}
 
-  claim identical(turnover_after(after, name, drill), turnover_after(before, name, drill))
-
-  if place < before.size {
-    sheet_changes_no_crew(before[..before.size - 1], after[..before.size], place)
-    sheet_changes_no_other_drill(
-      before[..before.size - 1],
-      after[..before.size],
-      place,
-      name,
-      drill,
-    )
+// A person was aboard for one of these drills, and isn't on its sheet.
+pub spec fn has_missed(entries: [Entry], name: Name, person: Name) -> Bool {
+  any index in 0..entries.size {
+    entries[index].step is :drill(sheet)
+      and sheet.drill == name
+      and not sheet.attendees.has(person)
+      and crew_after(entries[..index]) is some(crew)
+      and crew.has(person)
   }
 }
 
-pub proof fn absentee_has_missed(entries: [Entry], name: Name, drill: Drill, person: Name) {
-  require turnover_after(entries, name, drill) is some(turnover) and turnover.absentees.has(person)
-
-  claim has_missed(entries, name, person)
-
-  if entries.size > 0 {
-    earlier = entries[..entries.size - 1]
-    if turnover_after(earlier, name, drill) is some(before) and before.absentees.has(person) {
-      absentee_has_missed(earlier, name, drill, person)
-      prove every index in 0..earlier.size { identical(earlier[..index], entries[..index]) }
-    }
-  }
+// The entries are as they were, with one more after all those up to and including its time.
+pub spec fn History.files(self, before: History, entry: Entry) -> Bool {
+  opaque
+  place = before.count_until(entry.at)
+  identical(@entries, before.entries[..place] + [entry] + before.entries[place..])
 }

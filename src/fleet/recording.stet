@@ -205,7 +205,7 @@ proof fn Fleet.replays_one_more(self, vessel: Name, entry: Entry) {
   claim every name, drill in @plan.drills {
     identical(
       turnover_after(@history[vessel].entries + [entry], name, drill),
-      followed(@turnover[(vessel, name)], entry, name, drill, @crews[vessel]),
+      turnover_after_entry(@turnover[(vessel, name)], entry, name, drill, @crews[vessel]),
     )
   }
 }
