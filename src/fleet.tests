@@ -58,9 +58,10 @@ test "the crew at an earlier time is as the events up to and including it left i
   }
 
   record(edit fleet, day(5), "Tern", [join("Bo")])
-  expect fleet.crew_at("Skua", day(0) - 1s) == Crew.new()
+  history = fleet.history["Skua"]
+  expect history.crew_at(day(0) - 1s) == Crew.new()
   for number, crew in crews {
-    expect fleet.crew_at("Skua", day(number)) == crew
-    expect fleet.crew_at("Skua", day(number + 1) - 1s) == crew
+    expect history.crew_at(day(number)) == crew
+    expect history.crew_at(day(number + 1) - 1s) == crew
   }
 }

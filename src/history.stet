@@ -25,9 +25,10 @@ pub fn Entry.new(at: Moment, action: Action) -> Entry {
   Entry { at, step }
 }
 
-// The crew, and one drill's turnover, after the first `count` entries.
+// The crew, and one drill's turnover, after the first `count` entries. With no drill, it has only
+// the crew, which is much quicker to replay.
 data Checkpoint {
-  drill: Name,
+  drill: Name? = none,
   count: Size = 0,
   crew: Crew = Crew.new(),
   turnover: Turnover = Turnover.new(),
@@ -129,14 +130,19 @@ fn History.replay(self, take start: Checkpoint, count: Size) -> Checkpoint {
   claim result.is_true_of(@entries, @drills)
   claim result.drill == old start.drill and result.count == count
 
-  drill = @drills[start.drill]
+  drill = if start.drill is some(name) { @drills.get(name) } else { none }
   for index in start.count..count {
     invariant identical(start.crew, crew_after(@entries[..index]))
-    invariant identical(start.turnover, turnover_after(@entries[..index], start.drill, drill))
+    invariant if start.drill is some(name) {
+      identical(start.turnover, turnover_after(@entries[..index], name, @drills[name]))
+    }
 
     entry = @entries[index]
     prove identical(@entries[..index + 1][..index], @entries[..index])
-    apply_to_turnover(edit start.turnover, entry, start.drill, drill, start.crew)
+    if start.drill is some(name) and drill is some(rules) {
+      apply_to_turnover(edit start.turnover, entry, name, rules, start.crew)
+    }
+
     apply_to_crew(edit start.crew, entry)
   }
 
@@ -147,7 +153,7 @@ fn History.replay(self, take start: Checkpoint, count: Size) -> Checkpoint {
 // Keeps one checkpoint of each drill for each doubling of age. So there are few, and they're
 // closest together where most late sheets fall.
 fn History.thin_checkpoints(edit self) {
-  var seen = Set<(Name, Int)>()
+  var seen = Set<(Name?, Int)>()
   @checkpoints.retain(each => seen.add((each.drill, (@entries.size - each.count).bit_width())))
 }
 
@@ -157,15 +163,9 @@ pub fn History.crew_at(self, at: Moment) -> Crew {
 
   count = @count_until(at)
   proof crew_until_is_prefix(@entries, at, count)
-  start = @checkpoints.last_where(each => each.count <= count)
-  var crew = start?.crew else Crew.new()
-  for index in (start?.count else 0)..count {
-    invariant identical(crew, crew_after(@entries[..index]))
-
-    apply_to_crew(edit crew, @entries[index])
-  }
-
-  crew
+  nearest = @checkpoints.last_where(each => each.count <= count)
+  start = Checkpoint { count: nearest?.count else 0, crew: nearest?.crew else Crew.new() }
+  @replay(start, count).crew
 }
 
 fn History.count_until(self, at: Moment) -> Size {
@@ -204,9 +204,11 @@ spec fn is_in_order(entries: [Entry]) -> Bool {
 spec fn Checkpoint.is_true_of(self, entries: [Entry], drills: Map<Name, Drill>) -> Bool {
   opaque
   @count <= entries.size
-    and drills.has(@drill)
     and identical(@crew, crew_after(entries[..@count]))
-    and identical(@turnover, turnover_after(entries[..@count], @drill, drills[@drill]))
+    and if @drill is some(name) {
+      drills.has(name)
+        and identical(@turnover, turnover_after(entries[..@count], name, drills[name]))
+    }
 }
 
 // What some entries leave, if they're taken in order. Each of these is none if a step can't be

@@ -55,9 +55,6 @@ pub fn Fleet.record(edit self, event: Event) -> List<Name> fails Refusal {
   []
 }
 
-// A vessel's crew as it was after the events up to and including a time.
-fn Fleet.crew_at(self, vessel: Name, at: Moment) -> Crew { @history[vessel].crew_at(at) }
-
 fn Fleet.change_crew(edit self, vessel: Name, at: Moment, action: Action) {
   proved require @plan.vessels.has(vessel) and not is_too_early(at, @latest)
   proved require action is not :drill(_) | :sail
@@ -114,7 +111,7 @@ fn Fleet.hold_drill(edit self, vessel: Name, at: Moment, sheet: Attendance) -> L
   proof @replays_one_more(vessel, entry)
   if not @plan.drills.has(sheet.drill) { fail Refusal.unknown_drill(sheet.drill) }
   held_at = sheet.held_at(at)
-  crew = if held_at < at { @crew_at(vessel, held_at) } else { @crews[vessel] }
+  crew = if held_at < at { @history[vessel].crew_at(held_at) } else { @crews[vessel] }
   prove identical(crew, @crew_at_event(event))
   if not sheet.attendees.any(person => crew.has(person)) { fail Refusal.nobody_attended }
 
