@@ -109,16 +109,16 @@ pub fn Fleet.obstacles(self, vessel: Name, departure: Moment) -> Readiness fails
 }
 
 fn Fleet.judge(self, vessel: Name, departure: Moment, listing: Listing) -> Readiness {
-  // It lists just what `due` gives for each drill.
   claim if succeeds {
     every due in result.due {
-      @plan.drills.has(due.drill) and identical(@due(vessel, due.drill, departure, listing), due)
+      @plan.drills.has(due.drill) and @is_listed_as(due, vessel, departure, listing)
     }
   }
 
   claim if succeeds {
     every name, _ in @plan.drills {
-      if @due(vessel, name, departure, listing) is some(due) { result.due.has(due) }
+      (any due in result.due { due.drill == name })
+        or @is_left_out(vessel, name, departure, listing)
     }
   }
 
@@ -145,24 +145,11 @@ fn Fleet.vacancies(self, vessel: Name) -> List<Vacancy> {
 fn Fleet.due(self, vessel: Name, name: Name, departure: Moment, listing: Listing) -> Due? {
   proved require @plan.vessels.has(vessel) and @plan.drills.has(name)
 
-  claim (result is some(due) and due.is_due_by(departure))
-    == @is_stopped_by(vessel, name, departure)
-  claim every call: Call {
-    (result is some(due) and due.calls.has(call)) == @lists(call, vessel, name, departure, listing)
-  }
-
   claim if result is some(due) {
-    due.drill == name
-      and due.calls.size > 0
-      and due.turnover == @turnover[(vessel, name)].tally(@plan.drills[name], @crews[vessel])
-      and (listing is :all_calls or due.is_due_by(departure))
+    due.drill == name and @is_listed_as(due, vessel, departure, listing)
   }
 
-  claim if listing is :all_calls and result is none {
-    every later: Moment {
-      if later <= departure + 1h * @plan.lookahead_hours { not @is_stopped_by(vessel, name, later) }
-    }
-  }
+  claim if result is none { @is_left_out(vessel, name, departure, listing) }
 
   turnover = @turnover[(vessel, name)]
   drill = @plan.drills[name]
@@ -171,6 +158,11 @@ fn Fleet.due(self, vessel: Name, name: Name, departure: Moment, listing: Listing
   if listing is :stopping_calls { turnover_calls.retain(call => call.deadline <= departure) }
   calls = @training_calls(vessel, name, departure, listing) + turnover_calls
   if calls.is_empty() { return none }
+  prove every call: Call {
+    calls.has(call) == @lists(call, vessel, name, departure, listing)
+  }
+
+  prove calls.any(call => call.deadline <= departure) == @is_stopped_by(vessel, name, departure)
   Due { drill: name, calls, turnover: turnover.tally(drill, crew) }
 }
 
@@ -197,14 +189,20 @@ fn Fleet.training_calls(
   }
 
   drill = @plan.drills[name]
-  credits_needed(name, drill, vessel, @crews[vessel]).filter_map(wanted => {
-    // Someone who is in date can't stop the ferry, and `covers` is the quick way to tell.
-    if listing is :stopping_calls and @training.covers(@plan, drill, wanted, departure) {
-      return none
-    }
+  var needed = credits_needed(name, drill, vessel, @crews[vessel])
 
-    @training_call(wanted, departure)
-  })
+  // Someone who is in date can't stop the ferry, and `covers` is the quick way to tell.
+  if listing is :stopping_calls {
+    needed.retain(wanted => not @training.covers(@plan, drill, wanted, departure))
+  }
+
+  prove every wanted: Credit {
+    needed.has(wanted)
+      == (is_needed(wanted, name, drill, vessel, @crews[vessel])
+        and (listing is :all_calls or not @training.is_in_date(@plan, drill, wanted, departure)))
+  }
+
+  needed.filter_map(wanted => @training_call(wanted, departure))
 }
 
 fn Fleet.training_call(self, wanted: Credit, departure: Moment) -> Call? {
@@ -284,6 +282,45 @@ pub proof fn absentees_have_missed_a_drill(
 }
 
 // The rest of this file is the words that the claims above use.
+
+// A drill that's listed has just the calls that it should, and is due by the departure exactly when
+// it stops the ferry.
+spec fn Fleet.is_listed_as(
+  self,
+  due: Due,
+  vessel: Name,
+  departure: Moment,
+  listing: Listing,
+) -> Bool {
+  opaque
+  name = due.drill
+  due.calls.size > 0
+    and (every call: Call {
+      due.calls.has(call) == @lists(call, vessel, name, departure, listing)
+    })
+    and due.is_due_by(departure) == @is_stopped_by(vessel, name, departure)
+    and (listing is :all_calls or due.is_due_by(departure))
+    and due.turnover == @turnover[(vessel, name)].tally(@plan.drills[name], @crews[vessel])
+}
+
+// A drill that's left out has no call to list, and doesn't stop the ferry. If all calls are being
+// listed, it won't within the lookahead either.
+spec fn Fleet.is_left_out(
+  self,
+  vessel: Name,
+  name: Name,
+  departure: Moment,
+  listing: Listing,
+) -> Bool {
+  opaque
+  (every call: Call { not @lists(call, vessel, name, departure, listing) })
+    and not @is_stopped_by(vessel, name, departure)
+    and every later: Moment {
+      if listing is :all_calls and later <= departure + 1h * @plan.lookahead_hours {
+        not @is_stopped_by(vessel, name, later)
+      }
+    }
+}
 
 // Whether this call is one that the rules make, and of the kind that's being listed.
 spec fn Fleet.lists(
