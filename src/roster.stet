@@ -224,7 +224,16 @@ fn hold(edit fleet: Fleet, bookings: [Booking], vessel: Name, at: Moment) {
 
     sheet = Attendance { drill: booking.due.drill, attendees: Set.of(booking.attendees) }
     prove sheet.attendees.has(booking.attendees[0])
+    spec before = fleet
     _ = fleet.record(Event { at, vessel, action: :drill(sheet) })
+
+    // The drill no longer stops the ferry, and the others are as they were.
+    prove every name, _ in fleet.plan.drills {
+      if is_before_end_of_time(at) {
+        fleet.is_stopped_by(vessel, name, at)
+          == (before.is_stopped_by(vessel, name, at) and name != booking.due.drill)
+      }
+    }
   }
 }
 
