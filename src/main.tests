@@ -1,8 +1,10 @@
 // These tests run the real main on a simulated machine.
 import server/scenarios { CommandResult, run_command }
-
-const example_plan: Str = embed "../examples/plan.json"
-const example_log: Str = embed "../examples/log.jsonl"
+import ./log_lines { assigns, drill, joins, leaves, line, sail, swaps }
+import ./sample_logs {
+  all_five, all_four, crew_with_late_sheet, drilled_crew, example_log, example_plan, example_roster,
+  first_crew, reliefs, sailings_before_sheet, sisters_plan, three_drilled,
+}
 
 fn with_tool(scene: fn()) {
   files = [("plan", example_plan.bytes), ("log", example_log.bytes)]
@@ -38,8 +40,7 @@ test "a departure is judged by the events up to and including its time" with sce
 }
 
 test "each person's reasons are listed, the most urgent first" with scenarios {
-  drill = `{"at": "2027-01-08T12:00:00Z", "vessel": "Skua", "event": "drill", "drill": "fire", `
-    + `"attendees": ["Ann", "Cy", "Flo"]}`
+  sheet = drill("01-08T12:00:00", "Skua", "fire", ["Ann", "Cy", "Flo"])
   expected = """
     Due before departure: fire
       Di  now                          training lapsed at 2027-02-01T08:00:00Z
@@ -48,7 +49,7 @@ test "each person's reasons are listed, the most urgent first" with scenarios {
       Ed  before 2027-02-03T08:00:00Z  training as hose lapses then
     """
   with_tool(() => {
-    result = run_command("plan - Skua --at 2027-02-02T00:00:00Z", input: example_log + drill)
+    result = run_command("plan - Skua --at 2027-02-02T00:00:00Z", input: example_log + sheet)
     expect result.stdout.contains(expected)
   })
 }
@@ -113,10 +114,10 @@ test "an empty log clears no vessel" with scenarios {
 }
 
 test "an attendee who wasn't aboard is pointed out" with scenarios {
-  drill = `{"at": "2027-01-08T12:00:00Z", "vessel": "Skua", "event": "drill", "drill": "fire", `
-    + `"attendees": ["Ann", "Bo"]}`
+  // The log's last line needs no line break.
+  sheet = drill("01-08T12:00:00", "Skua", "fire", ["Ann", "Bo"]).trim_end()
   with_tool(() => {
-    expect run_with_line(drill) == CommandResult {
+    expect run_with_line(sheet) == CommandResult {
       stdout: "Skua may sail at 2027-01-03T00:00:00Z.\n",
       stderr: "ferry-drills: log line 17: Bo wasn't aboard, so gets no credit\n",
     }
@@ -124,7 +125,7 @@ test "an attendee who wasn't aboard is pointed out" with scenarios {
 }
 
 test "a bad line gives no answer, even if it comes after the departure's events" with scenarios {
-  late = `{"at": "2027-01-02T12:00:00Z", "vessel": "Skua", "event": "leave", "person": "Ann"}`
+  late = leaves("01-02T12:00:00", "Skua", ["Ann"])
   with_tool(() => {
     expect run_with_line(late)
       == refusal("log line 17: this is before an event at 2027-01-08T11:00:00Z")
@@ -141,9 +142,9 @@ test "each refusal says what was wrong" with scenarios {
     (`"drill", "drill": "flood", "attendees": ["Ann"]`, "the plan has no drill named flood"),
     (`"drill", "drill": "fire", "attendees": ["Bo"]`, "nobody who was aboard attended this drill"),
   )
-  line = `{"at": "2027-01-08T12:00:00Z", "vessel": "Skua", "event": ` + fields + `}`
+  last = line("01-08T12:00:00", "Skua", fields)
   with_tool(() => {
-    expect run_with_line(line) == refusal("log line 17: {message}")
+    expect run_with_line(last) == refusal("log line 17: {message}")
   })
 }
 
@@ -161,22 +162,11 @@ test "a bad plan, file, vessel or time gives no answer" with scenarios {
   })
 }
 
-const example_roster: Str = embed "../examples/roster.jsonl"
-
 // Asks what a roster needs after noon on the log's last day.
 fn run_with_roster(roster: Str, arguments: Str = "Skua") -> CommandResult {
   scenarios.write_file("roster", roster)
   run_command("plan log {arguments} --at 2027-01-08T12:00:00Z --roster roster")
 }
-
-// A line of a log or a roster, at a time in January 2027. `fields` begins with the kind of event.
-fn line(at: Str, vessel: Str, fields: Str) -> Text { line_in_2027("01-{at}", vessel, fields) }
-
-fn line_in_2027(at: Str, vessel: Str, fields: Str) -> Text {
-  "\{\"at\": \"2027-{at}Z\", \"vessel\": \"{vessel}\", \"event\": {fields}}\n"
-}
-
-fn sail(at: Str, vessel: Str = "Skua") -> Text { line(at, vessel, `"sail"`) }
 
 test "a roster's sailings after the start get their drills, or are stopped" with scenarios {
   expected = """
@@ -202,11 +192,11 @@ test "a roster's sailings after the start get their drills, or are stopped" with
 
 test "a booking has only the rows marked now, in their order, aligned by themselves"
     with scenarios {
-  roster = line("09T06:00:00", "Skua", `"join", "person": "Bartholomew"`)
-    + line("09T06:00:00", "Skua", `"drill", "drill": "fire", "attendees": ["Bartholomew"]`)
-    + line("09T06:00:00", "Skua", `"join", "person": "Al", "duties": ["hose"]`)
-    + line("09T06:00:00", "Skua", `"join", "person": "Bo"`)
-    + sail("09T06:30:00")
+  roster = joins("01-09T06:00:00", "Skua", ["Bartholomew"])
+    + drill("01-09T06:00:00", "Skua", "fire", ["Bartholomew"])
+    + joins("01-09T06:00:00", "Skua", ["Al"], duties: ["hose"])
+    + joins("01-09T06:00:00", "Skua", ["Bo"])
+    + sail("01-09T06:30:00", "Skua")
   expected = """
     Hold before Skua sails at 2027-01-09T06:30:00Z: fire
       Attend: Al, Ann, Bartholomew, Bo, Cy, Di, Ed, Flo
@@ -219,7 +209,7 @@ test "a booking has only the rows marked now, in their order, aligned by themsel
 }
 
 test "a roster with nothing after the start needs nothing" with scenarios {
-  roster = each("", "\n", sail("08T12:00:00", "Gull"))
+  roster = each("", "\n", sail("01-08T12:00:00", "Gull"))
   expected = "After 2027-01-08T12:00:00Z: sailings 0, drills to hold 0, stopped 0.\n"
   with_tool(() => {
     expect run_with_roster(roster) == CommandResult { stdout: expected }
@@ -228,12 +218,28 @@ test "a roster with nothing after the start needs nothing" with scenarios {
 
 test "a bad line in a roster gives no answer, even before the start" with scenarios {
   (first, second, message) = each(
-    (sail("09T07:00:00"), sail("09T06:00:00"), "this is before an event at 2027-01-09T07:00:00Z"),
-    (sail("09T07:00:00"), sail("02T06:00:00"), "this is before an event at 2027-01-09T07:00:00Z"),
-    (sail("02T07:00:00"), sail("02T06:00:00"), "this is before an event at 2027-01-02T07:00:00Z"),
-    ("\n", sail("02T06:00:00")[..40] + "", "must be JSON, but ends too soon"),
-    (sail("09T07:00:00"), sail("09T08:00:00", "Gull"), "the plan has no vessel named Gull"),
-    ("\n", line("09T07:00:00", "Tern", `"leave", "person": "Ed"`), "Ed isn't aboard this vessel"),
+    (
+      sail("01-09T07:00:00", "Skua"),
+      sail("01-09T06:00:00", "Skua"),
+      "this is before an event at 2027-01-09T07:00:00Z",
+    ),
+    (
+      sail("01-09T07:00:00", "Skua"),
+      sail("01-02T06:00:00", "Skua"),
+      "this is before an event at 2027-01-09T07:00:00Z",
+    ),
+    (
+      sail("01-02T07:00:00", "Skua"),
+      sail("01-02T06:00:00", "Skua"),
+      "this is before an event at 2027-01-02T07:00:00Z",
+    ),
+    ("\n", sail("01-02T06:00:00", "Skua")[..40] + "", "must be JSON, but ends too soon"),
+    (
+      sail("01-09T07:00:00", "Skua"),
+      sail("01-09T08:00:00", "Gull"),
+      "the plan has no vessel named Gull",
+    ),
+    ("\n", leaves("01-09T07:00:00", "Tern", ["Ed"]), "Ed isn't aboard this vessel"),
   )
   with_tool(() => {
     expect run_with_roster(first + second) == refusal("roster line 2: {message}")
@@ -247,10 +253,7 @@ test "a roster needs its file, a known vessel, a good log and no --crew" with sc
     expect run_with_roster("", each("--crew", "Skua --crew"))
       == refusal("--crew can't be used with --roster (see --help)")
 
-    scenarios.write_file(
-      "log",
-      example_log + line("20T07:00:00", "Skua", `"leave", "person": "Bo"`),
-    )
+    scenarios.write_file("log", example_log + leaves("01-20T07:00:00", "Skua", ["Bo"]))
     expect run_with_roster("") == refusal("log line 17: Bo isn't aboard this vessel")
   })
 }
@@ -283,26 +286,13 @@ test "without a roster, the vessel is still needed" with scenarios {
   })
 }
 
-fn joins(at: Str, vessel: Str, people: [Str]) -> Text {
-  people.map(person => line(at, vessel, `"join", "person": "` + person + `"`)).join("")
-}
-
-fn leaves(at: Str, vessel: Str, person: Str) -> Text {
-  line(at, vessel, `"leave", "person": "` + person + `"`)
-}
-
-// `attendees` is a list in JSON.
-fn fire_drill(at: Str, vessel: Str, attendees: Str) -> Text {
-  line(at, vessel, `"drill", "drill": "fire", "attendees": ` + attendees)
-}
-
 test "drills that the roster plans aren't booked again, and a stranger is pointed out"
     with scenarios {
-  roster = line("08T12:30:00", "Skua", `"drill", "drill": "rescue boat", "attendees": ["Cy"]`)
-    + sail("08T13:00:00")
-    + fire_drill("08T20:00:00", "Skua", `["Ann", "Bo", "Cy", "Di", "Ed", "Flo"]`)
-    + sail("09T07:00:00")
-    + sail("09T08:00:00", "Tern")
+  roster = drill("01-08T12:30:00", "Skua", "rescue boat", ["Cy"])
+    + sail("01-08T13:00:00", "Skua")
+    + drill("01-08T20:00:00", "Skua", "fire", ["Ann", "Bo", "Cy", "Di", "Ed", "Flo"])
+    + sail("01-09T07:00:00", "Skua")
+    + sail("01-09T08:00:00", "Tern")
   with_tool(() => {
     expect run_with_roster(roster) == CommandResult {
       stdout: "After 2027-01-08T12:00:00Z: sailings 2, drills to hold 0, stopped 0.\n",
@@ -314,15 +304,15 @@ test "drills that the roster plans aren't booked again, and a stranger is pointe
 test "neither the log after the start nor the lines below a sailing count for it" with scenarios {
   plan = `{"lookahead_hours": 72, "drills": {"fire": {"interval_days": 7}}, `
     + `"vessels": {"Skua": {"class": "Seabird"}, "Tern": {"class": "Seabird"}}}`
-  log = joins("01T08:00:00", "Skua", ["Bo", "Ann"])
-    + fire_drill("01T09:00:00", "Skua", `["Ann", "Bo"]`)
-    + fire_drill("07T09:00:00", "Skua", `["Ann", "Bo"]`)
-  roster = sail("08T08:59:59")
-    + sail("08T09:00:00")
-    + sail("14T09:00:00")
-    + sail("15T09:00:00")
-    + joins("15T09:00:00", "Skua", ["Cy"])
-    + sail("15T12:00:00")
+  log = joins("01-01T08:00:00", "Skua", ["Bo", "Ann"])
+    + drill("01-01T09:00:00", "Skua", "fire", ["Ann", "Bo"])
+    + drill("01-07T09:00:00", "Skua", "fire", ["Ann", "Bo"])
+  roster = sail("01-08T08:59:59", "Skua")
+    + sail("01-08T09:00:00", "Skua")
+    + sail("01-14T09:00:00", "Skua")
+    + sail("01-15T09:00:00", "Skua")
+    + joins("01-15T09:00:00", "Skua", ["Cy"])
+    + sail("01-15T12:00:00", "Skua")
   expected = """
     After 2027-01-05T00:00:00Z: sailings 5, drills to hold 3, stopped 0.
 
@@ -357,9 +347,9 @@ fn write_fleet(plan: Str, log: Str) {
 test "a sailing's stop comes first, and then its drills in the plan's order" with scenarios {
   boat = `"rescue boat": {"interval_days": 90, "all_hands": false, "duties": ["coxswain"]}`
   plan = example_plan.replace(",\n    {boat}", "").replace(`"fire"`, boat + `, "fire"`)
-  roster = fire_drill("08T20:00:00", "Skua", `["Ann", "Cy", "Di", "Ed"]`)
-    + line("09T06:00:00", "Skua", `"assign", "person": "Ed"`)
-    + sail("09T07:00:00")
+  roster = drill("01-08T20:00:00", "Skua", "fire", ["Ann", "Cy", "Di", "Ed"])
+    + assigns("01-09T06:00:00", "Skua", ["Ed"])
+    + sail("01-09T07:00:00", "Skua")
   expected = """
     After 2027-01-08T12:00:00Z: sailings 1, drills to hold 2, stopped 1.
 
@@ -381,34 +371,21 @@ test "a sailing's stop comes first, and then its drills in the plan's order" wit
   })
 }
 
-const sisters_plan = `
-  {
-    "lookahead_hours": 72,
-    "vessels": {"Skua": {"class": "Seabird"}, "Tern": {"class": "Seabird"}},
-    "drills": {
-      "fire": {
-        "interval_days": 30, "credits_sisters": true,
-        "turnover": {"above": {"percent": 25}, "grace_hours": 24}
-      }
-    }
-  }
-  `
-
 test "a stopped sailing is taken as made, so it starts a grace period" with scenarios {
   plan = sisters_plan.replace(`"Skua": {`, `"Skua": {"duties": {"hose": 1}, `)
-  log = line("01T08:00:00", "Skua", `"join", "person": "Ann", "duties": ["hose"]`)
-    + joins("01T08:00:00", "Skua", ["Bo"])
-    + fire_drill("01T09:00:00", "Skua", `["Ann", "Bo"]`)
-    + joins("01T09:00:00", "Tern", ["Ed"])
-    + fire_drill("01T10:00:00", "Tern", `["Ed"]`)
-  roster = leaves("09T06:00:00", "Tern", "Ed")
-    + leaves("09T06:00:00", "Skua", "Ann")
-    + joins("09T06:00:00", "Skua", ["Ed"])
-    + sail("09T07:00:00")
-    + sail("09T07:00:00", "Tern")
-    + line("09T12:00:00", "Skua", `"assign", "person": "Bo", "duties": ["hose"]`)
-    + sail("09T13:00:00")
-    + sail("10T07:00:00")
+  log = joins("01-01T08:00:00", "Skua", ["Ann"], duties: ["hose"])
+    + joins("01-01T08:00:00", "Skua", ["Bo"])
+    + drill("01-01T09:00:00", "Skua", "fire", ["Ann", "Bo"])
+    + joins("01-01T09:00:00", "Tern", ["Ed"])
+    + drill("01-01T10:00:00", "Tern", "fire", ["Ed"])
+  roster = leaves("01-09T06:00:00", "Tern", ["Ed"])
+    + leaves("01-09T06:00:00", "Skua", ["Ann"])
+    + joins("01-09T06:00:00", "Skua", ["Ed"])
+    + sail("01-09T07:00:00", "Skua")
+    + sail("01-09T07:00:00", "Tern")
+    + assigns("01-09T12:00:00", "Skua", ["Bo"], duties: ["hose"])
+    + sail("01-09T13:00:00", "Skua")
+    + sail("01-10T07:00:00", "Skua")
   expected = """
     After 2027-01-08T12:00:00Z: sailings 4, drills to hold 1, stopped 2.
 
@@ -430,11 +407,12 @@ test "a stopped sailing is taken as made, so it starts a grace period" with scen
 }
 
 test "a vessel that isn't asked about has no drills booked, but its lines count" with scenarios {
-  log = joins("01T08:00:00", "Skua", ["Ann", "Bo", "Cy"])
-    + fire_drill("01T09:00:00", "Skua", `["Ann", "Bo", "Cy"]`)
-  on_tern = joins("09T06:00:00", "Tern", ["Gus"]) + sail("09T07:00:00", "Tern")
-  on_skua = joins("11T06:00:00", "Skua", ["Gus"]) + sail("11T07:00:00")
-  roster = on_tern + leaves("11T06:00:00", "Tern", "Gus") + on_skua + sail("13T07:00:00")
+  log = joins("01-01T08:00:00", "Skua", ["Ann", "Bo", "Cy"])
+    + drill("01-01T09:00:00", "Skua", "fire", ["Ann", "Bo", "Cy"])
+  on_tern = joins("01-09T06:00:00", "Tern", ["Gus"]) + sail("01-09T07:00:00", "Tern")
+  on_skua = joins("01-11T06:00:00", "Skua", ["Gus"]) + sail("01-11T07:00:00", "Skua")
+  roster =
+    on_tern + leaves("01-11T06:00:00", "Tern", ["Gus"]) + on_skua + sail("01-13T07:00:00", "Skua")
   for_all = """
     After 2027-01-08T12:00:00Z: sailings 3, drills to hold 1, stopped 0.
 
@@ -455,35 +433,9 @@ test "a vessel that isn't asked about has no drills booked, but its lines count"
     write_fleet(sisters_plan, log)
     expect run_with_roster(roster, "") == CommandResult { exit_code: 1, stdout: for_all }
     expect run_with_roster(roster) == CommandResult { exit_code: 1, stdout: for_skua }
-    expect run_with_roster(on_tern + sail("10T07:00:00") + on_skua)
+    expect run_with_roster(on_tern + sail("01-10T07:00:00", "Skua") + on_skua)
       == refusal("roster line 4: Gus is still aboard Tern")
   })
-}
-
-// A fire drill's sheet, entered and held at times in 2027. `attendees` is a list in JSON.
-fn late_sheet(at: Str, held: Str, attendees: Str, vessel: Str = "Skua") -> Text {
-  fields = `"drill", "drill": "fire", "held": "2027-` + held + `Z", "attendees": ` + attendees
-  line_in_2027(at, vessel, fields)
-}
-
-const all_four = `["Ann", "Bo", "Cy", "Di"]`
-
-// Skua's first crew joins, and has had only the boat drill.
-fn first_crew() -> Text {
-  line("02T07:00:00", "Skua", `"join", "person": "Ann", "duties": ["coxswain"]`)
-    + line("02T07:00:00", "Skua", `"join", "person": "Bo", "duties": ["hose"]`)
-    + joins("02T07:00:00", "Skua", ["Cy", "Di"])
-    + line("02T07:00:00", "Skua", `"drill", "drill": "rescue boat", "attendees": ["Ann"]`)
-}
-
-fn drilled_crew() -> Text { first_crew() + fire_drill("02T08:00:00", "Skua", all_four) }
-
-// The first fire drill's sheet comes in three days late, after two sailings.
-fn crew_with_late_sheet() -> Text {
-  first_crew()
-    + sail("02T09:00:00")
-    + sail("04T09:00:00")
-    + late_sheet("01-05T09:00:00", "01-02T08:00:00", all_four)
 }
 
 fn run_with_log(log: Str, arguments: Str) -> CommandResult {
@@ -510,7 +462,7 @@ test "a late sheet's training runs from the drill, and it counts for turnover" w
 }
 
 test "a late sheet doesn't count before it's entered" with scenarios {
-  log = drilled_crew() + late_sheet("02-02T09:00:00", "01-30T08:00:00", all_four)
+  log = drilled_crew() + drill("02-02T09:00:00", "Skua", "fire", all_four, held: "01-30T08:00:00")
   expected = """
     Skua may not sail at 2027-02-02T08:59:59Z.
 
@@ -530,8 +482,8 @@ test "a late sheet doesn't count before it's entered" with scenarios {
 
 test "training that lasts longer than a late sheet's is kept" with scenarios {
   log = drilled_crew()
-    + late_sheet("01-20T08:00:00", "01-20T08:00:00", `["Ann", "Bo"]`)
-    + late_sheet("01-21T09:00:00", "01-10T08:00:00", `["Bo", "Cy"]`)
+    + drill("01-20T08:00:00", "Skua", "fire", ["Ann", "Bo"], held: "01-20T08:00:00")
+    + drill("01-21T09:00:00", "Skua", "fire", ["Bo", "Cy"], held: "01-10T08:00:00")
   expected = """
     Skua may sail at 2027-01-22T12:00:00Z.
 
@@ -552,8 +504,8 @@ test "training that lasts longer than a late sheet's is kept" with scenarios {
 
 test "a late sheet's training may have lapsed as it's entered" with scenarios {
   log = drilled_crew()
-    + fire_drill("20T08:00:00", "Skua", `["Ann", "Bo", "Cy"]`)
-    + late_sheet("02-04T08:00:00", "01-05T08:00:00", `["Di"]`)
+    + drill("01-20T08:00:00", "Skua", "fire", ["Ann", "Bo", "Cy"])
+    + drill("02-04T08:00:00", "Skua", "fire", ["Di"], held: "01-05T08:00:00")
   expected = """
     Skua may not sail at 2027-02-04T08:00:00Z.
 
@@ -569,11 +521,11 @@ test "a late sheet's training may have lapsed as it's entered" with scenarios {
 
 test "a late sheet's training runs from the drill on a sister ship too" with scenarios {
   log = drilled_crew()
-    + joins("03T07:00:00", "Tern", ["Ed"])
-    + late_sheet("01-06T09:00:00", "01-03T08:00:00", `["Ed"]`, "Tern")
-    + leaves("07T07:00:00", "Tern", "Ed")
-    + fire_drill("20T08:00:00", "Skua", all_four)
-    + joins("21T07:00:00", "Skua", ["Ed"])
+    + joins("01-03T07:00:00", "Tern", ["Ed"])
+    + drill("01-06T09:00:00", "Tern", "fire", ["Ed"], held: "01-03T08:00:00")
+    + leaves("01-07T07:00:00", "Tern", ["Ed"])
+    + drill("01-20T08:00:00", "Skua", "fire", all_four)
+    + joins("01-21T07:00:00", "Skua", ["Ed"])
   expected = """
     Skua may sail at 2027-01-31T12:00:00Z.
 
@@ -587,10 +539,10 @@ test "a late sheet's training runs from the drill on a sister ship too" with sce
 }
 
 test "a roster's drills are booked by when late sheets' drills were held" with scenarios {
-  roster = late_sheet("01-12T09:00:00", "01-10T08:00:00", `["Ann", "Bo", "Cy"]`)
-    + line_in_2027("02-01T07:59:59", "Skua", `"sail"`)
-    + line_in_2027("02-01T08:00:00", "Skua", `"sail"`)
-    + line_in_2027("02-04T09:00:00", "Skua", `"sail"`)
+  roster = drill("01-12T09:00:00", "Skua", "fire", ["Ann", "Bo", "Cy"], held: "01-10T08:00:00")
+    + sail("02-01T07:59:59", "Skua")
+    + sail("02-01T08:00:00", "Skua")
+    + sail("02-04T09:00:00", "Skua")
   expected = """
     After 2027-01-08T12:00:00Z: sailings 3, drills to hold 1, stopped 0.
 
@@ -608,8 +560,9 @@ test "a roster's drills are booked by when late sheets' drills were held" with s
 test "a drill that's held after it's entered is a bad line, even one that's skipped"
     with scenarios {
   message = "a drill can't be held after it's entered"
-  log = first_crew() + late_sheet("01-02T08:00:00", "01-02T08:00:01", all_four)
-  roster = late_sheet("01-05T09:00:00", "01-06T09:00:00", all_four) + sail("09T07:00:00")
+  log = first_crew() + drill("01-02T08:00:00", "Skua", "fire", all_four, held: "01-02T08:00:01")
+  roster = drill("01-05T09:00:00", "Skua", "fire", all_four, held: "01-06T09:00:00")
+    + sail("01-09T07:00:00", "Skua")
   with_tool(() => {
     expect run_with_log(log, "--at 2027-01-08T12:00:00Z") == refusal("log line 6: {message}")
     write_fleet(example_plan, drilled_crew())
@@ -619,8 +572,8 @@ test "a drill that's held after it's entered is a bad line, even one that's skip
 
 test "a late sheet doesn't train someone who joined after the drill" with scenarios {
   log = drilled_crew()
-    + joins("04T07:00:00", "Skua", ["Ed"])
-    + late_sheet("01-05T09:00:00", "01-03T08:00:00", `["Ann", "Ed"]`)
+    + joins("01-04T07:00:00", "Skua", ["Ed"])
+    + drill("01-05T09:00:00", "Skua", "fire", ["Ann", "Ed"], held: "01-03T08:00:00")
   expected = """
     Skua may not sail at 2027-01-05T09:00:00Z.
 
@@ -637,33 +590,11 @@ test "a late sheet doesn't train someone who joined after the drill" with scenar
   })
 }
 
-// Ann, Bo and Cy join Skua and drill on the 1st.
-fn three_drilled() -> Text {
-  joins("01T08:00:00", "Skua", ["Ann", "Bo", "Cy"])
-    + fire_drill("01T08:00:00", "Skua", `["Ann", "Bo", "Cy"]`)
-}
-
-// Each of them drills on Tern on the 1st and goes ashore, so only turnover can call them on Skua.
-fn reliefs(people: [Str]) -> Text {
-  joins("01T08:00:00", "Tern", people)
-    + fire_drill("01T08:00:00", "Tern", `["` + people.join(`", "`) + `"]`)
-    + people.map(person => leaves("01T08:00:00", "Tern", person)).join("")
-}
-
 fn expect_answer(plan: Str, log: Str, at: Str, expected: CommandResult) {
   with_tool(() => {
     write_fleet(plan, log)
     expect run_command("plan log Skua --at 2027-01-{at}Z") == expected
   })
-}
-
-// Cy is ashore for a drill on the 3rd, and Skua sails with him twice before its sheet is entered.
-fn sailings_before_sheet() -> Text {
-  leaves("02T08:00:00", "Skua", "Cy")
-    + joins("04T08:00:00", "Skua", ["Cy"])
-    + sail("04T09:00:00")
-    + sail("05T09:00:00")
-    + late_sheet("01-06T08:00:00", "01-03T08:00:00", `["Ann", "Bo"]`)
 }
 
 test "a sailing between a drill and its sheet starts the grace period" with scenarios {
@@ -690,7 +621,7 @@ test "a roster's late sheet counts as on time for the sailings below it, and not
     """
   with_tool(() => {
     write_fleet(sisters_plan, three_drilled())
-    scenarios.write_file("roster", sailings_before_sheet() + sail("06T09:00:00"))
+    scenarios.write_file("roster", sailings_before_sheet() + sail("01-06T09:00:00", "Skua"))
     expect run_command("plan log Skua --at 2027-01-01T12:00:00Z --roster roster")
       == CommandResult { exit_code: 1, stdout }
   })
@@ -699,12 +630,11 @@ test "a roster's late sheet counts as on time for the sailings below it, and not
 test "a late sheet doesn't end a grace period that began after its drill" with scenarios {
   log = three_drilled()
     + reliefs(["Ed", "Flo", "Gus", "Hal"])
-    + joins("02T08:00:00", "Skua", ["Ed", "Flo"])
-    + sail("02T08:00:00")
-    + leaves("02T20:00:00", "Skua", "Ed")
-    + leaves("02T20:00:00", "Skua", "Flo")
-    + late_sheet("01-04T08:00:00", "01-01T15:00:00", `["Ann", "Bo", "Cy"]`)
-    + joins("05T08:00:00", "Skua", ["Gus", "Hal"])
+    + joins("01-02T08:00:00", "Skua", ["Ed", "Flo"])
+    + sail("01-02T08:00:00", "Skua")
+    + leaves("01-02T20:00:00", "Skua", ["Ed", "Flo"])
+    + drill("01-04T08:00:00", "Skua", "fire", ["Ann", "Bo", "Cy"], held: "01-01T15:00:00")
+    + joins("01-05T08:00:00", "Skua", ["Gus", "Hal"])
   stdout = """
     Skua may not sail at 2027-01-05T08:00:00Z.
 
@@ -716,17 +646,14 @@ test "a late sheet doesn't end a grace period that began after its drill" with s
   expect_answer(sisters_plan, log, "05T08:00:00", CommandResult { exit_code: 1, stdout })
 }
 
-const all_five = `["Ann", "Bo", "Cy", "Ed", "Flo"]`
-
 test "two late sheets count in the order of their drills, whichever is entered first"
     with scenarios {
-  older = late_sheet("01-05T20:00:00", "01-03T08:00:00", `["Ann", "Bo", "Cy"]`)
-  newer = late_sheet("01-05T20:00:00", "01-05T08:00:00", `["Ann", "Bo", "Cy"]`)
-  log = joins("01T08:00:00", "Skua", ["Ann", "Bo", "Cy", "Ed", "Flo"])
-    + fire_drill("01T08:00:00", "Skua", all_five)
-    + leaves("02T08:00:00", "Skua", "Ed")
-    + leaves("02T08:00:00", "Skua", "Flo")
-    + joins("04T08:00:00", "Skua", ["Ed", "Flo"])
+  older = drill("01-05T20:00:00", "Skua", "fire", ["Ann", "Bo", "Cy"], held: "01-03T08:00:00")
+  newer = drill("01-05T20:00:00", "Skua", "fire", ["Ann", "Bo", "Cy"], held: "01-05T08:00:00")
+  log = joins("01-01T08:00:00", "Skua", all_five)
+    + drill("01-01T08:00:00", "Skua", "fire", all_five)
+    + leaves("01-02T08:00:00", "Skua", ["Ed", "Flo"])
+    + joins("01-04T08:00:00", "Skua", ["Ed", "Flo"])
     + each(newer + older, older + newer)
   stdout = """
     Skua may not sail at 2027-01-06T08:00:00Z.
@@ -746,21 +673,20 @@ const cleared_on_8th = CommandResult { stdout: "Skua may sail at 2027-01-08T08:0
 test "someone who joins between a drill and its sheet hasn't missed it" with scenarios {
   log = three_drilled()
     + reliefs(["Ed", "Flo"])
-    + joins("02T08:00:00", "Skua", ["Ed"])
-    + joins("04T08:00:00", "Skua", ["Flo"])
-    + late_sheet("01-05T08:00:00", "01-03T08:00:00", `["Ann", "Bo", "Cy", "Ed"]`)
+    + joins("01-02T08:00:00", "Skua", ["Ed"])
+    + joins("01-04T08:00:00", "Skua", ["Flo"])
+    + drill("01-05T08:00:00", "Skua", "fire", ["Ann", "Bo", "Cy", "Ed"], held: "01-03T08:00:00")
   expect_answer(sisters_plan, log, "08T08:00:00", cleared_on_8th)
 }
 
 test "someone on an older drill's sheet hasn't missed it, though ashore for a later one"
     with scenarios {
-  log = joins("01T08:00:00", "Skua", ["Ann", "Bo", "Cy", "Ed", "Flo"])
-    + leaves("03T08:00:00", "Skua", "Ed")
-    + leaves("03T08:00:00", "Skua", "Flo")
-    + fire_drill("04T08:00:00", "Skua", `["Ann", "Bo", "Cy"]`)
-    + joins("05T08:00:00", "Skua", ["Ed", "Flo"])
-    + late_sheet("01-06T08:00:00", "01-02T08:00:00", all_five)
-    + leaves("06T09:00:00", "Skua", "Flo")
+  log = joins("01-01T08:00:00", "Skua", all_five)
+    + leaves("01-03T08:00:00", "Skua", ["Ed", "Flo"])
+    + drill("01-04T08:00:00", "Skua", "fire", ["Ann", "Bo", "Cy"])
+    + joins("01-05T08:00:00", "Skua", ["Ed", "Flo"])
+    + drill("01-06T08:00:00", "Skua", "fire", all_five, held: "01-02T08:00:00")
+    + leaves("01-06T09:00:00", "Skua", ["Flo"])
   expect_answer(sisters_plan, log, "08T08:00:00", cleared_on_8th)
 }
 
@@ -769,14 +695,13 @@ test "someone on a late sheet hasn't missed its drill, though they've since take
   plan = sisters_plan
     .replace(`"Seabird"`, `"Seabird", "duties": {"coxswain": 1}`)
     .replace(`"fire": {`, `"boat": {"all_hands": false, "duties": ["coxswain"],`)
-  boat = `"drill", "drill": "boat", "attendees": `
-  log = line("01T08:00:00", "Skua", `"join", "person": "Ann", "duties": ["coxswain"]`)
-    + line("01T08:00:00", "Skua", boat + `["Ann"]`)
-    + line("01T08:00:00", "Tern", `"join", "person": "Cy", "duties": ["coxswain"]`)
-    + line("01T08:00:00", "Tern", boat + `["Cy"]`)
-    + leaves("02T08:00:00", "Tern", "Cy")
-    + joins("02T08:00:00", "Skua", ["Cy"])
-    + line("04T08:00:00", "Skua", `"swap", "person": "Ann", "other": "Cy"`)
-    + line("05T08:00:00", "Skua", boat + `["Ann", "Cy"], "held": "2027-01-03T08:00:00Z"`)
+  log = joins("01-01T08:00:00", "Skua", ["Ann"], duties: ["coxswain"])
+    + drill("01-01T08:00:00", "Skua", "boat", ["Ann"])
+    + joins("01-01T08:00:00", "Tern", ["Cy"], duties: ["coxswain"])
+    + drill("01-01T08:00:00", "Tern", "boat", ["Cy"])
+    + leaves("01-02T08:00:00", "Tern", ["Cy"])
+    + joins("01-02T08:00:00", "Skua", ["Cy"])
+    + swaps("01-04T08:00:00", "Skua", "Ann", "Cy")
+    + drill("01-05T08:00:00", "Skua", "boat", ["Ann", "Cy"], held: "01-03T08:00:00")
   expect_answer(plan, log, "08T08:00:00", cleared_on_8th)
 }
