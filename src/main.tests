@@ -6,37 +6,51 @@ import ./sample_logs {
   first_crew, reliefs, sailings_before_sheet, sisters_plan, three_drilled,
 }
 
-fn with_tool(scene: fn()) {
-  files = [("plan", example_plan.bytes), ("log", example_log.bytes)]
-  scenarios.run(main, autostart: false, files: files, scene)
+// Asks about a day when the example log clears Skua.
+const on_quiet_day = "plan - Skua --at 2027-01-03T00:00:00Z"
+
+// The options that ask what the roster needs after noon on the example log's last day.
+const from_noon = "--at 2027-01-08T12:00:00Z --roster roster"
+
+const cleared_on_8th = CommandResult { stdout: "Skua may sail at 2027-01-08T08:00:00Z.\n" }
+
+// Runs the command on a new machine, which has files named plan, log, roster and empty. If the
+// arguments name the log as `-`, it's also standard input.
+fn run_tool(
+  arguments: Str,
+  plan: Str = example_plan,
+  log: Str = example_log,
+  roster: Str = "",
+) -> CommandResult {
+  files = [("plan", plan.bytes), ("log", log.bytes), ("roster", roster.bytes), ("empty", "".bytes)]
+  input = if arguments.words().has("-") { log } else { "" }
+  var result: CommandResult? = none
+  scenarios.run(main, autostart: false, files: files, () => {
+    result = run_command(arguments, input)
+  })
+
+  result else panic("the scene runs the command")
 }
 
 fn refusal(message: Str) -> CommandResult {
   CommandResult { exit_code: 2, stderr: "ferry-drills: {message}\n" }
 }
 
-// Asks about a quiet day, with one more line at the end of the log.
-fn run_with_line(line: Str) -> CommandResult {
-  run_command("plan - Skua --at 2027-01-03T00:00:00Z", input: example_log + line)
-}
-
 test "a departure is judged by the events up to and including its time" with scenarios {
-  with_tool(() => {
-    expect run_command("plan log Skua --at 2027-01-08T10:59:59Z").exit_code == 0
-    expected = """
-      Skua may not sail at 2027-01-08T11:00:00Z.
+  expect run_tool("plan log Skua --at 2027-01-08T10:59:59Z").exit_code == 0
+  expected = """
+    Skua may not sail at 2027-01-08T11:00:00Z.
 
-      Due before departure: rescue boat
-        Cy  now  no training as coxswain that counts here
+    Due before departure: rescue boat
+      Cy  now  no training as coxswain that counts here
 
-      Due soon after: fire
-        Ed   before 2027-01-09T07:00:00Z  turnover: 2 new out of 5
-        Flo  before 2027-01-09T07:00:00Z  turnover: 2 new out of 5
+    Due soon after: fire
+      Ed   before 2027-01-09T07:00:00Z  turnover: 2 new out of 5
+      Flo  before 2027-01-09T07:00:00Z  turnover: 2 new out of 5
 
-      """
-    expect run_command("plan log Skua --at 2027-01-08T12:00:00+01:00")
-      == CommandResult { exit_code: 1, stdout: expected }
-  })
+    """
+  expect run_tool("plan log Skua --at 2027-01-08T12:00:00+01:00")
+    == CommandResult { exit_code: 1, stdout: expected }
 }
 
 test "each person's reasons are listed, the most urgent first" with scenarios {
@@ -48,10 +62,8 @@ test "each person's reasons are listed, the most urgent first" with scenarios {
       Ed  before 2027-02-03T08:00:00Z  training lapses then
       Ed  before 2027-02-03T08:00:00Z  training as hose lapses then
     """
-  with_tool(() => {
-    result = run_command("plan - Skua --at 2027-02-02T00:00:00Z", input: example_log + sheet)
-    expect result.stdout.contains(expected)
-  })
+  result = run_tool("plan - Skua --at 2027-02-02T00:00:00Z", log: example_log + sheet)
+  expect result.stdout.contains(expected)
 }
 
 test "--crew lists each person's training, by drill and duty" with scenarios {
@@ -66,9 +78,7 @@ test "--crew lists each person's training, by drill and duty" with scenarios {
       Flo  fire                     in date until 2027-02-03T08:00:00Z
 
     """
-  with_tool(() => {
-    expect run_command("plan log Skua --crew --at 2027-02-01T08:00:00Z").stdout.ends_with(expected)
-  })
+  expect run_tool("plan log Skua --crew --at 2027-02-01T08:00:00Z").stdout.ends_with(expected)
 }
 
 test "the largest numbers in a plan wrap no deadline round into the past" with scenarios {
@@ -92,11 +102,8 @@ test "the largest numbers in a plan wrap no deadline round into the past" with s
       Ann  before 2027-04-02T08:30:00Z  training as coxswain lapses then
 
     """
-  with_tool(() => {
-    scenarios.write_file("endless", plan)
-    expect run_command("endless log Skua --at 2027-01-08T07:00:00Z")
-      == CommandResult { stdout: expected }
-  })
+  expect run_tool("plan log Skua --at 2027-01-08T07:00:00Z", plan)
+    == CommandResult { stdout: expected }
 }
 
 test "an empty log clears no vessel" with scenarios {
@@ -107,30 +114,25 @@ test "an empty log clears no vessel" with scenarios {
     Too few hold the duty hose: 0 of 1.
 
     """
-  with_tool(() => {
-    expect run_command("plan - Tern --at 2027-01-08T00:00:00Z", input: "\n")
-      == CommandResult { exit_code: 1, stdout: expected }
-  })
+  expect run_tool("plan - Tern --at 2027-01-08T00:00:00Z", log: "\n")
+    == CommandResult { exit_code: 1, stdout: expected }
 }
 
 test "an attendee who wasn't aboard is pointed out" with scenarios {
   // The log's last line needs no line break.
   sheet = drill("01-08T12:00:00", "Skua", "fire", ["Ann", "Bo"]).trim_end()
-  with_tool(() => {
-    expect run_with_line(sheet) == CommandResult {
-      stdout: "Skua may sail at 2027-01-03T00:00:00Z.\n",
-      stderr: "ferry-drills: log line 17: Bo wasn't aboard, so gets no credit\n",
-    }
-  })
+  expect run_tool(on_quiet_day, log: example_log + sheet) == CommandResult {
+    stdout: "Skua may sail at 2027-01-03T00:00:00Z.\n",
+    stderr: "ferry-drills: log line 17: Bo wasn't aboard, so gets no credit\n",
+  }
 }
 
 test "a bad line gives no answer, even if it comes after the departure's events" with scenarios {
   late = leaves("01-02T12:00:00", "Skua", ["Ann"])
-  with_tool(() => {
-    expect run_with_line(late)
-      == refusal("log line 17: this is before an event at 2027-01-08T11:00:00Z")
-    expect run_with_line(late[..40]) == refusal("log line 17: must be JSON, but ends too soon")
-  })
+  expect run_tool(on_quiet_day, log: example_log + late)
+    == refusal("log line 17: this is before an event at 2027-01-08T11:00:00Z")
+  expect run_tool(on_quiet_day, log: example_log + late[..40])
+    == refusal("log line 17: must be JSON, but ends too soon")
 }
 
 test "each refusal says what was wrong" with scenarios {
@@ -143,29 +145,19 @@ test "each refusal says what was wrong" with scenarios {
     (`"drill", "drill": "fire", "attendees": ["Bo"]`, "nobody who was aboard attended this drill"),
   )
   last = line("01-08T12:00:00", "Skua", fields)
-  with_tool(() => {
-    expect run_with_line(last) == refusal("log line 17: {message}")
-  })
+  expect run_tool(on_quiet_day, log: example_log + last) == refusal("log line 17: {message}")
 }
 
 test "a bad plan, file, vessel or time gives no answer" with scenarios {
-  with_tool(() => {
-    scenarios.write_file("typo", example_plan.replace(`["hose"]`, `["hoes"]`))
-    expect run_command("typo log Skua")
-      == refusal("the plan: the drill fire names the duty hoes, which no vessel has")
-    scenarios.write_file("idle", example_plan.replace(`["coxswain"]`, "[]"))
-    expect run_command("idle log Skua")
-      == refusal("the plan: the drill rescue boat is for nobody: give it duties, or all_hands")
-    expect run_command("plan lost Skua") == refusal(`"lost": no such file or folder`)
-    expect run_command("plan log Gull") == refusal("the plan has no vessel named Gull")
-    expect run_command("plan log Skua --at noon").exit_code == 2
-  })
-}
-
-// Asks what a roster needs after noon on the log's last day.
-fn run_with_roster(roster: Str, arguments: Str = "Skua") -> CommandResult {
-  scenarios.write_file("roster", roster)
-  run_command("plan log {arguments} --at 2027-01-08T12:00:00Z --roster roster")
+  typo = example_plan.replace(`["hose"]`, `["hoes"]`)
+  expect run_tool("plan log Skua", plan: typo)
+    == refusal("the plan: the drill fire names the duty hoes, which no vessel has")
+  idle = example_plan.replace(`["coxswain"]`, "[]")
+  expect run_tool("plan log Skua", plan: idle)
+    == refusal("the plan: the drill rescue boat is for nobody: give it duties, or all_hands")
+  expect run_tool("plan lost Skua") == refusal(`"lost": no such file or folder`)
+  expect run_tool("plan log Gull") == refusal("the plan has no vessel named Gull")
+  expect run_tool("plan log Skua --at noon").exit_code == 2
 }
 
 test "a roster's sailings after the start get their drills, or are stopped" with scenarios {
@@ -185,9 +177,8 @@ test "a roster's sailings after the start get their drills, or are stopped" with
       Too few hold the duty hose: 0 of 1.
 
     """
-  with_tool(() => {
-    expect run_with_roster(example_roster) == CommandResult { exit_code: 1, stdout: expected }
-  })
+  expect run_tool("plan log Skua {from_noon}", roster: example_roster)
+    == CommandResult { exit_code: 1, stdout: expected }
 }
 
 test "a booking has only the rows marked now, in their order, aligned by themselves"
@@ -205,15 +196,13 @@ test "a booking has only the rows marked now, in their order, aligned by themsel
 
     Hold before Skua sails at 2027-01-09T06:30:00Z: rescue boat
     """
-  with_tool(() => { expect run_with_roster(roster).stdout.contains(expected) })
+  expect run_tool("plan log Skua {from_noon}", roster: roster).stdout.contains(expected)
 }
 
 test "a roster with nothing after the start needs nothing" with scenarios {
   roster = each("", "\n", sail("01-08T12:00:00", "Gull"))
   expected = "After 2027-01-08T12:00:00Z: sailings 0, drills to hold 0, stopped 0.\n"
-  with_tool(() => {
-    expect run_with_roster(roster) == CommandResult { stdout: expected }
-  })
+  expect run_tool("plan log Skua {from_noon}", roster: roster) == CommandResult { stdout: expected }
 }
 
 test "a bad line in a roster gives no answer, even before the start" with scenarios {
@@ -241,21 +230,20 @@ test "a bad line in a roster gives no answer, even before the start" with scenar
     ),
     ("\n", leaves("01-09T07:00:00", "Tern", ["Ed"]), "Ed isn't aboard this vessel"),
   )
-  with_tool(() => {
-    expect run_with_roster(first + second) == refusal("roster line 2: {message}")
-  })
+  expect run_tool("plan log Skua {from_noon}", roster: first + second)
+    == refusal("roster line 2: {message}")
 }
 
 test "a roster needs its file, a known vessel, a good log and no --crew" with scenarios {
-  with_tool(() => {
-    expect run_command("plan log --roster lost") == refusal(`"lost": no such file or folder`)
-    expect run_with_roster("", "Gull") == refusal("the plan has no vessel named Gull")
-    expect run_with_roster("", each("--crew", "Skua --crew"))
-      == refusal("--crew can't be used with --roster (see --help)")
+  expect run_tool("plan log --roster lost") == refusal(`"lost": no such file or folder`)
+  expect run_tool("plan log Gull {from_noon}") == refusal("the plan has no vessel named Gull")
+  with_crew = each("--crew", "Skua --crew")
+  expect run_tool("plan log {with_crew} {from_noon}")
+    == refusal("--crew can't be used with --roster (see --help)")
 
-    scenarios.write_file("log", example_log + leaves("01-20T07:00:00", "Skua", ["Bo"]))
-    expect run_with_roster("") == refusal("log line 17: Bo isn't aboard this vessel")
-  })
+  bad_log = example_log + leaves("01-20T07:00:00", "Skua", ["Bo"])
+  expect run_tool("plan log Skua {from_noon}", log: bad_log)
+    == refusal("log line 17: Bo isn't aboard this vessel")
 }
 
 test "a second --roster or --at is refused, so that the first isn't dropped" with scenarios {
@@ -265,25 +253,18 @@ test "a second --roster or --at is refused, so that the first isn't dropped" wit
     ("Skua --at 2027-01-08T12:00:00Z --at 2027-01-03T00:00:00Z", "--at"),
     ("--at 2027-01-08T12:00:00Z --roster roster --at=2027-01-08T12:00:00Z", "--at"),
   )
-  with_tool(() => {
-    scenarios.write_file("roster", example_roster)
-    scenarios.write_file("empty", "")
-    expect run_command("plan log {arguments}") == refusal("{option} was given twice (see --help)")
-  })
+  expect run_tool("plan log {arguments}", roster: example_roster)
+    == refusal("{option} was given twice (see --help)")
 }
 
 test "a second --crew changes nothing" with scenarios {
-  with_tool(() => {
-    once = "plan log Skua --at 2027-01-08T12:00:00Z --crew"
-    expect run_command("{once} --crew") == run_command(once)
-  })
+  once = "plan log Skua --at 2027-01-08T12:00:00Z --crew"
+  expect run_tool("{once} --crew") == run_tool(once)
 }
 
 test "without a roster, the vessel is still needed" with scenarios {
-  with_tool(() => {
-    expect run_command("plan log")
-      == refusal("too few arguments for PLAN LOG VESSEL: expected 3 (see --help)")
-  })
+  expect run_tool("plan log")
+    == refusal("too few arguments for PLAN LOG VESSEL: expected 3 (see --help)")
 }
 
 test "drills that the roster plans aren't booked again, and a stranger is pointed out"
@@ -293,12 +274,10 @@ test "drills that the roster plans aren't booked again, and a stranger is pointe
     + drill("01-08T20:00:00", "Skua", "fire", ["Ann", "Bo", "Cy", "Di", "Ed", "Flo"])
     + sail("01-09T07:00:00", "Skua")
     + sail("01-09T08:00:00", "Tern")
-  with_tool(() => {
-    expect run_with_roster(roster) == CommandResult {
-      stdout: "After 2027-01-08T12:00:00Z: sailings 2, drills to hold 0, stopped 0.\n",
-      stderr: "ferry-drills: roster line 3: Bo wasn't aboard, so gets no credit\n",
-    }
-  })
+  expect run_tool("plan log Skua {from_noon}", roster: roster) == CommandResult {
+    stdout: "After 2027-01-08T12:00:00Z: sailings 2, drills to hold 0, stopped 0.\n",
+    stderr: "ferry-drills: roster line 3: Bo wasn't aboard, so gets no credit\n",
+  }
 }
 
 test "neither the log after the start nor the lines below a sailing count for it" with scenarios {
@@ -331,17 +310,8 @@ test "neither the log after the start nor the lines below a sailing count for it
       Cy  no training that counts here
 
     """
-  with_tool(() => {
-    write_fleet(plan, log)
-    scenarios.write_file("roster", roster)
-    expect run_command("plan log Skua --at 2027-01-05T00:00:00Z --roster roster")
-      == CommandResult { exit_code: 1, stdout: expected }
-  })
-}
-
-fn write_fleet(plan: Str, log: Str) {
-  scenarios.write_file("plan", plan)
-  scenarios.write_file("log", log)
+  expect run_tool("plan log Skua --at 2027-01-05T00:00:00Z --roster roster", plan, log, roster)
+    == CommandResult { exit_code: 1, stdout: expected }
 }
 
 test "a sailing's stop comes first, and then its drills in the plan's order" with scenarios {
@@ -365,10 +335,8 @@ test "a sailing's stop comes first, and then its drills in the plan's order" wit
       Flo  turnover: missed the drill that it called for
 
     """
-  with_tool(() => {
-    write_fleet(plan, example_log)
-    expect run_with_roster(roster) == CommandResult { exit_code: 1, stdout: expected }
-  })
+  expect run_tool("plan log Skua {from_noon}", plan, example_log, roster)
+    == CommandResult { exit_code: 1, stdout: expected }
 }
 
 test "a stopped sailing is taken as made, so it starts a grace period" with scenarios {
@@ -400,10 +368,8 @@ test "a stopped sailing is taken as made, so it starts a grace period" with scen
       Ed  turnover: 1 new out of 2
 
     """
-  with_tool(() => {
-    write_fleet(plan, log)
-    expect run_with_roster(roster, "") == CommandResult { exit_code: 1, stdout: expected }
-  })
+  expect run_tool("plan log {from_noon}", plan, log, roster)
+    == CommandResult { exit_code: 1, stdout: expected }
 }
 
 test "a vessel that isn't asked about has no drills booked, but its lines count" with scenarios {
@@ -429,17 +395,14 @@ test "a vessel that isn't asked about has no drills booked, but its lines count"
       Gus  no training that counts here
 
     """
-  with_tool(() => {
-    write_fleet(sisters_plan, log)
-    expect run_with_roster(roster, "") == CommandResult { exit_code: 1, stdout: for_all }
-    expect run_with_roster(roster) == CommandResult { exit_code: 1, stdout: for_skua }
-    expect run_with_roster(on_tern + sail("01-10T07:00:00", "Skua") + on_skua)
-      == refusal("roster line 4: Gus is still aboard Tern")
-  })
-}
+  expect run_tool("plan log {from_noon}", sisters_plan, log, roster)
+    == CommandResult { exit_code: 1, stdout: for_all }
+  expect run_tool("plan log Skua {from_noon}", sisters_plan, log, roster)
+    == CommandResult { exit_code: 1, stdout: for_skua }
 
-fn run_with_log(log: Str, arguments: Str) -> CommandResult {
-  run_command("plan - Skua {arguments}", input: log)
+  on_both = on_tern + sail("01-10T07:00:00", "Skua") + on_skua
+  expect run_tool("plan log Skua {from_noon}", sisters_plan, log, on_both)
+    == refusal("roster line 4: Gus is still aboard Tern")
 }
 
 test "a late sheet's training runs from the drill, and it counts for turnover" with scenarios {
@@ -455,10 +418,8 @@ test "a late sheet's training runs from the drill, and it counts for turnover" w
       Di   fire                     in date until 2027-02-01T08:00:00Z
 
     """
-  with_tool(() => {
-    expect run_with_log(crew_with_late_sheet(), "--at 2027-01-05T09:00:00Z --crew")
-      == CommandResult { stdout: expected }
-  })
+  expect run_tool("plan - Skua --at 2027-01-05T09:00:00Z --crew", log: crew_with_late_sheet())
+    == CommandResult { stdout: expected }
 }
 
 test "a late sheet doesn't count before it's entered" with scenarios {
@@ -474,10 +435,8 @@ test "a late sheet doesn't count before it's entered" with scenarios {
       Di   now  training lapsed at 2027-02-01T08:00:00Z
 
     """
-  with_tool(() => {
-    expect run_with_log(log, "--at 2027-02-02T08:59:59Z")
-      == CommandResult { exit_code: 1, stdout: expected }
-  })
+  expect run_tool("plan - Skua --at 2027-02-02T08:59:59Z", log: log)
+    == CommandResult { exit_code: 1, stdout: expected }
 }
 
 test "training that lasts longer than a late sheet's is kept" with scenarios {
@@ -496,10 +455,8 @@ test "training that lasts longer than a late sheet's is kept" with scenarios {
       Di   fire                     in date until 2027-02-01T08:00:00Z
 
     """
-  with_tool(() => {
-    expect run_with_log(log, "--at 2027-01-22T12:00:00Z --crew")
-      == CommandResult { stdout: expected }
-  })
+  expect run_tool("plan - Skua --at 2027-01-22T12:00:00Z --crew", log: log)
+    == CommandResult { stdout: expected }
 }
 
 test "a late sheet's training may have lapsed as it's entered" with scenarios {
@@ -513,10 +470,8 @@ test "a late sheet's training may have lapsed as it's entered" with scenarios {
       Di  now  training lapsed at 2027-02-04T08:00:00Z
 
     """
-  with_tool(() => {
-    expect run_with_log(log, "--at 2027-02-04T08:00:00Z")
-      == CommandResult { exit_code: 1, stdout: expected }
-  })
+  expect run_tool("plan - Skua --at 2027-02-04T08:00:00Z", log: log)
+    == CommandResult { exit_code: 1, stdout: expected }
 }
 
 test "a late sheet's training runs from the drill on a sister ship too" with scenarios {
@@ -533,9 +488,8 @@ test "a late sheet's training runs from the drill on a sister ship too" with sce
       Ed  before 2027-02-02T08:00:00Z  training lapses then
 
     """
-  with_tool(() => {
-    expect run_with_log(log, "--at 2027-01-31T12:00:00Z") == CommandResult { stdout: expected }
-  })
+  expect run_tool("plan - Skua --at 2027-01-31T12:00:00Z", log: log)
+    == CommandResult { stdout: expected }
 }
 
 test "a roster's drills are booked by when late sheets' drills were held" with scenarios {
@@ -551,10 +505,8 @@ test "a roster's drills are booked by when late sheets' drills were held" with s
       Di  training lapsed at 2027-02-01T08:00:00Z
 
     """
-  with_tool(() => {
-    write_fleet(example_plan, crew_with_late_sheet())
-    expect run_with_roster(roster) == CommandResult { exit_code: 1, stdout: expected }
-  })
+  expect run_tool("plan log Skua {from_noon}", example_plan, crew_with_late_sheet(), roster)
+    == CommandResult { exit_code: 1, stdout: expected }
 }
 
 test "a drill that's held after it's entered is a bad line, even one that's skipped"
@@ -563,11 +515,10 @@ test "a drill that's held after it's entered is a bad line, even one that's skip
   log = first_crew() + drill("01-02T08:00:00", "Skua", "fire", all_four, held: "01-02T08:00:01")
   roster = drill("01-05T09:00:00", "Skua", "fire", all_four, held: "01-06T09:00:00")
     + sail("01-09T07:00:00", "Skua")
-  with_tool(() => {
-    expect run_with_log(log, "--at 2027-01-08T12:00:00Z") == refusal("log line 6: {message}")
-    write_fleet(example_plan, drilled_crew())
-    expect run_with_roster(roster) == refusal("roster line 1: {message}")
-  })
+  expect run_tool("plan - Skua --at 2027-01-08T12:00:00Z", log: log)
+    == refusal("log line 6: {message}")
+  expect run_tool("plan log Skua {from_noon}", example_plan, drilled_crew(), roster)
+    == refusal("roster line 1: {message}")
 }
 
 test "a late sheet doesn't train someone who joined after the drill" with scenarios {
@@ -581,20 +532,11 @@ test "a late sheet doesn't train someone who joined after the drill" with scenar
       Ed  now  no training that counts here
 
     """
-  with_tool(() => {
-    expect run_with_log(log, "--at 2027-01-05T09:00:00Z") == CommandResult {
-      exit_code: 1,
-      stdout: expected,
-      stderr: "ferry-drills: log line 8: Ed wasn't aboard, so gets no credit\n",
-    }
-  })
-}
-
-fn expect_answer(plan: Str, log: Str, at: Str, expected: CommandResult) {
-  with_tool(() => {
-    write_fleet(plan, log)
-    expect run_command("plan log Skua --at 2027-01-{at}Z") == expected
-  })
+  expect run_tool("plan - Skua --at 2027-01-05T09:00:00Z", log: log) == CommandResult {
+    exit_code: 1,
+    stdout: expected,
+    stderr: "ferry-drills: log line 8: Ed wasn't aboard, so gets no credit\n",
+  }
 }
 
 test "a sailing between a drill and its sheet starts the grace period" with scenarios {
@@ -606,7 +548,8 @@ test "a sailing between a drill and its sheet starts the grace period" with scen
 
     """
   log = three_drilled() + sailings_before_sheet()
-  expect_answer(sisters_plan, log, "08T08:00:00", CommandResult { exit_code: 1, stdout })
+  expect run_tool("plan log Skua --at 2027-01-08T08:00:00Z", sisters_plan, log)
+    == CommandResult { exit_code: 1, stdout }
 }
 
 test "a roster's late sheet counts as on time for the sailings below it, and not above"
@@ -619,12 +562,10 @@ test "a roster's late sheet counts as on time for the sailings below it, and not
       Cy  turnover: 1 new out of 3
 
     """
-  with_tool(() => {
-    write_fleet(sisters_plan, three_drilled())
-    scenarios.write_file("roster", sailings_before_sheet() + sail("01-06T09:00:00", "Skua"))
-    expect run_command("plan log Skua --at 2027-01-01T12:00:00Z --roster roster")
-      == CommandResult { exit_code: 1, stdout }
-  })
+  roster = sailings_before_sheet() + sail("01-06T09:00:00", "Skua")
+  arguments = "plan log Skua --at 2027-01-01T12:00:00Z --roster roster"
+  expect run_tool(arguments, sisters_plan, three_drilled(), roster)
+    == CommandResult { exit_code: 1, stdout }
 }
 
 test "a late sheet doesn't end a grace period that began after its drill" with scenarios {
@@ -643,7 +584,8 @@ test "a late sheet doesn't end a grace period that began after its drill" with s
       Hal  now  turnover: 2 new out of 5
 
     """
-  expect_answer(sisters_plan, log, "05T08:00:00", CommandResult { exit_code: 1, stdout })
+  expect run_tool("plan log Skua --at 2027-01-05T08:00:00Z", sisters_plan, log)
+    == CommandResult { exit_code: 1, stdout }
 }
 
 test "two late sheets count in the order of their drills, whichever is entered first"
@@ -665,10 +607,9 @@ test "two late sheets count in the order of their drills, whichever is entered f
       Flo  before 2027-01-07T08:00:00Z  turnover: 2 new out of 5
 
     """
-  expect_answer(sisters_plan, log, "06T08:00:00", CommandResult { exit_code: 1, stdout })
+  expect run_tool("plan log Skua --at 2027-01-06T08:00:00Z", sisters_plan, log)
+    == CommandResult { exit_code: 1, stdout }
 }
-
-const cleared_on_8th = CommandResult { stdout: "Skua may sail at 2027-01-08T08:00:00Z.\n" }
 
 test "someone who joins between a drill and its sheet hasn't missed it" with scenarios {
   log = three_drilled()
@@ -676,7 +617,7 @@ test "someone who joins between a drill and its sheet hasn't missed it" with sce
     + joins("01-02T08:00:00", "Skua", ["Ed"])
     + joins("01-04T08:00:00", "Skua", ["Flo"])
     + drill("01-05T08:00:00", "Skua", "fire", ["Ann", "Bo", "Cy", "Ed"], held: "01-03T08:00:00")
-  expect_answer(sisters_plan, log, "08T08:00:00", cleared_on_8th)
+  expect run_tool("plan log Skua --at 2027-01-08T08:00:00Z", sisters_plan, log) == cleared_on_8th
 }
 
 test "someone on an older drill's sheet hasn't missed it, though ashore for a later one"
@@ -687,7 +628,7 @@ test "someone on an older drill's sheet hasn't missed it, though ashore for a la
     + joins("01-05T08:00:00", "Skua", ["Ed", "Flo"])
     + drill("01-06T08:00:00", "Skua", "fire", all_five, held: "01-02T08:00:00")
     + leaves("01-06T09:00:00", "Skua", ["Flo"])
-  expect_answer(sisters_plan, log, "08T08:00:00", cleared_on_8th)
+  expect run_tool("plan log Skua --at 2027-01-08T08:00:00Z", sisters_plan, log) == cleared_on_8th
 }
 
 test "someone on a late sheet hasn't missed its drill, though they've since taken the duty"
@@ -703,5 +644,5 @@ test "someone on a late sheet hasn't missed its drill, though they've since take
     + joins("01-02T08:00:00", "Skua", ["Cy"])
     + swaps("01-04T08:00:00", "Skua", "Ann", "Cy")
     + drill("01-05T08:00:00", "Skua", "boat", ["Ann", "Cy"], held: "01-03T08:00:00")
-  expect_answer(plan, log, "08T08:00:00", cleared_on_8th)
+  expect run_tool("plan log Skua --at 2027-01-08T08:00:00Z", plan, log) == cleared_on_8th
 }
