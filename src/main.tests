@@ -2,8 +2,8 @@
 import server/scenarios { CommandResult, run_command }
 import ./log_lines { assigns, drill, joins, leaves, line, sail, swaps }
 import ./sample_logs {
-  all_five, all_four, crew_with_late_sheet, drilled_crew, example_log, example_plan, example_roster,
-  first_crew, reliefs, sailings_before_sheet, sisters_plan, three_drilled,
+  all_five, all_four, coxswains_plan, crew_with_late_sheet, drilled_crew, example_log, example_plan,
+  example_roster, first_crew, reliefs, sailings_before_sheet, sisters_plan, three_drilled,
 }
 
 // Asks about a day when the example log clears Skua.
@@ -633,9 +633,6 @@ test "someone on an older drill's sheet hasn't missed it, though ashore for a la
 
 test "someone on a late sheet hasn't missed its drill, though they've since taken the duty"
     with scenarios {
-  plan = sisters_plan
-    .replace(`"Seabird"`, `"Seabird", "duties": {"coxswain": 1}`)
-    .replace(`"fire": {`, `"boat": {"all_hands": false, "duties": ["coxswain"],`)
   log = joins("01-01T08:00:00", "Skua", ["Ann"], duties: ["coxswain"])
     + drill("01-01T08:00:00", "Skua", "boat", ["Ann"])
     + joins("01-01T08:00:00", "Tern", ["Cy"], duties: ["coxswain"])
@@ -644,5 +641,124 @@ test "someone on a late sheet hasn't missed its drill, though they've since take
     + joins("01-02T08:00:00", "Skua", ["Cy"])
     + swaps("01-04T08:00:00", "Skua", "Ann", "Cy")
     + drill("01-05T08:00:00", "Skua", "boat", ["Ann", "Cy"], held: "01-03T08:00:00")
-  expect run_tool("plan log Skua --at 2027-01-08T08:00:00Z", plan, log) == cleared_on_8th
+  expect run_tool("plan log Skua --at 2027-01-08T08:00:00Z", coxswains_plan, log) == cleared_on_8th
+}
+
+test "a late sheet goes by the duties after a swap at exactly `held`" with scenarios {
+  plan = `{"lookahead_hours": 48, "vessels": {"Skua": {"duties": {"coxswain": 1}}}, `
+    + `"drills": {"boat": {"interval_days": 30, "all_hands": false, "duties": ["coxswain"]}}}`
+  log = joins("01-01T08:00:00", "Skua", ["Ann"], duties: ["coxswain"])
+    + joins("01-01T08:00:00", "Skua", ["Bo"])
+    + swaps("01-02T08:00:00", "Skua", "Ann", "Bo")
+    + drill("01-03T08:00:00", "Skua", "boat", ["Ann", "Bo"], held: "01-02T08:00:00")
+  stdout = """
+    Skua may sail at 2027-01-03T08:00:00Z.
+
+    Training
+      Bo  boat as coxswain  in date until 2027-02-01T08:00:00Z
+
+    """
+  expect run_tool("plan log Skua --at 2027-01-03T08:00:00Z --crew", plan, log)
+    == CommandResult { stdout }
+}
+
+test "with a threshold in people and no grace, turnover stops the ferry at once" with scenarios {
+  plan = sisters_plan.replace(`{"percent": 25}, "grace_hours": 24`, `{"people": 1}`)
+  log = three_drilled() + reliefs(["Ed", "Flo"]) + joins("01-02T08:00:00", "Skua", ["Ed", "Flo"])
+  stdout = """
+    Skua may not sail at 2027-01-02T08:00:00Z.
+
+    Due before departure: fire
+      Ed   now  turnover: 2 new out of 5
+      Flo  now  turnover: 2 new out of 5
+
+    """
+  expect run_tool("plan - Skua --at 2027-01-02T09:00:00+01:00", plan, log)
+    == CommandResult { exit_code: 1, stdout }
+}
+
+test "a drill on another class doesn't count, and a vacancy is listed before it" with scenarios {
+  plan = `{"lookahead_hours": 48, "vessels": {"Skua": {"class": "A", "duties": {"hose": 2}}, `
+    + `"Tern": {"class": "A"}, "Otter": {"class": "B"}}, `
+    + `"drills": {"fire": {"interval_days": 30, "credits_sisters": true}}}`
+  log = joins("01-01T08:00:00", "Otter", ["Ed"])
+    + drill("01-01T08:00:00", "Otter", "fire", ["Ed"])
+    + leaves("01-01T08:00:00", "Otter", ["Ed"])
+    + reliefs(["Flo"])
+    + joins("01-02T08:00:00", "Skua", ["Ed"])
+    + joins("01-02T08:00:00", "Skua", ["Flo"], duties: ["hose"])
+  stdout = """
+    Skua may not sail at 2027-01-02T08:00:00Z.
+    Too few hold the duty hose: 1 of 2.
+
+    Due before departure: fire
+      Ed  now  no training that counts here
+
+    """
+  expect run_tool("plan log Skua --at 2027-01-02T08:00:00Z", plan, log)
+    == CommandResult { exit_code: 1, stdout }
+}
+
+test "a drill's misspelled duty gives no answer, though the drill is for all hands" with scenarios {
+  plan = `{"lookahead_hours": 48, "vessels": {"Skua": {"duties": {"hose": 1}}}, `
+    + `"drills": {"fire": {"interval_days": 30, "duties": ["hoes"]}}}`
+  log = joins("01-01T08:00:00", "Skua", ["Ann"], duties: ["hose"])
+    + drill("01-01T08:00:00", "Skua", "fire", ["Ann"])
+  expect run_tool("plan log Skua --at 2027-01-02T08:00:00Z", plan, log)
+    == refusal("the plan: the drill fire names the duty hoes, which no vessel has")
+}
+
+// These four tests show the limits that README.md gives.
+
+test "a drill asks nothing of a duty that one vessel spells differently" with scenarios {
+  plan = `{"lookahead_hours": 48, `
+    + `"vessels": {"Skua": {"duties": {"Coxswain": 1}}, "Tern": {"duties": {"coxswain": 1}}}, `
+    + `"drills": {"fire": {"interval_days": 30}, `
+    + `"boat": {"interval_days": 30, "all_hands": false, "duties": ["coxswain"]}}}`
+  log = joins("01-01T08:00:00", "Skua", ["Ann"], duties: ["Coxswain"])
+    + drill("01-01T08:00:00", "Skua", "fire", ["Ann"])
+  stdout = """
+    Skua may sail at 2027-01-08T08:00:00Z.
+
+    Training
+      Ann  fire  in date until 2027-01-31T08:00:00Z
+
+    """
+  expect run_tool("plan log Skua --at 2027-01-08T08:00:00Z --crew", plan, log)
+    == CommandResult { stdout }
+}
+
+test "a roster's crew change up to the start is lost if the log lacks it" with scenarios {
+  roster = joins("01-02T08:00:00", "Skua", ["Ivy"]) + sail("01-04T08:00:00", "Skua")
+  arguments = "plan log Skua --at 2027-01-03T08:00:00Z --roster roster"
+  stdout = "After 2027-01-03T08:00:00Z: sailings 1, drills to hold 0, stopped 0.\n"
+  expect run_tool(arguments, sisters_plan, three_drilled(), roster) == CommandResult { stdout }
+}
+
+test "a roster with no sailing after the start exits with 0, though the crew is untrained"
+    with scenarios {
+  log = joins("01-01T08:00:00", "Skua", ["Ann", "Bo", "Cy"])
+  roster = sail("01-04T08:00:00", "Skua")
+  arguments = "plan log Skua --at 2027-01-04T08:00:00Z --roster roster"
+  stdout = "After 2027-01-04T08:00:00Z: sailings 0, drills to hold 0, stopped 0.\n"
+  expect run_tool(arguments, sisters_plan, log, roster) == CommandResult { stdout }
+}
+
+test "a drill restarts turnover's count even if nobody whom it's for attended" with scenarios {
+  log = joins("01-01T08:00:00", "Skua", ["Ann"], duties: ["coxswain"])
+    + drill("01-01T08:00:00", "Skua", "boat", ["Ann"])
+    + joins("01-02T08:00:00", "Skua", ["Bo"])
+    + leaves("01-02T08:00:00", "Skua", ["Ann"])
+    + drill("01-03T08:00:00", "Skua", "boat", ["Bo"])
+    + joins("01-04T08:00:00", "Skua", ["Ann"], duties: ["coxswain"])
+    + sail("01-04T08:00:00", "Skua")
+  stdout = """
+    Skua may not sail at 2027-01-08T08:00:00Z.
+
+    Due before departure: boat
+      Ann  now  turnover: 1 new out of 1
+
+    """
+  expect run_tool("plan log Skua --at 2027-01-08T08:00:00Z", coxswains_plan, log)
+    == CommandResult { exit_code: 1, stdout }
 }

@@ -18,6 +18,23 @@ pub const sisters_plan = `
   }
   `
 
+// Its one drill is only for coxswains.
+pub const coxswains_plan = `
+  {
+    "lookahead_hours": 48,
+    "vessels": {
+      "Skua": {"class": "Seabird", "duties": {"coxswain": 1}},
+      "Tern": {"class": "Seabird", "duties": {"coxswain": 1}}
+    },
+    "drills": {
+      "boat": {
+        "interval_days": 30, "all_hands": false, "duties": ["coxswain"], "credits_sisters": true,
+        "turnover": {"above": {"percent": 25}, "grace_hours": 24}
+      }
+    }
+  }
+  `
+
 pub const all_four: List<Text> = ["Ann", "Bo", "Cy", "Di"]
 pub const all_five: List<Text> = ["Ann", "Bo", "Cy", "Ed", "Flo"]
 
