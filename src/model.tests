@@ -5,15 +5,11 @@ import random
 import ./crew { Role }
 import ./events { Action, Attendance, Event }
 import ./fleet { Fleet }
-import ./plan { Drill, Name, Plan, Threshold, TurnoverRule, Vessel }
+import ./plan { Name, Plan }
+import ./random_logs { Mix, drills, people, random_events, random_plan, vessels }
 import ./readiness { Call, Due, Readiness, Standing, Tally, Vacancy }
 import ./roster { Forecast, Sailing }
-import ./samples { assign, day, drill, join, leave, record, sample_plan, swap_duties }
-
-const people: List<Name> = ["Ann", "Bo", "Cy", "Di", "Ed"]  // These are in order of name.
-const vessels: List<Name> = ["Skua", "Tern", "Otter"]
-const drills: List<Name> = ["fire", "boat"]
-const all_duties: List<Name> = ["coxswain", "hose"]
+import ./samples { day, drill, record, sample_plan }
 
 // The duties that a person holds on a vessel after these events, or none if they aren't aboard.
 fn duties(log: [Event], vessel: Name, person: Name) -> Set<Name>? {
@@ -374,73 +370,6 @@ fn expect_attending_is_enough(take fleet: Fleet, vessel: Name, at: Moment) {
   expect fleet.readiness(vessel, at).due_before_departure().is_empty()
 }
 
-fn random_rule(edit rng: random.Rng) -> TurnoverRule? {
-  thresholds: List<Threshold> = [
-    :percent(0),
-    :percent(25),
-    :percent(33),
-    :percent(50),
-    :percent(99),
-    :people(0),
-    :people(1),
-    :people(2),
-  ]
-  above = thresholds.get(rng.below(thresholds.size + 2)) else return none
-  TurnoverRule { above, grace_hours: 12 * rng.below(4) }
-}
-
-// Skua has every duty, so that no drill names one that the fleet lacks.
-fn random_plan(edit rng: random.Rng) -> Plan {
-  var plan = Plan { vessels: Map(), drills: Map(), lookahead_hours: [0, 12, 48, 720][rng.below(4)] }
-  classes: List<Name?> = [none, "Seabird", "Seabird", "Seal"]
-  for vessel in vessels {
-    posts = all_duties.filter(_ => vessel == "Skua" or rng.below(4) > 0)
-    plan.vessels[vessel] = Vessel {
-      class: classes[rng.below(classes.size)],
-      duties: Map.of(posts, duty => (duty, [0, 0, 1, 1, 2][rng.below(5)])),
-    }
-  }
-
-  for name in drills {
-    exercised = all_duties.filter(_ => rng.below(2) == 0)
-    plan.drills[name] = Drill {
-      interval_days: [1, 2, 14, 90][rng.below(4)],
-      all_hands: exercised.is_empty() or rng.below(3) == 0,
-      duties: Set.of(exercised),
-      credits_sisters: rng.below(2) == 0,
-      turnover: random_rule(edit rng),
-    }
-  }
-
-  plan
-}
-
-// Steps are drawn at random here, since a generated list is mostly short and mostly refused.
-fn random_action(edit rng: random.Rng) -> Action {
-  person = people[rng.below(people.size)]
-  posted = all_duties.filter(_ => rng.below(2) == 0)
-  match rng.below(12) {
-    0..=2 => join(person, posted)
-    3 => leave(person)
-    4 => assign(person, posted)
-    5 => swap_duties(person, people[rng.below(people.size)])
-    6 | 7 => drill(drills[rng.below(2)], people)
-    8 | 9 => drill(drills[rng.below(2)], people.filter(_ => rng.below(2) == 0))
-    else => :sail
-  }
-}
-
-// These add up to the plan's limits exactly, so ties are common.
-const pauses = [0h, 0h, 0h, 0h, 0h, 0h, 12h, 12h, 24h, 336h]
-
-// Makes some drills' sheets late, and has a few say that they're held as or after they're entered.
-fn with_random_held(edit rng: random.Rng, event: Event) -> Event {
-  :drill(sheet) = event.action else return event
-  delays = [-12h, 0h, 12h, 12h, 24h, 48h, 336h, 720h]
-  delay = delays.get(rng.below(delays.size + 4)) else return event
-  Event { ..event, action: :drill(Attendance { ..sheet, held: event.at - delay }) }
-}
-
 // The log as it would be if the next event had been entered on time.
 fn with_on_time(log: [Event], event: Event) -> List<Event> {
   var timely = Event { ..event, at: held_at(event) }
@@ -472,12 +401,9 @@ fn add_at_end(plan: Plan, edit log: List<Event>, edit sailed: List<Sailed>, even
 }
 
 fn follow_random_log(plan: Plan, edit rng: random.Rng, has_late_sheets: Bool = false) {
-  var fleet = Fleet.new(plan), log = List<Event>(), sailed = List<Sailed>(), now = day(0)
-  for _ in 0..80 {
-    now += pauses[rng.below(pauses.size)]
-    vessel = vessels[[0, 0, 0, 0, 1, 1, 2][rng.below(7)]]
-    var event = Event { at: now, vessel, action: random_action(edit rng) }
-    if has_late_sheets { event = with_random_held(edit rng, event) }
+  var fleet = Fleet.new(plan), log = List<Event>(), sailed = List<Sailed>()
+  mix = Mix { vessels: ["Skua", "Skua", "Skua", "Skua", "Tern", "Tern", "Otter"], has_late_sheets }
+  for event in random_events(edit rng, day(0), 80, mix) {
     was_recorded = {
       _ = fleet.record(event)
       true
@@ -489,13 +415,13 @@ fn follow_random_log(plan: Plan, edit rng: random.Rng, has_late_sheets: Bool = f
     if was_recorded { add_to_log(plan, edit log, edit sailed, event) }
 
     // An event on one vessel mustn't upset the answers for another.
-    departure = now + 24h * rng.below(2)
-    for asked in [vessel, vessels[rng.below(vessels.size)]] {
+    departure = event.at + 24h * rng.below(2)
+    for asked in [event.vessel, vessels[rng.below(vessels.size)]] {
       expect_same_readiness(fleet, plan, log, sailed, asked, departure)
       expect_same_records(fleet, plan, log, sailed, asked)
     }
 
-    expect_attending_is_enough(fleet, vessel, departure)
+    expect_attending_is_enough(fleet, event.vessel, departure)
   }
 }
 
@@ -524,9 +450,8 @@ test "once its sheets are in, a fleet has the answers that it would with none la
   var rng = random.new(seed)
   plan = random_plan(edit rng)
   var timely = Fleet.new(plan), late = Fleet.new(plan), waiting = List<(Event, List<Name>)>()
-  for hour in 0..400 {
-    at = day(0) + 1h * hour
-    event = Event { at, vessel: vessels[rng.below(2)], action: random_action(edit rng) }
+  hourly = Mix { vessels: ["Skua", "Tern"], pauses: [1h] }
+  for hour, event in random_events(edit rng, day(0) - 1h, 400, hourly) {
     if hour < 200 {
       uncredited = timely.record(event) catch _ { continue }
       if event.action is :drill(_) {
@@ -540,7 +465,7 @@ test "once its sheets are in, a fleet has the answers that it would with none la
     (held, uncredited) = waiting.remove(if is_in_order { 0 } else { rng.below(waiting.size) })
     :drill(sheet) = held.action else panic("only drills wait")
     action = Action.drill(Attendance { ..sheet, held: held.at })
-    expect late.record(Event { at, vessel: held.vessel, action }) == uncredited
+    expect late.record(Event { at: event.at, vessel: held.vessel, action }) == uncredited
   }
 
   expect_same_answers(late, timely, day(0) + 400h)
@@ -563,7 +488,8 @@ test "after each late sheet, a fleet answers as if they had all been entered on 
   var rng = random.new(seed)
   plan = random_plan(edit rng)
   var late = Fleet.new(plan), log = List<Event>()
-  for event in random_events(edit rng, day(0), 200, has_late_sheets: true) {
+  mix = Mix { has_extra_sailings: true, has_late_sheets: true }
+  for event in random_events(edit rng, day(0), 200, mix) {
     _ = late.record(event) catch _ { continue }
     log = with_on_time(log, event)
     if held_at(event) == event.at { continue }
@@ -579,7 +505,8 @@ test "after each late sheet, a fleet answers as if they had all been entered on 
 test "an absentee was aboard for a drill, and isn't on its sheet" (seed: u32) {
   var rng = random.new(seed)
   var fleet = Fleet.new(random_plan(edit rng)), log = List<Event>()
-  for event in random_events(edit rng, day(0), 200, has_late_sheets: true) {
+  mix = Mix { has_extra_sailings: true, has_late_sheets: true }
+  for event in random_events(edit rng, day(0), 200, mix) {
     _ = fleet.record(event) catch _ { continue }
     log = with_on_time(log, event)
     for due in fleet.readiness(event.vessel, event.at).due {
@@ -606,15 +533,9 @@ fn has_missed(log: [Event], vessel: Name, name: Name, person: Name) -> Bool {
 test "only attending lets off a newcomer whom a ferry has sailed with" (seed: u32) {
   var rng = random.new(seed)
   plan = random_plan(edit rng)
-  var fleet = Fleet.new(plan), log = List<Event>(), now = day(0), owed = Map<(Name, Name), Moment>()
-  for _ in 0..200 {
-    now += pauses[rng.below(pauses.size)]
-    event = Event {
-      at: now,
-      vessel: vessels[[0, 0, 0, 1][rng.below(4)]],
-      action: random_action(edit rng),
-    }
-
+  var fleet = Fleet.new(plan), log = List<Event>(), owed = Map<(Name, Name), Moment>()
+  mix = Mix { vessels: ["Skua", "Skua", "Skua", "Tern"] }
+  for event in random_events(edit rng, day(0), 200, mix) {
     if not is_accepted(plan, log, event) { continue }
     _ = fleet.record(event)
     log.push(event)
@@ -630,7 +551,7 @@ test "only attending lets off a newcomer whom a ferry has sailed with" (seed: u3
       expect fleet.tally("Skua", name).newcomers.has(person) == needs.has((name, person))
     }
 
-    for due in fleet.readiness("Skua", now).due {
+    for due in fleet.readiness("Skua", event.at).due {
       for call in due.calls.filter(each => each.reason is :newcomer) {
         key = (due.drill, call.person)
         if owed.get(key) is some(deadline) { expect call.deadline == deadline }
@@ -638,24 +559,6 @@ test "only attending lets off a newcomer whom a ferry has sailed with" (seed: u3
       }
     }
   }
-}
-
-// Events in order of time, many of which would be refused. Sailings are more common than in a log.
-fn random_events(
-  edit rng: random.Rng,
-  from: Moment,
-  count: Size,
-  has_late_sheets: Bool,
-) -> List<Event> {
-  var events = List<Event>(), now = from
-  for _ in 0..count {
-    now += pauses[rng.below(pauses.size)]
-    action: Action = if rng.below(4) == 0 { :sail } else { random_action(edit rng) }
-    event = Event { at: now, vessel: vessels[[0, 0, 0, 1, 1, 2][rng.below(6)]], action }
-    events.push(if has_late_sheets { with_random_held(edit rng, event) } else { event })
-  }
-
-  events
 }
 
 // Adds to the log each drill that the model finds due before a sailing, and expects the forecast to
@@ -700,7 +603,8 @@ test "a forecast agrees with a search of the log, the roster and its bookings" (
   var rng = random.new(seed)
   plan = random_plan(edit rng)
   var fleet = Fleet.new(plan), log = List<Event>(), sailed = List<Sailed>()
-  history = random_events(edit rng, day(0), 30, has_late_sheets)
+  mix = Mix { has_extra_sailings: true, has_late_sheets }
+  history = random_events(edit rng, day(0), 30, mix)
   for event in history {
     if not is_accepted(plan, log, event) { continue }
     _ = fleet.record(event)
@@ -710,7 +614,7 @@ test "a forecast agrees with a search of the log, the roster and its bookings" (
   start = history[29].at + 12h * rng.below(2)
   asked: Name? = vessels.get(rng.below(2 * vessels.size))
   var forecast = Forecast.new(fleet, start, asked), sailing_count = 0
-  for event in random_events(edit rng, start - 24h, 80, has_late_sheets) {
+  for event in random_events(edit rng, start - 24h, 80, mix) {
     before = forecast
     if held_at(event) > event.at or (event.at > start and not is_accepted(plan, log, event)) {
       expect forecast.follow(event) fails _
@@ -742,7 +646,8 @@ test "each booking is needed, and with them every sailing that isn't stopped may
   var fleet = Fleet.new(random_plan(edit rng))
   asked: Name? = vessels.get(rng.below(2 * vessels.size))
   var forecast = Forecast.new(fleet, day(0), asked), roster = List<(Event, Bool)>()
-  for event in random_events(edit rng, day(1), 200, has_late_sheets) {
+  mix = Mix { has_extra_sailings: true, has_late_sheets }
+  for event in random_events(edit rng, day(1), 200, mix) {
     shown_so_far = forecast.sailings.size
     _ = forecast.follow(event) catch _ { continue }
     roster.push((event, forecast.sailings.size > shown_so_far))
