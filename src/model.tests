@@ -3,61 +3,16 @@
 // Its log has no late sheets, since it files each where it would have been if entered on time.
 import random
 import ./crew { Role }
-import ./events { Action, Attendance, Event }
+import ./events { Event }
 import ./fleet { Fleet }
+import ./log_search {
+  attended, duties, held_at, holds, is_aboard, is_accepted, is_drill, until_held, with_on_time,
+}
 import ./plan { Name, Plan }
 import ./random_logs { Mix, drills, people, random_events, random_plan, vessels }
 import ./readiness { Call, Due, Readiness, Standing, Tally, Vacancy }
 import ./roster { Forecast, Sailing }
 import ./samples { day, drill, record, sample_plan }
-
-// The duties that a person holds on a vessel after these events, or none if they aren't aboard.
-fn duties(log: [Event], vessel: Name, person: Name) -> Set<Name>? {
-  for index, event in reverse log {
-    if event.vessel != vessel { continue }
-    match event.action {
-      :join(posting) | :assign(posting) if posting.person == person => return posting.duties
-      :leave(leaving) if leaving.person == person => return none
-      :swap(pair) if pair.person == person => return duties(log[..index], vessel, pair.other)
-      :swap(pair) if pair.other == person => return duties(log[..index], vessel, pair.person)
-      else => {}
-    }
-  }
-
-  none
-}
-
-fn is_aboard(log: [Event], vessel: Name, person: Name) -> Bool {
-  duties(log, vessel, person) is not none
-}
-
-fn holds(log: [Event], vessel: Name, person: Name, duty: Name) -> Bool {
-  duties(log, vessel, person) is some(held) and held.has(duty)
-}
-
-fn held_at(event: Event) -> Moment {
-  if event.action is :drill(sheet) and sheet.held is some(held) { held } else { event.at }
-}
-
-// The events up to and including the time when the next one took place.
-fn until_held(log: [Event], event: Event) -> [Event] {
-  log[..log.find_where(each => each.at > held_at(event)) else log.size]
-}
-
-fn is_accepted(plan: Plan, log: [Event], event: Event) -> Bool {
-  vessel = event.vessel
-  match event.action {
-    :join(posting) | :assign(posting)
-      if posting.duties.any(duty => not plan.vessels[vessel].duties.has(duty)) => false
-    :join(posting) => not vessels.any(other => is_aboard(log, other, posting.person))
-    :assign(posting) => is_aboard(log, vessel, posting.person)
-    :leave(leaving) => is_aboard(log, vessel, leaving.person)
-    :swap(pair) => is_aboard(log, vessel, pair.person) and is_aboard(log, vessel, pair.other)
-    :drill(sheet) => held_at(event) <= event.at
-      and sheet.attendees.any(person => is_aboard(until_held(log, event), vessel, person))
-    :sail => true
-  }
-}
 
 // What a drill asks of a person.
 fn roles(plan: Plan, log: [Event], vessel: Name, name: Name, person: Name) -> List<Role> {
@@ -68,13 +23,6 @@ fn roles(plan: Plan, log: [Event], vessel: Name, name: Name, person: Name) -> Li
   }
 
   needed
-}
-
-fn attended(log: [Event], index: Int, name: Name, person: Name) -> Bool {
-  log[index].action is :drill(sheet)
-    and sheet.drill == name
-    and sheet.attendees.has(person)
-    and is_aboard(log[..index], log[index].vessel, person)
 }
 
 fn lapses_at(
@@ -110,10 +58,6 @@ fn training_call(
     else return Call { person, reason: :untrained(role), deadline: at }
   if deadline - at > 1h * plan.lookahead_hours { return none }
   Call { person, reason: :lapse(role), deadline }
-}
-
-fn is_drill(event: Event, vessel: Name, name: Name) -> Bool {
-  event.vessel == vessel and event.action is :drill(sheet) and sheet.drill == name
 }
 
 // Where the vessel last held the drill, or the start of the log, when nobody was aboard.
@@ -370,14 +314,6 @@ fn expect_attending_is_enough(take fleet: Fleet, vessel: Name, at: Moment) {
   expect fleet.readiness(vessel, at).due_before_departure().is_empty()
 }
 
-// The log as it would be if the next event had been entered on time.
-fn with_on_time(log: [Event], event: Event) -> List<Event> {
-  var timely = Event { ..event, at: held_at(event) }
-  if event.action is :drill(sheet) { timely.action = :drill(Attendance { ..sheet, held: none }) }
-  earlier = until_held(log, event)
-  earlier + [timely] + log[earlier.size..]
-}
-
 fn add_to_log(plan: Plan, edit log: List<Event>, edit sailed: List<Sailed>, event: Event) {
   place = until_held(log, event).size
   events = with_on_time(log, event)
@@ -440,125 +376,6 @@ test "it agrees when sheets are entered late" (seed: u32) {
   var rng = random.new(seed)
   plan = random_plan(edit rng)
   follow_random_log(plan, edit rng, has_late_sheets: true)
-}
-
-// This uses no model. Each event has its own time, so that `held` says just where a drill was.
-test "once its sheets are in, a fleet has the answers that it would with none late" (
-  seed: u32,
-  is_in_order: Bool,
-) {
-  var rng = random.new(seed)
-  plan = random_plan(edit rng)
-  var timely = Fleet.new(plan), late = Fleet.new(plan), waiting = List<(Event, List<Name>)>()
-  hourly = Mix { vessels: ["Skua", "Tern"], pauses: [1h] }
-  for hour, event in random_events(edit rng, day(0) - 1h, 400, hourly) {
-    if hour < 200 {
-      uncredited = timely.record(event) catch _ { continue }
-      if event.action is :drill(_) {
-        waiting.push((event, uncredited))
-      } else {
-        _ = late.record(event)
-      }
-    }
-
-    if waiting.is_empty() or (hour < 200 and rng.below(4) > 0) { continue }
-    (held, uncredited) = waiting.remove(if is_in_order { 0 } else { rng.below(waiting.size) })
-    :drill(sheet) = held.action else panic("only drills wait")
-    action = Action.drill(Attendance { ..sheet, held: held.at })
-    expect late.record(Event { at: event.at, vessel: held.vessel, action }) == uncredited
-  }
-
-  expect_same_answers(late, timely, day(0) + 400h)
-}
-
-// Even the order of each list has to match, since the library's users can see it.
-fn expect_same_answers(late: Fleet, timely: Fleet, at: Moment) {
-  expect late.training.latest == timely.training.latest
-  for vessel in vessels {
-    expect late.readiness(vessel, at) == timely.readiness(vessel, at)
-    expect late.standings(vessel) == timely.standings(vessel)
-    for name in drills {
-      expect late.tally(vessel, name) == timely.tally(vessel, name)
-    }
-  }
-}
-
-// This uses no model of turnover. Many events share a time, so it covers the ties.
-test "after each late sheet, a fleet answers as if they had all been entered on time" (seed: u32) {
-  var rng = random.new(seed)
-  plan = random_plan(edit rng)
-  var late = Fleet.new(plan), log = List<Event>()
-  mix = Mix { has_extra_sailings: true, has_late_sheets: true }
-  for event in random_events(edit rng, day(0), 200, mix) {
-    _ = late.record(event) catch _ { continue }
-    log = with_on_time(log, event)
-    if held_at(event) == event.at { continue }
-
-    var timely = Fleet.new(plan)
-    for each in log { _ = timely.record(each) }
-    expect_same_answers(late, timely, event.at)
-  }
-}
-
-// This uses no model of turnover. It only looks for the drill that an absentee is said to have
-// missed.
-test "an absentee was aboard for a drill, and isn't on its sheet" (seed: u32) {
-  var rng = random.new(seed)
-  var fleet = Fleet.new(random_plan(edit rng)), log = List<Event>()
-  mix = Mix { has_extra_sailings: true, has_late_sheets: true }
-  for event in random_events(edit rng, day(0), 200, mix) {
-    _ = fleet.record(event) catch _ { continue }
-    log = with_on_time(log, event)
-    for due in fleet.readiness(event.vessel, event.at).due {
-      for call in due.calls.filter(each => each.reason is :absentee) {
-        expect has_missed(log, event.vessel, due.drill, call.person)
-      }
-    }
-  }
-}
-
-fn has_missed(log: [Event], vessel: Name, name: Name, person: Name) -> Bool {
-  for index, event in log {
-    if is_drill(event, vessel, name)
-        and is_aboard(log[..index], vessel, person)
-        and not attended(log, index, name, person) {
-      return true
-    }
-  }
-
-  false
-}
-
-// This uses no model of turnover. It only holds a fleet to what it said when the ferry sailed.
-test "only attending lets off a newcomer whom a ferry has sailed with" (seed: u32) {
-  var rng = random.new(seed)
-  plan = random_plan(edit rng)
-  var fleet = Fleet.new(plan), log = List<Event>(), owed = Map<(Name, Name), Moment>()
-  mix = Mix { vessels: ["Skua", "Skua", "Skua", "Tern"] }
-  for event in random_events(edit rng, day(0), 200, mix) {
-    if not is_accepted(plan, log, event) { continue }
-    _ = fleet.record(event)
-    log.push(event)
-
-    needs = Set.of(fleet.standings("Skua").map(each => (each.drill, each.person)))
-    owed.retain(
-      ((name, person), _) => not (is_drill(event, "Skua", name)
-        and attended(log, log.size - 1, name, person)
-        and needs.has((name, person)))
-    )
-
-    for (name, person), _ in owed {
-      expect fleet.tally("Skua", name).newcomers.has(person) == needs.has((name, person))
-    }
-
-    for due in fleet.readiness("Skua", event.at).due {
-      for call in due.calls.filter(each => each.reason is :newcomer) {
-        key = (due.drill, call.person)
-        if owed.get(key) is some(deadline) { expect call.deadline == deadline }
-        if event.vessel == "Skua" and event.action is :sail { owed[key] = call.deadline }
-      }
-    }
-  }
 }
 
 // Adds to the log each drill that the model finds due before a sailing, and expects the forecast to
@@ -634,43 +451,5 @@ test "a forecast agrees with a search of the log, the roster and its bookings" (
 
     if event.at > start { add_to_log(plan, edit log, edit sailed, event) }
     expect forecast.sailing_count == sailing_count
-  }
-}
-
-// This uses no model. It gets the whole answer first, and then acts on it with a real fleet.
-test "each booking is needed, and with them every sailing that isn't stopped may go" (
-  seed: u32,
-  has_late_sheets: Bool,
-) {
-  var rng = random.new(seed)
-  var fleet = Fleet.new(random_plan(edit rng))
-  asked: Name? = vessels.get(rng.below(2 * vessels.size))
-  var forecast = Forecast.new(fleet, day(0), asked), roster = List<(Event, Bool)>()
-  mix = Mix { has_extra_sailings: true, has_late_sheets }
-  for event in random_events(edit rng, day(1), 200, mix) {
-    shown_so_far = forecast.sailings.size
-    _ = forecast.follow(event) catch _ { continue }
-    roster.push((event, forecast.sailings.size > shown_so_far))
-  }
-
-  var shown = copy forecast.sailings
-  for (event, is_shown) in roster {
-    Event { at, vessel, action } = event
-    var is_stopped = false
-    if is_shown {
-      sailing = shown.remove(0)
-      is_stopped = sailing.is_stopped()
-      for booking in sailing.bookings {
-        name = booking.due.drill
-        expect fleet.readiness(vessel, at).due_before_departure().any(due => due.drill == name)
-        expect fleet.record(Event { at, vessel, action: drill(name, booking.attendees) }) == []
-      }
-    }
-
-    _ = fleet.record(event)
-    if action is :sail and (asked is none or asked == vessel) {
-      expect fleet.readiness(vessel, at).may_sail() == not is_stopped
-      expect fleet.readiness(vessel, at).due_before_departure().is_empty()
-    }
   }
 }
