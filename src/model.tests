@@ -8,97 +8,138 @@ import ./fleet { Fleet }
 import ./log_search {
   attended, duties, held_at, holds, is_aboard, is_accepted, is_drill, until_held, with_on_time,
 }
-import ./plan { Name, Plan }
+import ./plan { Drill, Name, Plan }
 import ./random_logs { Mix, drills, people, random_events, random_plan, vessels }
 import ./readiness { Call, Due, Readiness, Standing, Tally, Vacancy }
 import ./roster { Forecast, Sailing }
 import ./samples { day, drill, record, sample_plan }
 
-// What a drill asks of a person.
-fn roles(plan: Plan, log: [Event], vessel: Name, name: Name, person: Name) -> List<Role> {
-  var needed = List<Role>()
-  if plan.drills[name].all_hands and is_aboard(log, vessel, person) { needed.push(:hand) }
-  for duty in plan.drills[name].duties {
-    if holds(log, vessel, person, duty) { needed.push(:duty(duty)) }
-  }
-
-  needed
-}
-
-fn lapses_at(
-  plan: Plan,
-  log: [Event],
-  vessel: Name,
-  name: Name,
-  person: Name,
-  role: Role,
-) -> Moment? {
-  class = plan.vessels[vessel].class
-  for index, event in reverse log {
-    if not attended(log, index, name, person) { continue }
-    is_sister = class is not none and plan.vessels[event.vessel].class == class
-    if event.vessel != vessel and not (is_sister and plan.drills[name].credits_sisters) { continue }
-    if role is :duty(duty) and not holds(log[..index], event.vessel, person, duty) { continue }
-    return event.at + 24h * plan.drills[name].interval_days
-  }
-
-  none
-}
-
-fn training_call(
-  plan: Plan,
-  log: [Event],
-  vessel: Name,
-  name: Name,
-  person: Name,
-  role: Role,
-  at: Moment,
-) -> Call? {
-  deadline = lapses_at(plan, log, vessel, name, person, role)
-    else return Call { person, reason: :untrained(role), deadline: at }
-  if deadline - at > 1h * plan.lookahead_hours { return none }
-  Call { person, reason: :lapse(role), deadline }
-}
-
-// Where the vessel last held the drill, or the start of the log, when nobody was aboard.
-fn last_drill(log: [Event], vessel: Name, name: Name) -> Int {
-  log.find_last_where(event => is_drill(event, vessel, name)) else 0
-}
+data Model { plan: Plan, log: List<Event> = [], sailed: List<Sailed> = [] }
 
 // A newcomer who was called when a vessel sailed, at this place in the log. The model notes these
 // as it goes, since to search for one would mean searching again at every earlier sailing.
 data Sailed { index: Int, vessel: Name, drill: Name, person: Name, deadline: Moment }
 
+fn Model.accepts(self, event: Event) -> Bool { is_accepted(@plan, @log, event) }
+
+fn Model.add(edit self, event: Event) {
+  place = until_held(@log, event).size
+  events = with_on_time(@log, event)
+  @log.truncate(place)
+  @sailed.retain(each => each.index < place)
+  for each in events[place..] { @add_at_end(each) }
+}
+
+fn Model.add_at_end(edit self, event: Event) {
+  vessel = event.vessel
+  if event.action is :sail {
+    for name in drills {
+      for person in @search(vessel, name).excess() {
+        deadline = @search(vessel, name).newcomers_deadline(person, event.at)
+        @sailed.push(Sailed { index: @log.size, vessel, drill: name, person, deadline })
+      }
+    }
+  }
+
+  @log.push(event)
+}
+
+fn Model.crew_size(self, vessel: Name) -> Int {
+  people.count(person => is_aboard(@log, vessel, person))
+}
+
+fn Model.vacancies(self, vessel: Name) -> List<Vacancy> {
+  @plan.vessels[vessel].duties.filter_map((duty, needed) => {
+    holders = people.count(person => holds(@log, vessel, person, duty))
+    if holders >= needed { none } else { Vacancy { duty, needed, holders } }
+  })
+}
+
+fn Model.standings(self, vessel: Name) -> List<Standing> {
+  var found = List<Standing>()
+  for person in people {
+    for name in drills {
+      search = @search(vessel, name)
+      for role in search.roles(person) {
+        found.push(Standing {
+          person,
+          drill: name,
+          role,
+          lapses_at: search.lapses_at(person, role),
+        })
+      }
+    }
+  }
+
+  found
+}
+
+// A search of the model's log, or the start of it, about one drill on one vessel.
+data Search { model: read Model, log: [Event], vessel: read Name, name: read Name }
+
+fn Model.search(self, vessel: Name, name: Name) -> Search {
+  Search { model: self, log: @log, vessel, name }
+}
+
+// The same search, as things stood just before an event.
+fn Search.before(self, index: Int) -> Search { Search { ..self, log: @log[..index] } }
+
+fn Search.drill(self) -> read Drill { @model.plan.drills[@name] }
+
+// What the drill asks of a person.
+fn Search.roles(self, person: Name) -> List<Role> {
+  var needed = List<Role>()
+  if @drill().all_hands and is_aboard(@log, @vessel, person) { needed.push(:hand) }
+  for duty in @drill().duties {
+    if holds(@log, @vessel, person, duty) { needed.push(:duty(duty)) }
+  }
+
+  needed
+}
+
+fn Search.is_for(self, person: Name) -> Bool { not @roles(person).is_empty() }
+
+fn Search.lapses_at(self, person: Name, role: Role) -> Moment? {
+  class = @model.plan.vessels[@vessel].class
+  for index, event in reverse @log {
+    if not attended(@log, index, @name, person) { continue }
+    is_sister = class is not none and @model.plan.vessels[event.vessel].class == class
+    if event.vessel != @vessel and not (is_sister and @drill().credits_sisters) { continue }
+    if role is :duty(duty) and not holds(@log[..index], event.vessel, person, duty) { continue }
+    return event.at + 24h * @drill().interval_days
+  }
+
+  none
+}
+
+fn Search.training_call(self, person: Name, role: Role, at: Moment) -> Call? {
+  deadline = @lapses_at(person, role)
+    else return Call { person, reason: :untrained(role), deadline: at }
+  if deadline - at > 1h * @model.plan.lookahead_hours { return none }
+  Call { person, reason: :lapse(role), deadline }
+}
+
+// Where the vessel last held the drill, or the start of the log, when nobody was aboard.
+fn Search.last_drill(self) -> Int {
+  @log.find_last_where(event => is_drill(event, @vessel, @name)) else 0
+}
+
 // The deadline of the first sailing that called the person since they last attended.
-fn sailed_deadline(
-  plan: Plan,
-  log: [Event],
-  sailed: [Sailed],
-  vessel: Name,
-  name: Name,
-  person: Name,
-) -> Moment? {
-  sailed.first_where(each => {
-    each.index < log.size
-      and each.vessel == vessel
-      and each.drill == name
+fn Search.sailed_deadline(self, person: Name) -> Moment? {
+  @model.sailed.first_where(each => {
+    each.index < @log.size
+      and each.vessel == @vessel
+      and each.drill == @name
       and each.person == person
-      and not has_drilled_since(plan, log, each.index, vessel, name, person)
+      and not @has_drilled_since(each.index, person)
   })?.deadline
 }
 
-fn has_drilled_since(
-  plan: Plan,
-  log: [Event],
-  start: Int,
-  vessel: Name,
-  name: Name,
-  person: Name,
-) -> Bool {
-  for index in start..log.size {
-    if is_drill(log[index], vessel, name)
-        and attended(log, index, name, person)
-        and not roles(plan, log[..index], vessel, name, person).is_empty() {
+fn Search.has_drilled_since(self, start: Int, person: Name) -> Bool {
+  for index in start..@log.size {
+    if is_drill(@log[index], @vessel, @name)
+        and attended(@log, index, @name, person)
+        and @before(index).is_for(person) {
       return true
     }
   }
@@ -107,40 +148,26 @@ fn has_drilled_since(
 }
 
 // Looks back through the drills that the person missed, for one that settled whether they're new.
-fn is_new(
-  plan: Plan,
-  log: [Event],
-  sailed: [Sailed],
-  vessel: Name,
-  name: Name,
-  person: Name,
-) -> Bool {
-  for index, event in reverse log {
-    if not is_drill(event, vessel, name) { continue }
-    if not is_aboard(log[..index], vessel, person) { return true }
-    if sailed_deadline(plan, log[..index + 1], sailed, vessel, name, person) is not none {
-      return true
-    }
-
-    was_for_them = not roles(plan, log[..index], vessel, name, person).is_empty()
-    if not was_for_them or attended(log, index, name, person) { return false }
+fn Search.is_new(self, person: Name) -> Bool {
+  for index, event in reverse @log {
+    if not is_drill(event, @vessel, @name) { continue }
+    if not is_aboard(@log[..index], @vessel, person) { return true }
+    if @before(index + 1).sailed_deadline(person) is not none { return true }
+    if not @before(index).is_for(person) or attended(@log, index, @name, person) { return false }
   }
 
   true
 }
 
-fn tally(plan: Plan, log: [Event], sailed: [Sailed], vessel: Name, name: Name) -> Tally {
-  all = people.filter(person => not roles(plan, log, vessel, name, person).is_empty())
-  Tally {
-    newcomers: all.filter(person => is_new(plan, log, sailed, vessel, name, person)),
-    out_of: all.size,
-  }
+fn Search.tally(self) -> Tally {
+  all = people.filter(person => @is_for(person))
+  Tally { newcomers: all.filter(person => @is_new(person)), out_of: all.size }
 }
 
 // The newcomers, if there are too many.
-fn excess(plan: Plan, log: [Event], sailed: [Sailed], vessel: Name, name: Name) -> List<Name> {
-  rule = plan.drills[name].turnover else return []
-  counted = tally(plan, log, sailed, vessel, name)
+fn Search.excess(self) -> List<Name> {
+  rule = @drill().turnover else return []
+  counted = @tally()
   allowed = match rule.above {
     :percent(percent) => counted.out_of * percent / 100
     :people(count) => count
@@ -149,100 +176,47 @@ fn excess(plan: Plan, log: [Event], sailed: [Sailed], vessel: Name, name: Name) 
   if counted.newcomers.size > allowed { counted.newcomers } else { [] }
 }
 
-fn newcomers_deadline(
-  plan: Plan,
-  log: [Event],
-  sailed: [Sailed],
-  vessel: Name,
-  name: Name,
-  person: Name,
-  at: Moment,
-) -> Moment {
-  if sailed_deadline(plan, log, sailed, vessel, name, person) is some(deadline) { return deadline }
+fn Search.newcomers_deadline(self, person: Name, at: Moment) -> Moment {
+  if @sailed_deadline(person) is some(deadline) { return deadline }
 
-  rule = plan.drills[name].turnover else panic("only a turnover rule calls newcomers")
+  rule = @drill().turnover else panic("only a turnover rule calls newcomers")
   grace = 1h * rule.grace_hours
-  for index in last_drill(log, vessel, name)..log.size {
-    is_sailing = log[index].vessel == vessel and log[index].action is :sail
-    if is_sailing and not excess(plan, log[..index], sailed, vessel, name).is_empty() {
-      return log[index].at + grace
-    }
+  for index in @last_drill()..@log.size {
+    is_sailing = @log[index].vessel == @vessel and @log[index].action is :sail
+    if is_sailing and not @before(index).excess().is_empty() { return @log[index].at + grace }
   }
 
   at + grace
 }
 
 // The deadline of the first drill that called the person as a newcomer since they last attended.
-fn missed_deadline(
-  plan: Plan,
-  log: [Event],
-  sailed: [Sailed],
-  vessel: Name,
-  name: Name,
-  person: Name,
-) -> Moment? {
+fn Search.missed_deadline(self, person: Name) -> Moment? {
   var deadline: Moment? = none
-  for index, event in reverse log {
-    if not is_drill(event, vessel, name) { continue }
-    was_for_them = not roles(plan, log[..index], vessel, name, person).is_empty()
-    if was_for_them and attended(log, index, name, person) { break }
-    if excess(plan, log[..index], sailed, vessel, name).has(person) {
-      deadline = newcomers_deadline(plan, log[..index], sailed, vessel, name, person, event.at)
-    }
+  for index, event in reverse @log {
+    if not is_drill(event, @vessel, @name) { continue }
+    then = @before(index)
+    if then.is_for(person) and attended(@log, index, @name, person) { break }
+    if then.excess().has(person) { deadline = then.newcomers_deadline(person, event.at) }
   }
 
   deadline
 }
 
-fn calls(
-  plan: Plan,
-  log: [Event],
-  sailed: [Sailed],
-  vessel: Name,
-  name: Name,
-  at: Moment,
-) -> List<Call> {
+fn Search.calls(self, at: Moment) -> List<Call> {
   var found = List<Call>()
   for person in people {
-    needed = roles(plan, log, vessel, name, person)
-    found.append(
-      needed.filter_map(role => training_call(plan, log, vessel, name, person, role, at))
-    )
-    if not needed.is_empty()
-        and missed_deadline(plan, log, sailed, vessel, name, person) is some(deadline) {
+    found.append(@roles(person).filter_map(role => @training_call(person, role, at)))
+    if @is_for(person) and @missed_deadline(person) is some(deadline) {
       found.push(Call { person, reason: :absentee, deadline })
     }
   }
 
-  found + excess(plan, log, sailed, vessel, name).map(person => {
-    Call {
-      person,
-      reason: :newcomer,
-      deadline: newcomers_deadline(plan, log, sailed, vessel, name, person, at),
-    }
+  found + @excess().map(person => {
+    Call { person, reason: :newcomer, deadline: @newcomers_deadline(person, at) }
   })
 }
 
-fn vacancies(plan: Plan, log: [Event], vessel: Name) -> List<Vacancy> {
-  plan.vessels[vessel].duties.filter_map((duty, needed) => {
-    holders = people.count(person => holds(log, vessel, person, duty))
-    if holders >= needed { none } else { Vacancy { duty, needed, holders } }
-  })
-}
-
-fn standings(plan: Plan, log: [Event], vessel: Name) -> List<Standing> {
-  var found = List<Standing>()
-  for person in people {
-    for name in drills {
-      for role in roles(plan, log, vessel, name, person) {
-        end = lapses_at(plan, log, vessel, name, person, role)
-        found.push(Standing { person, drill: name, role, lapses_at: end })
-      }
-    }
-  }
-
-  found
-}
+// The rest of this file compares the library with the model.
 
 // `expected` has no repeats, so this allows any order and nothing else.
 fn has_same_items<T: Equal>(actual: [T], expected: [T]) -> Bool {
@@ -253,18 +227,11 @@ fn is_same_tally(actual: Tally, expected: Tally) -> Bool {
   has_same_items(actual.newcomers, expected.newcomers) and actual.out_of == expected.out_of
 }
 
-fn expect_same_readiness(
-  fleet: Fleet,
-  plan: Plan,
-  log: [Event],
-  sailed: [Sailed],
-  vessel: Name,
-  at: Moment,
-) {
+fn expect_same_readiness(fleet: Fleet, model: Model, vessel: Name, at: Moment) {
   readiness = fleet.readiness(vessel, at)
   var listed = List<Name>(), before = List<Name>(), after = List<Name>()
   for name in drills {
-    expected = calls(plan, log, sailed, vessel, name, at)
+    expected = model.search(vessel, name).calls(at)
     if expected.is_empty() { continue }
     listed.push(name)
     if expected.any(call => call.deadline <= at) { before.push(name) } else { after.push(name) }
@@ -272,15 +239,15 @@ fn expect_same_readiness(
     due = readiness.due.first_where(each => each.drill == name) else panic("{name} is due")
     expect has_same_items(due.calls, expected)
     expect due.attendees() == people.filter(person => expected.any(call => call.person == person))
-    expect is_same_tally(due.turnover, tally(plan, log, sailed, vessel, name))
+    expect is_same_tally(due.turnover, model.search(vessel, name).tally())
   }
 
   expect readiness.due.map(due => due.drill) == listed
   expect readiness.due_before_departure().map(due => due.drill) == before
   expect readiness.due_soon_after().map(due => due.drill) == after
 
-  crew_size = people.count(person => is_aboard(log, vessel, person))
-  unfilled = vacancies(plan, log, vessel)
+  crew_size = model.crew_size(vessel)
+  unfilled = model.vacancies(vessel)
   expect readiness.crew_size == crew_size and readiness.vacancies == unfilled
   expect readiness.may_sail() == (crew_size > 0 and unfilled.is_empty() and before.is_empty())
 
@@ -289,18 +256,19 @@ fn expect_same_readiness(
   expect fleet.obstacles(vessel, at) == Readiness { ..readiness, due: stopping }
 }
 
-fn expect_same_records(fleet: Fleet, plan: Plan, log: [Event], sailed: [Sailed], vessel: Name) {
+fn expect_same_records(fleet: Fleet, model: Model, vessel: Name) {
   for person in people {
-    expect fleet.crews[vessel].duties.get(person) == duties(log, vessel, person)
-    expect fleet.vessel_of(person) == vessels.first_where(each => is_aboard(log, each, person))
+    expect fleet.crews[vessel].duties.get(person) == duties(model.log, vessel, person)
+    expect fleet.vessel_of(person)
+      == vessels.first_where(each => is_aboard(model.log, each, person))
   }
 
   for name in drills {
-    expect is_same_tally(fleet.tally(vessel, name), tally(plan, log, sailed, vessel, name))
+    expect is_same_tally(fleet.tally(vessel, name), model.search(vessel, name).tally())
   }
 
   actual = fleet.standings(vessel)
-  expected = standings(plan, log, vessel)
+  expected = model.standings(vessel)
   expect has_same_items(actual, expected)
   expect actual.map(each => (each.person, each.drill))
     == expected.map(each => (each.person, each.drill))
@@ -314,30 +282,8 @@ fn expect_attending_is_enough(take fleet: Fleet, vessel: Name, at: Moment) {
   expect fleet.readiness(vessel, at).due_before_departure().is_empty()
 }
 
-fn add_to_log(plan: Plan, edit log: List<Event>, edit sailed: List<Sailed>, event: Event) {
-  place = until_held(log, event).size
-  events = with_on_time(log, event)
-  log.truncate(place)
-  sailed.retain(each => each.index < place)
-  for each in events[place..] { add_at_end(plan, edit log, edit sailed, each) }
-}
-
-fn add_at_end(plan: Plan, edit log: List<Event>, edit sailed: List<Sailed>, event: Event) {
-  vessel = event.vessel
-  if event.action is :sail {
-    for name in drills {
-      for person in excess(plan, log, sailed, vessel, name) {
-        deadline = newcomers_deadline(plan, log, sailed, vessel, name, person, event.at)
-        sailed.push(Sailed { index: log.size, vessel, drill: name, person, deadline })
-      }
-    }
-  }
-
-  log.push(event)
-}
-
 fn follow_random_log(plan: Plan, edit rng: random.Rng, has_late_sheets: Bool = false) {
-  var fleet = Fleet.new(plan), log = List<Event>(), sailed = List<Sailed>()
+  var fleet = Fleet.new(plan), model = Model { plan }
   mix = Mix { vessels: ["Skua", "Skua", "Skua", "Skua", "Tern", "Tern", "Otter"], has_late_sheets }
   for event in random_events(edit rng, day(0), 80, mix) {
     was_recorded = {
@@ -347,14 +293,14 @@ fn follow_random_log(plan: Plan, edit rng: random.Rng, has_late_sheets: Bool = f
       false
     }
 
-    expect was_recorded == is_accepted(plan, log, event)
-    if was_recorded { add_to_log(plan, edit log, edit sailed, event) }
+    expect was_recorded == model.accepts(event)
+    if was_recorded { model.add(event) }
 
     // An event on one vessel mustn't upset the answers for another.
     departure = event.at + 24h * rng.below(2)
     for asked in [event.vessel, vessels[rng.below(vessels.size)]] {
-      expect_same_readiness(fleet, plan, log, sailed, asked, departure)
-      expect_same_records(fleet, plan, log, sailed, asked)
+      expect_same_readiness(fleet, model, asked, departure)
+      expect_same_records(fleet, model, asked)
     }
 
     expect_attending_is_enough(fleet, event.vessel, departure)
@@ -380,28 +326,20 @@ test "it agrees when sheets are entered late" (seed: u32) {
 
 // Adds to the log each drill that the model finds due before a sailing, and expects the forecast to
 // have shown just that. `shown` is what it added for the sailing.
-fn expect_same_bookings(
-  shown: [Sailing],
-  plan: Plan,
-  edit log: List<Event>,
-  edit sailed: List<Sailed>,
-  vessel: Name,
-  at: Moment,
-) {
-  is_empty = not people.any(person => is_aboard(log, vessel, person))
-  unfilled = vacancies(plan, log, vessel)
-  is_stopped = is_empty or not unfilled.is_empty()
+fn expect_same_bookings(shown: [Sailing], edit model: Model, vessel: Name, at: Moment) {
+  unfilled = model.vacancies(vessel)
+  is_stopped = model.crew_size(vessel) == 0 or not unfilled.is_empty()
   bookings = shown.flat_map(sailing => sailing.bookings)
   var count = 0
   for name in drills {
-    stopping = calls(plan, log, sailed, vessel, name, at).filter(call => call.deadline <= at)
+    stopping = model.search(vessel, name).calls(at).filter(call => call.deadline <= at)
     if stopping.is_empty() { continue }
-    attendees = people.filter(person => not roles(plan, log, vessel, name, person).is_empty())
+    attendees = people.filter(person => model.search(vessel, name).is_for(person))
     booking = bookings[count]
     expect booking.due.drill == name and booking.attendees == attendees
     expect has_same_items(booking.due.calls, stopping)
-    expect is_same_tally(booking.due.turnover, tally(plan, log, sailed, vessel, name))
-    add_to_log(plan, edit log, edit sailed, Event { at, vessel, action: drill(name, attendees) })
+    expect is_same_tally(booking.due.turnover, model.search(vessel, name).tally())
+    model.add(Event { at, vessel, action: drill(name, attendees) })
     count += 1
   }
 
@@ -419,13 +357,13 @@ test "a forecast agrees with a search of the log, the roster and its bookings" (
 ) {
   var rng = random.new(seed)
   plan = random_plan(edit rng)
-  var fleet = Fleet.new(plan), log = List<Event>(), sailed = List<Sailed>()
+  var fleet = Fleet.new(plan), model = Model { plan }
   mix = Mix { has_extra_sailings: true, has_late_sheets }
   history = random_events(edit rng, day(0), 30, mix)
   for event in history {
-    if not is_accepted(plan, log, event) { continue }
+    if not model.accepts(event) { continue }
     _ = fleet.record(event)
-    add_to_log(plan, edit log, edit sailed, event)
+    model.add(event)
   }
 
   start = history[29].at + 12h * rng.below(2)
@@ -433,7 +371,7 @@ test "a forecast agrees with a search of the log, the roster and its bookings" (
   var forecast = Forecast.new(fleet, start, asked), sailing_count = 0
   for event in random_events(edit rng, start - 24h, 80, mix) {
     before = forecast
-    if held_at(event) > event.at or (event.at > start and not is_accepted(plan, log, event)) {
+    if held_at(event) > event.at or (event.at > start and not model.accepts(event)) {
       expect forecast.follow(event) fails _
       expect forecast == before
       continue
@@ -443,13 +381,13 @@ test "a forecast agrees with a search of the log, the roster and its bookings" (
     expect forecast.sailings[..before.sailings.size] == before.sailings
     shown = forecast.sailings[before.sailings.size..]
     if event.at > start and event.action is :sail and (asked is none or asked == event.vessel) {
-      expect_same_bookings(shown, plan, edit log, edit sailed, event.vessel, event.at)
+      expect_same_bookings(shown, edit model, event.vessel, event.at)
       sailing_count += 1
     } else {
       expect shown.is_empty()
     }
 
-    if event.at > start { add_to_log(plan, edit log, edit sailed, event) }
+    if event.at > start { model.add(event) }
     expect forecast.sailing_count == sailing_count
   }
 }
