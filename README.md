@@ -1,16 +1,19 @@
 # Ferry Drills Coming Due
 
-A Stet library, with a small command, that folds crew changes and attended drills into whether a
-ferry may sail. It says which drills are due before departure or soon after, and who must attend.
-Given a roster of planned sailings and crew changes, it books the drills that they will need.
+Crew on a coastal ferry come and go at many ports, so a recent fire drill may have trained few of
+those now aboard. This program reads an operator's plan and a log of crew changes, drills and
+sailings, and says whether a ferry may sail. It also says which drills are due before departure or
+soon after, and who must attend. Given a roster of planned sailings and crew changes, it books the
+drills that they will need.
 
-A ferry may sail when it has a crew, every emergency duty is filled, everyone aboard is in date for
-each drill that's for them, and no drill that turnover called for is overdue.
+It is a Stet library, with a small command that drives it.
 
-## The command
+## Asking whether a ferry may sail
 
-Build it with `stet build`, which writes tmp/main.
+Run these from the project's folder. The first builds the command, and the second asks about the
+ferry Skua, in the example plan and log.
 
+    $ stet build
     $ tmp/main examples/plan.json examples/log.jsonl Skua --at 2027-01-08T12:00:00Z
     Skua may not sail at 2027-01-08T12:00:00Z.
 
@@ -28,6 +31,31 @@ sailing.
 The departure is now if `--at` is left out. `--crew` also lists everyone's training, and a log
 named `-` is standard input. The exit code is 0 if the ferry may sail, 1 if it may not, and 2 if
 bad input, such as a second `--at` or `--roster`, leaves no answer.
+
+## How it decides
+
+A ferry may sail when it has a crew, every emergency duty is filled, everyone aboard is in date for
+each drill that's for them, and no drill that turnover called for is overdue.
+
+A drill is for everyone aboard, or for those who hold certain duties. It can *call* a person, which
+means that they have to attend by a deadline, for any of three reasons.
+
+- **Their training is missing or is about to lapse.** Attending a drill while aboard keeps a person
+  *in date* for that drill's interval, in the duties that they held then. It also counts on a
+  *sister ship*, which is a vessel of the same class, if the plan permits that. Training has no
+  grace period, so one untrained joiner stops the ferry.
+- **They're new, and so are too many others.** A *newcomer* is someone aboard, whom the drill is
+  for, who wasn't aboard when this vessel last held it, or who was new then and still owes it.
+  *Turnover* is the number or share of newcomers. When it's above the plan's threshold, the drill
+  calls the newcomers, and not the whole crew. Their deadline is the end of a *grace period*, which
+  runs from the ferry's first sailing above the threshold.
+- **They missed a drill that they were called to.** A newcomer who is called and doesn't attend is
+  an *absentee*. They keep their deadline whatever the turnover, until they attend that vessel's
+  drill while it's for them.
+
+[NOTES.md](NOTES.md) has the rules that must always hold, and the finer ones.
+
+## What it reads
 
 ### The plan
 
@@ -61,7 +89,8 @@ The log has one JSON object on each line, in order of time, as in
 
 ### A late sheet
 
-If a drill's sheet comes in late, `at` is when it's entered, and `held` is when the drill was held.
+A drill's *sheet* is its list of attendees. If one comes in late, `at` is when it's entered, and
+`held` is when the drill was held.
 
     {"at": "2027-01-05T09:00:00Z", "vessel": "Skua", "event": "drill", "drill": "fire", "held": "2027-01-02T08:00:00Z", "attendees": ["Ann", "Bo"]}
 
@@ -83,7 +112,7 @@ If a drill's sheet comes in late, `at` is when it's entered, and `held` is when 
   and about 20 minutes if they're all entered on the last day.
 - A `held` later than `at` is a bad line, even among a roster's skipped lines.
 
-### A roster
+## Booking drills for a roster
 
 A roster has the log's form, for the whole fleet, but says what is planned.
 
@@ -116,6 +145,22 @@ A roster has the log's form, for the whole fleet, but says what is planned.
 The exit code is 0 if nothing is booked or stopped, and 1 otherwise. It's 2, with no answer, for bad
 input, such as a roster line that the log would refuse at that point, or `--crew` with `--roster`.
 
+## Limits
+
+The program goes by what it's given, and nothing can check that the log is complete. It gives no
+warning in these four cases.
+
+- **A duty has to be spelled the same everywhere.** If one vessel spells a duty differently from the
+  drill and the other vessels, the drill asks nothing of that duty there. So a ferry whose duty is
+  "Coxswain" may sail with a coxswain who has never had the drill for "coxswain".
+- **A roster's crew change up to the start is lost if the log lacks it.** If the roster had someone
+  join yesterday, and that hasn't reached the log, no drill is booked for them.
+- **A roster with no sailing after the start exits with 0,** even if the ferry may not sail. A
+  sailing at exactly the start isn't after it. The answer then says "sailings 0".
+- **A drill restarts turnover's count even if nobody whom it's for attended.** If the coxswain is
+  ashore while only a deckhand attends the coxswains' drill, she is new when she returns, and may
+  stop the ferry.
+
 ## The library
 
 The library is all of src/ but main.stet, and does no input or output. To use it in another project,
@@ -141,88 +186,59 @@ Start at [src/fleet.stet](src/fleet.stet), or copy
 
 ## What's proved and what's tested
 
-These are proved of the library, for every plan and every call that returns. The claims on
-`Fleet.new` say how a fleet starts, and those on `Fleet.record` say what each event does to it, so
-they hold after any log.
+`stet prove --thorough` checks the proofs, and `stet test --thorough --scripts` runs the tests.
 
-- **Plans and events.** A plan makes a fleet unless a drill is for nobody or names a duty that no
-  vessel has. An event is refused exactly when it doesn't fit the plan, the crews or the order of
-  time, or is a drill that's held after it's entered. It then changes nothing.
-- **Crews.** A join, a leave, an assignment or a swap does just what the log's table says, to the
-  people that it names. No other event changes a crew. A person is aboard one vessel at most, and
-  `vessel_of` finds it.
-- **Training.** A drill trains exactly those who attended it while aboard, in the duties that they
-  held, and `record` returns the attendees who weren't aboard. No other event, such as a swap of
-  duties, changes anyone's training. A drill on another vessel counts exactly when that is of the
-  same class and the plan permits it.
-- **Late sheets.** A sheet goes by who was aboard at `held`, and their duties, after every event up
-  to and including that time. Its training runs from `held`. It never shortens anyone's training, on
-  any vessel, and never keeps anyone in date beyond one interval after `held`. With no `held`, or
-  one equal to `at`, the drill counts as held when it's entered.
-- **The order of events.** Each vessel's crew and turnover are exactly what its events leave, with
-  each late sheet moved to `held`, after every event up to and including that time. Sheets with the
-  same `held` stay in order of entry. The next three rules hold of the events in that order.
-- **Turnover.** Newcomers are exactly those aboard, whom the drill is for, who weren't in the crew
-  when that vessel last held it. So someone who leaves and returns isn't new, unless it was held
-  while they were away. That crew is everyone who was aboard, except newcomers who missed the drill
-  and anyone who kept a deadline from a sailing.
-- **Grace periods.** One begins at the vessel's first sailing with turnover above the threshold, at
-  that sailing's time. No later sailing moves it, and it ends only when that vessel holds that
-  drill. Whoever turnover was calling as a newcomer at a sailing stays new and keeps that deadline,
-  even while they're ashore or out of the duty, until they attend that vessel's drill while it's for
-  them.
-- **Absentees.** Whoever turnover is calling when a drill is held, and who doesn't attend, becomes
-  an absentee and keeps their deadline. Nothing removes it or puts it off, even while they're ashore
-  or out of the duty, until they attend that vessel's drill while it's for them. That does clear it.
-  Nobody is called as an absentee unless they were aboard for one of that vessel's drills of that
-  kind, and aren't on its sheet.
-- **Sailing.** `may_sail()` is true exactly when the conditions at the top of this page hold.
-- **Who must attend.** `readiness` lists exactly these people under each drill, each with the right
-  reason and deadline: the untrained, those whose training lapses by the end of the lookahead,
-  newcomers above the threshold, and absentees aboard whom the drill is for. `attendees()` names
-  each once, in order. A listed drill is due before departure if any of its deadlines has come, and
-  soon after otherwise. On the events so far, a drill that isn't listed won't stop the ferry within
-  the lookahead. A crew change or a late sheet can still make it due.
-- **The other answers.** `standings` has exactly the training that the crew needs, and when each
-  lapses. The vacancies are exactly the duties that too few hold. `obstacles` has exactly the calls
-  whose deadlines have come.
-- **Following a roster.** A forecast judges by just what a real fleet would be after the roster's
-  events since the start, with the bookings held. It refuses such an event exactly when that fleet
-  would, and an earlier one exactly when it's out of order or held after it's entered. A refusal
-  changes nothing. Only a sailing after the start that's asked about is counted or shown, and it's
-  shown exactly when it couldn't leave as it stood.
-- **Bookings.** A drill is booked for a sailing exactly when, with the earlier bookings held, it
-  would stop that sailing. Its attendees are exactly those aboard whom it's for. A sailing is shown
-  as stopped exactly when nobody is aboard or a duty is unfilled. With its bookings held, a sailing
-  that isn't stopped passes `may_sail()` as it leaves.
+### Proved
 
-A planned or booked drill can't count for the real fleet, since a forecast works on a private copy,
-which it never gives out. The compiler enforces that, and no claim is needed.
+These are proved of the library, for every plan and every log, in each call that returns. They
+go by the order that events took place, with each late sheet moved to when its drill was held.
 
-The proofs stop at these, which are only tested:
+- **Bad input changes nothing.** A plan is refused exactly when a drill is for nobody or names a
+  duty that no vessel has. An event is refused exactly when it doesn't fit the plan, the crews or
+  the order of time, and the fleet is then as it was.
+- **Crews follow the log.** Each crew change does just what the log's table says, and nobody is
+  aboard two vessels at once.
+- **Only attending gives training.** A drill trains exactly those who attended it while aboard, in
+  the duties that they held. No crew change gives training or takes it away. A drill counts on
+  another vessel exactly when that is a sister ship and the plan permits it.
+- **Turnover is an exact count.** The newcomers are just those described above, so someone who
+  leaves and returns isn't new, unless the drill was held while they were away.
+- **Deadlines aren't put off.** A grace period begins at the first sailing above the threshold, and
+  no later sailing moves it. An absentee keeps their deadline until they attend, and so does a
+  newcomer who was being called when the ferry sailed. Nobody is called as an absentee unless they
+  were aboard for that kind of drill on that vessel, and aren't on its sheet.
+- **A late sheet counts from when its drill was held.** It leaves the crews and turnover that it
+  would have on time, and trains those attendees who were aboard then. It never shortens anyone's
+  training, or keeps them in date beyond one interval after the drill.
+- **The verdict is right.** A ferry may sail exactly when the conditions above hold. The answer has
+  exactly the unfilled duties and the people who are called, each with the right reason and
+  deadline. On the events so far, a drill that isn't listed won't stop the ferry within the
+  lookahead. The list of everyone's training is exact too, and so is what `obstacles` returns.
+- **A roster's bookings are needed, and are enough.** A drill is booked exactly when, with the
+  earlier bookings held, it would stop that sailing, and it's booked for everyone aboard whom it's
+  for. A sailing is shown as stopped exactly when nobody is aboard or a duty is unfilled, and any
+  other may sail once its bookings are held.
 
-- The order of the drills, vacancies and standings, and that no drill, call, vacancy or standing is
-  listed twice. A slow model that searches the log checks these, and the library's other answers, on
-  random plans and logs of three vessels, two drills and five people. The same runs check that if
-  everyone who is called attends, no drill is left due before departure.
-- The order of a sailing's bookings, that none is listed twice, and the reasons and vacancies that a
-  forecast gives. The same model checks these on random rosters. Another test acts on a whole
-  forecast with a real fleet, and checks that each booking was needed and that they were enough.
-- That a fleet whose sheets came late gives the whole of each answer, in the same order, as one
-  whose sheets didn't, on random logs. The slow model checks logs and rosters with late sheets too.
-- A forecast's totals of bookings and stops, and the warnings that it returns, by examples.
-- Which reason a refusal gives, and which names are refused, by examples.
-- That another project can add the library and call it, by a script.
-- Reading JSON, and all of the command: which events of the log it counts for a departure or a
-  roster, its text and its exit code. These are tested by examples.
-- Speed. A script runs ten years of 20 vessels (760,000 events), with and without a roster of 20,000
-  lines, and with every sheet two days late, and checks the answers. Measured by hand, the log takes
-  the command about 3.5 seconds and 250 MB, of which 165 MB is past events, kept for late sheets.
-  The roster, with 6,000 bookings, adds under a second and 60 MB. The cost of late sheets is
-  [above](#a-late-sheet).
+A planned or booked drill can't count for the real fleet, since a forecast works on a private copy.
+The compiler enforces that.
 
-It isn't proved that no call panics. An index or a sum that the compiler can't show to be safe is
-checked at run time, as are the limits on a name or a number in the input. Time arithmetic, in the
-claims too, stops about 18,000 years from 1970. And nothing can check that the log is complete.
+It isn't proved that no call panics: what the compiler can't show to be safe is checked as the
+program runs. Time arithmetic, in the proofs too, stops about 18,000 years from 1970.
 
-[NOTES.md](NOTES.md) has the rules that must always hold, and the finer ones.
+### Only tested
+
+- Reading JSON and all of the command are tested by examples. That includes which of the log's
+  events it counts, its text and its exit code.
+- Examples also test which names are refused, the reason that a refusal gives, and a roster's totals
+  and warnings.
+- A slow model, which searches the log for every answer, is compared with the library on small
+  random plans, logs and rosters. Only tests check the order of an answer's lists, that nothing is
+  listed twice, and the reasons and unfilled duties that a roster's answer gives.
+- Random logs also check that a fleet with late sheets gives the whole of each answer as one with
+  none does, and that if everyone who is called attends, no drill is left due before departure.
+- One script checks that another project can add the library and call it. Another checks the answers
+  for ten years of 20 vessels (760,000 events), with late sheets and with a roster of 20,000 lines.
+
+Speed is only measured by hand. That ten-year log takes about 3.5 seconds and 250 MB, most of which
+is past events, kept for late sheets. The roster adds under a second and 60 MB. The cost of late
+sheets is [above](#a-late-sheet).
