@@ -32,50 +32,41 @@ They all go by the log in the order that rule 7 gives it.
 ## Other rules that a user would notice
 - A deadline is exclusive. At exactly one interval after a drill, or at the end of a grace period,
   the ferry may not sail. A day is 24 hours, and there are no calendar months.
-- Only turnover has a grace period. One untrained joiner stops the ferry, even while turnover is
-  within its threshold.
 - Until a vessel first holds a drill, everyone aboard is new to it. A drill on a sister ship keeps a
   person's own training in date, but doesn't make them less new.
 - A percentage threshold is a share of the people now aboard whom the drill is for. So people who
   leave and aren't replaced don't count as turnover.
-- Turnover calls the newcomers, and not the whole crew. Its drill is listed as due soon whatever
-  the lookahead.
+- A drill that turnover calls for is listed as due soon whatever the lookahead.
 - If turnover falls back within its threshold, the drill is no longer due. But a grace period that
   has begun keeps running until a drill is held, and applies if turnover rises again.
 - Once the ferry has sailed with a newcomer whom turnover is calling, they stay new and keep that
   deadline until they attend, even if a drill is held while they're ashore or out of the duty. It
   applies whenever turnover is above its threshold, however much later that is.
-- A newcomer who is called to a drill and misses it is an absentee, and keeps their deadline
-  whatever the turnover. If the ferry hadn't sailed yet, it runs from the drill. It holds the ferry
-  only while they're aboard and the drill is for them, and only attending on that vessel, while the
-  drill is for them, clears it.
+- If the ferry hadn't yet sailed above the threshold, an absentee's grace period runs from the drill
+  that they missed. An absentee holds the ferry only while they're aboard and the drill is for them.
 - A change of duties never makes someone new. They may need training in the new duty. So a new
   coxswain who hasn't sailed as one yet, and who gives up the duty during the boat drill, isn't new
   on taking it back.
 - Every drill applies to every vessel. One person may hold several duties, and fills each of them.
-- An attendee who wasn't aboard gets no credit, and the command warns of it. A drill that nobody
-  aboard attended is refused.
-- For a late sheet, the warning and the refusal above go by the crew at `held`, and name the line
-  where it was entered.
+- The command warns of an attendee who wasn't aboard, and a drill that nobody aboard attended is
+  refused. For a late sheet, both go by the crew at `held`, and name the line where it was entered.
 - A person has to leave one vessel before joining another.
 - A sailing is recorded even if the ferry wasn't ready.
 - Events are in order of time across the whole fleet, and those at the same time take effect in the
-  order given. The command judges by the events up to and including the departure's time, but a bad
-  line anywhere in the log means no answer.
+  order given. The command judges by the events up to and including the departure's time, or a
+  roster's start, but a bad line anywhere in the log means no answer.
 - Names are compared exactly, and a name is one person across the fleet. So "Zoë" typed with a
   separate accent, or with a zero-width space, is a second person.
 - A name that appears twice in one list is refused, as is an unknown field. So is a name with any
   kind of space at either end, or with a line break, a control character or a mark that changes the
   direction of text.
-- A plan is refused if a drill is for nobody, or names a duty that no vessel has. It may have no
-  drills, and then any ferry with a crew and its duties filled may sail.
+- A plan may have no drills, and then any ferry with a crew and its duties filled may sail.
 - Times are kept to the microsecond. A `held` of `null` is the same as leaving it out.
 - A time after the year 9999 is printed as the end of that year.
 - A roster's sailing is judged by the lines above it. A line below it doesn't count for it, even at
   the same time, though `--at` that time would count it once it's in the log.
-- A roster's lines up to and including the start have to be well formed and in order of time, with
-  no `held` after its `at`, but needn't fit the plan or the crews. The log's lines after the start
-  are checked, and don't count.
-- A vessel that isn't asked about gets no bookings, so whoever moves from it brings only the drills
-  that the log or the roster gave them. Its roster lines are still checked, and warned of.
+- A roster's lines up to and including the start have to be well formed and in order of time, but
+  needn't fit the plan or the crews.
+- Whoever moves from a vessel that isn't asked about brings only the drills that the log or the
+  roster gave them. That vessel's roster lines are still checked, and warned of.
 - A roster has to be a file. Only the log can be standard input.
