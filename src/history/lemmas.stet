@@ -73,6 +73,9 @@ pub proof fn absentee_has_missed(entries: [Entry], name: Name, drill: Drill, per
     earlier = entries[..entries.size - 1]
     if turnover_after(earlier, name, drill) is some(before) and before.absentees.has(person) {
       absentee_has_missed(earlier, name, drill, person)
+
+      // The drill that they missed has the same entries before it, and so the same crew.
+      prove every index in 0..earlier.size { identical(earlier[..index], entries[..index]) }
     }
   }
 }
